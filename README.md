@@ -1,0 +1,4 @@
+# boundary
+
+Builds small valid documents at each limit of a JSON Schema, and invalid ones that each break a
+single named constraint.
