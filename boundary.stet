@@ -2,3 +2,22 @@
 // single named constraint.
 
 pub module
+
+import json
+import ./document/value { Value }
+import ./schema/reader
+import ./schema/rules { Rules }
+
+pub type SchemaError = reader.SchemaError
+pub type Problem = reader.Problem
+
+// A JSON Schema that has been read.
+pub type Schema { rules: Rules }
+
+// Reads a schema from its JSON text.
+pub fn Schema.new(source: Str) -> Schema fails SchemaError { Schema { rules: reader.read(source) } }
+
+// Says whether a document is valid. It fails if the text isn't JSON.
+pub fn Schema.accepts(self, document: Str) -> Bool fails json.Error {
+  @rules.accepts(@rules.root(), Value.parse(document))
+}

@@ -1,0 +1,246 @@
+// Reads JSON Schema 2020-12 into rules.
+
+import json
+import ../document/number { Number }
+import ../document/pointer
+import ../document/value { Kind, Value }
+import ./rules { Bound, Condition, Id, Role, Rule, Rules, Selector, Side }
+
+// Why a schema was refused. The location is a pointer into it, such as #/properties/name/pattern.
+pub data SchemaError { location: Text, problem: Problem }
+
+pub type Problem =
+  | not_json(Text)  // It holds the parser's message.
+  | expected(Text)  // It holds what should have been there, such as "a number".
+  | unsupported
+
+pub SchemaError is Shown {
+  fn text(self) -> Text {
+    match @problem {
+      :not_json(message) => "the schema can't be read: {message}"
+      :expected(what) => "{@location} should be {what}"
+      :unsupported => "{@location} isn't supported"
+    }
+  }
+}
+
+table Limit         | kind: Kind | side: Side | is_exclusive: Bool | keyword: Str {
+  minimum           | :number    | :lower     | false              | "minimum"
+  maximum           | :number    | :upper     | false              | "maximum"
+  exclusive_minimum | :number    | :lower     | true               | "exclusiveMinimum"
+  exclusive_maximum | :number    | :upper     | true               | "exclusiveMaximum"
+  min_length        | :string    | :lower     | false              | "minLength"
+  max_length        | :string    | :upper     | false              | "maxLength"
+  min_items         | :array     | :lower     | false              | "minItems"
+  max_items         | :array     | :upper     | false              | "maxItems"
+  min_properties    | :object    | :lower     | false              | "minProperties"
+  max_properties    | :object    | :upper     | false              | "maxProperties"
+}
+
+// These keywords restrict documents, so ignoring one would give examples with the wrong label. Any
+// other unknown keyword is an annotation, as the standard says.
+const unsupported_keywords: List<Text> = [
+  "pattern", "patternProperties", "propertyNames", "contains", "dependentRequired",
+  "dependentSchemas", "dependencies", "if", "unevaluatedItems", "unevaluatedProperties",
+  "additionalItems", "$dynamicRef", "$recursiveRef", "$ref", "allOf", "anyOf", "oneOf", "not",
+]
+
+pub fn read(source: Str) -> Rules fails SchemaError {
+  document = Value.parse(source) catch e {
+    fail SchemaError { location: "#", problem: :not_json("{e}") }
+  }
+
+  var reader = Reader { rules: Rules { list: [] } }
+  _ = reader.schema(document, "#")
+  reader.rules
+}
+
+type Reader { rules: Rules }
+
+type Keywords = Map<Text, Frozen<Value>>
+
+fn Reader.add(
+  edit self,
+  take condition: Condition,
+  role: Role,
+  location: Str,
+  statement: Str = "",
+) -> Id {
+  @rules.list.push(Rule { condition, role, location, statement })
+  Id.at(@rules.list, @rules.list.size - 1)
+}
+
+fn Reader.schema(edit self, source: Value, location: Str) -> Id fails SchemaError {
+  id = @add(:all([]), :schema, location)
+  var parts = List<Id>()
+  match source {
+    :boolean(true) => {}
+    :boolean(false) => parts.push(@add(:any([]), :constraint, location, "the schema false"))
+    :object(keywords) => for keyword, argument in keywords {
+      parts.append(@keyword(keyword, argument, keywords, pointer.child(location, keyword)))
+    }
+    else => fail expected(location, "a schema")
+  }
+
+  @rules.list[id].condition = :all(parts)
+  id
+}
+
+// Returns the rules that one keyword stands for.
+fn Reader.keyword(
+  edit self,
+  keyword: Str,
+  argument: Value,
+  siblings: Keywords,
+  location: Str,
+) -> List<Id> fails SchemaError {
+  if Limit.all.first_where(limit => limit.keyword == keyword) is some(limit) {
+    bound = read_bound(limit, argument, location)
+    return [@add(:bound(bound), :constraint, location, "{keyword} {argument.json()}")]
+  }
+
+  match keyword {
+    "type" => [@types(argument, location)]
+    "const" => [
+      @add(@literal(argument, location), :constraint, location, "const {argument.json()}"),
+    ]
+    "enum" => [@enumeration(argument, location)]
+    "multipleOf" => {
+      :number(step) = argument else fail expected(location, "a number")
+      if step.sign() <= 0 { fail expected(location, "more than 0") }
+      [@add(:multiple_of(step), :constraint, location, "multipleOf {step}")]
+    }
+    "required" => @required(argument, location)
+    "properties" => read_object(argument, location).map((name, member) => {
+      @inside(
+        :key(:name(name)),
+        member,
+        pointer.child(location, name),
+        "property {json.quote(name)}",
+      )
+    })
+    "additionalProperties" => {
+      var names = Set<Text>()
+      if siblings.get("properties") is some(:object(members)) { names = Set.of(members.keys()) }
+      [@inside(:names_except(names), argument, location, "an additional property")]
+    }
+    "prefixItems" => each_item(argument, location, (index, item, place) => {
+      @inside(:key(:index(index)), item, place, "item {index}")
+    })
+    "items" => {
+      first = if siblings.get("prefixItems") is some(:array(prefix)) { prefix.size } else { 0 }
+      [@inside(:indexes_from(first), argument, location, "an item")]
+    }
+    else => {
+      // OpenAPI 3.0's `nullable` makes null valid, where we'd offer it as an invalid example.
+      is_unsupported = unsupported_keywords.has(keyword)
+        or (keyword == "uniqueItems" or keyword == "nullable") and argument != :boolean(false)
+      if is_unsupported { fail SchemaError { location, problem: :unsupported } }
+      []
+    }
+  }
+}
+
+fn Reader.inside(
+  edit self,
+  take selector: Selector,
+  source: Value,
+  location: Str,
+  statement: Str,
+) -> Id fails SchemaError {
+  inner = @schema(source, location)
+  @add(:inside(selector, inner), :applicator, location, statement)
+}
+
+// Each name is a constraint of its own, so that each gets an example that leaves it out.
+fn Reader.required(edit self, argument: Value, location: Str) -> List<Id> fails SchemaError {
+  each_item(argument, location, (_, item, place) => {
+    :string(name) = item else fail expected(place, "a name")
+    @add(:required(name), :constraint, place, "required {item.json()}")
+  })
+}
+
+fn Reader.types(edit self, argument: Value, location: Str) -> Id fails SchemaError {
+  branches: List<Id> = if argument is :array(_) {
+    each_item(argument, location, (_, name, place) => @named_type(name, place))
+  } else {
+    [@named_type(argument, location)]
+  }
+
+  @add(:any(branches), :constraint, location, "type {argument.json()}")
+}
+
+fn Reader.named_type(edit self, name: Value, location: Str) -> Id fails SchemaError {
+  condition: Condition = match name {
+    :string("integer") => @details([:kind(:number), :multiple_of(Number(1))], location)
+    :string(word) if Kind.from_name(word) is some(kind) => :kind(kind)
+    else => fail expected(location, "the name of a type")
+  }
+
+  @add(condition, :detail, location, "type {name.json()}")
+}
+
+fn Reader.enumeration(edit self, argument: Value, location: Str) -> Id fails SchemaError {
+  branches = each_item(argument, location, (_, item, place) => {
+    @add(@literal(item, place), :detail, place, "enum {item.json()}")
+  })
+
+  @add(:any(branches), :constraint, location, "enum")
+}
+
+// Returns a condition that only `value` meets.
+fn Reader.literal(edit self, value: Value, location: Str) -> Condition {
+  var conditions: List<Condition> = [:kind(value.kind())]
+  match value {
+    :array(items) => for index, item in items {
+      inner = @add(@literal(item, location), :detail, location)
+      conditions.push(:inside(:key(:index(index)), inner))
+    }
+    :object(members) => for name, member in members {
+      inner = @add(@literal(member, location), :detail, location)
+      conditions.append([:required(name), :inside(:key(:name(name)), inner)])
+    }
+    else => return :equals(value)
+  }
+
+  count = value.measure() else panic("an array or an object has a size")
+  for side in Side.all {
+    conditions.push(:bound(Bound { kind: value.kind(), side, limit: count }))
+  }
+
+  @details(conditions, location)
+}
+
+fn Reader.details(edit self, conditions: [Condition], location: Str) -> Condition {
+  :all(conditions.map(condition => @add(condition, :detail, location)))
+}
+
+fn read_bound(keyword: Limit, argument: Value, location: Str) -> Bound fails SchemaError {
+  :number(limit) = argument else fail expected(location, "a number")
+  if keyword.kind != :number and (limit.sign() < 0 or limit.places > 0) {
+    fail expected(location, "a whole number, 0 or more")
+  }
+
+  Bound { kind: keyword.kind, side: keyword.side, limit, is_exclusive: keyword.is_exclusive }
+}
+
+fn read_object(argument: Value, location: Str) -> Keywords fails SchemaError {
+  :object(members) = argument else fail expected(location, "an object")
+  members
+}
+
+// Calls `read_item` with each item of an array, along with its index and its location.
+fn each_item(
+  argument: Value,
+  location: Str,
+  read_item: fn(Int, Value, Str) -> Id fails SchemaError,
+) -> List<Id> fails SchemaError {
+  :array(items) = argument else fail expected(location, "an array")
+  var ids = List<Id>()
+  for index, item in items { ids.push(read_item(index, item, "{location}/{index}")) }
+  ids
+}
+
+fn expected(location: Str, what: Str) -> SchemaError {
+  SchemaError { location, problem: :expected(what) }
+}

@@ -1,0 +1,98 @@
+// A schema as a graph of rules, and the check of a value against them.
+
+import ../document/number { Number }
+import ../document/value { Kind, Value }
+
+pub type Id = index of Rules.list
+
+// The first rule is the root.
+pub data Rules { list: List<Rule> }
+
+pub data Rule {
+  condition: Condition,
+  role: Role,
+  location: Text,        // A pointer into the schema, such as #/properties/age/maximum.
+  statement: Text = "",  // How a label words the rule, such as "maximum 120".
+}
+
+pub type Role =
+  | schema      // A subschema, which is met if all of its keywords are.
+  | constraint  // A keyword that an example can break.
+  | applicator  // A keyword that only applies other schemas, such as `properties` or `$ref`.
+  | detail      // A piece of a constraint, such as one value of an `enum`.
+
+// As in JSON Schema, a condition about one kind of value is met by every other kind.
+pub type Condition =
+  | all(List<Id>)
+  | any(List<Id>)
+  | kind(Kind)
+  | equals(Value)  // Never an array or an object, which are spelled out as rules about their parts.
+  | bound(Bound)
+  | multiple_of(Number)
+  | required(Text)
+  | inside(Selector, Id)
+
+pub type Side = lower | upper
+
+// A limit on the measure of the values of one kind.
+pub data Bound { kind: Kind, side: Side, limit: Number, is_exclusive: Bool = false }
+
+pub fn Bound.admits(self, measure: Number) -> Bool {
+  order = measure.compare(@limit)
+  if order == 0 { not @is_exclusive } else { (order > 0) == (@side == :lower) }
+}
+
+// Names one part of an object or an array.
+pub type Key = name(Text) | index(Int)
+
+pub fn Key.token(self) -> Text {
+  match self {
+    :name(name) => name
+    :index(index) => "{index}"
+  }
+}
+
+// Says which parts of a value a rule applies to.
+pub type Selector = key(Key) | names_except(Set<Text>) | indexes_from(Int)
+
+pub fn Selector.selects(self, key: Key) -> Bool {
+  match self {
+    :key(selected) => key == selected
+    :names_except(names) => key is :name(name) and not names.has(name)
+    :indexes_from(first) => key is :index(index) and index >= first
+  }
+}
+
+pub fn Rules.root(self) -> Id { Id.at(@list, 0) }
+
+pub fn Rules.at(self, id: Id) -> read Rule { @list[id] }
+
+pub fn Rules.accepts(self, id: Id, value: Value) -> Bool {
+  match @at(id).condition {
+    :all(parts) => parts.all(part => @accepts(part, value))
+    :any(branches) => branches.any(branch => @accepts(branch, value))
+    :kind(kind) => value.kind() == kind
+    :equals(expected) => value == expected
+    :bound(bound) => value.kind() != bound.kind or value.measure() is some(n) and bound.admits(n)
+    :multiple_of(step) => if value is :number(number) { number.is_multiple_of(step) } else { true }
+    :required(name) => if value is :object(members) { members.has(name) } else { true }
+    :inside(selector, inner) => all_selected(value, selector, part => @accepts(inner, part))
+  }
+}
+
+fn all_selected(value: Value, selector: Selector, test: fn(Value) -> Bool) -> Bool {
+  match value {
+    :object(members) => {
+      if selector is :key(:name(name)) { return test(members.get(name) else return true) }
+      members.all((name, member) => not selector.selects(:name(name)) or test(member))
+    }
+    :array(items) => {
+      for index, item in items {
+        if selector.selects(:index(index)) and not test(item) { return false }
+      }
+
+      true
+    }
+    else => true
+  }
+}
