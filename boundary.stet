@@ -14,8 +14,11 @@ pub type Problem = reader.Problem
 // A JSON Schema that has been read.
 pub type Schema { rules: Rules }
 
-// Reads a schema from its JSON text.
-pub fn Schema.new(source: Str) -> Schema fails SchemaError { Schema { rules: reader.read(source) } }
+// Reads a schema from its JSON text. If the schema is inside a larger text, such as an OpenAPI
+// description, point to it with `root`, as in "#/components/schemas/Pet".
+pub fn Schema.new(source: Str, root: Str = "#") -> Schema fails SchemaError {
+  Schema { rules: reader.read(source, root) }
+}
 
 // Says whether a document is valid. It fails if the text isn't JSON.
 pub fn Schema.accepts(self, document: Str) -> Bool fails json.Error {

@@ -42,6 +42,19 @@ pub fn Value.measure(self) -> Number? {
   }
 }
 
+// Returns the part that a pointer's tokens lead to.
+pub fn Value.at(self, tokens: [Text]) -> read Value? {
+  [token, ..] = tokens else return self
+  match self {
+    :object(members) => (try members.get(token)).at(tokens[1..])
+    :array(items) => {
+      index = try token.to_int()
+      if token == "{index}" { (try items.get(index)).at(tokens[1..]) } else { none }
+    }
+    else => none
+  }
+}
+
 // Parses JSON, and refuses what can't be held exactly.
 pub fn parse_json(source: Str) -> json.Doc fails json.Error {
   doc = json.parse_with(source, json.Options { max_depth: max_nesting })

@@ -1,9 +1,10 @@
 // Reads JSON Schema 2020-12 into rules.
 
+import graph { Graph }
 import json
 import ../document/number { Number }
 import ../document/pointer
-import ../document/value { Kind, Value }
+import ../document/value { Kind, Value, max_nesting }
 import ./rules { Bound, Condition, Id, Role, Rule, Rules, Selector, Side }
 
 // Why a schema was refused. The location is a pointer into it, such as #/properties/name/pattern.
@@ -13,6 +14,9 @@ pub type Problem =
   | not_json(Text)  // It holds the parser's message.
   | expected(Text)  // It holds what should have been there, such as "a number".
   | unsupported
+  | unknown_reference  // A `$ref` or the root isn't a pointer to something in this schema.
+  | circular           // A schema is defined by itself, with no member or item in between.
+  | too_deep
 
 pub SchemaError is Shown {
   fn text(self) -> Text {
@@ -20,6 +24,9 @@ pub SchemaError is Shown {
       :not_json(message) => "the schema can't be read: {message}"
       :expected(what) => "{@location} should be {what}"
       :unsupported => "{@location} isn't supported"
+      :unknown_reference => "{@location} doesn't point to anything in this schema"
+      :circular => "{@location} refers to itself with no member or item in between"
+      :too_deep => "{@location} applies a chain of more than {max_nesting} schemas to one value"
     }
   }
 }
@@ -42,20 +49,37 @@ table Limit         | kind: Kind | side: Side | is_exclusive: Bool | keyword: St
 const unsupported_keywords: List<Text> = [
   "pattern", "patternProperties", "propertyNames", "contains", "dependentRequired",
   "dependentSchemas", "dependencies", "if", "unevaluatedItems", "unevaluatedProperties",
-  "additionalItems", "$dynamicRef", "$recursiveRef", "$ref", "allOf", "anyOf", "oneOf", "not",
+  "additionalItems", "$dynamicRef", "$recursiveRef",
 ]
 
-pub fn read(source: Str) -> Rules fails SchemaError {
+// Reads the subschema that `root` points to, and all that it defines or refers to.
+pub fn read(source: Str, root: Str) -> Rules fails SchemaError {
   document = Value.parse(source) catch e {
     fail SchemaError { location: "#", problem: :not_json("{e}") }
   }
 
-  var reader = Reader { rules: Rules { list: [] } }
-  _ = reader.schema(document, "#")
+  var reader = Reader { is_old_draft: is_old_draft(document) }
+  _ = reader.follow(document, root, root)
+  while reader.references.pop_front() is some((id, reference)) {
+    location = reader.rules.at(id).location
+    if is_in_embedded_resource(document, location) {
+      fail SchemaError { location, problem: :unsupported }
+    }
+
+    target = reader.follow(document, reference, location)
+    reader.rules.list[id].condition = :all([target])
+  }
+
+  check_chains(reader.rules)
   reader.rules
 }
 
-type Reader { rules: Rules }
+type Reader {
+  is_old_draft: Bool,
+  rules: Rules = Rules { list: [] },
+  schemas: Map<Text, Id> = Map(),           // By location.
+  references: Deque<(Id, Text)> = Deque(),  // Each `$ref` that hasn't been followed yet.
+}
 
 type Keywords = Map<Text, Frozen<Value>>
 
@@ -71,7 +95,9 @@ fn Reader.add(
 }
 
 fn Reader.schema(edit self, source: Value, location: Str) -> Id fails SchemaError {
+  if @schemas.get(location) is some(known) { return known }
   id = @add(:all([]), :schema, location)
+  @schemas[location] = id
   var parts = List<Id>()
   match source {
     :boolean(true) => {}
@@ -82,8 +108,26 @@ fn Reader.schema(edit self, source: Value, location: Str) -> Id fails SchemaErro
     else => fail expected(location, "a schema")
   }
 
+  // Before 2019, the keywords beside a `$ref` were ignored, so they'd have the wrong meaning here.
+  if @is_old_draft and parts.size > 1 and source is :object(keywords) and keywords.has("$ref") {
+    fail expected(location, "a lone $ref, since its draft ignores the keywords beside one")
+  }
+
   @rules.list[id].condition = :all(parts)
   id
+}
+
+// Reads the schema that a reference such as #/$defs/Pet points to.
+fn Reader.follow(edit self, document: Value, reference: Str, location: Str) -> Id
+    fails SchemaError {
+  unknown = SchemaError { location, problem: :unknown_reference }
+  target = fragment_pointer(reference) else fail unknown
+  source = document.at(pointer.split(target) else fail unknown) else fail unknown
+  @schema(source, "#{target}")
+}
+
+fn Reader.branches(edit self, argument: Value, location: Str) -> List<Id> fails SchemaError {
+  each_item(argument, location, (_, branch, place) => @schema(branch, place))
 }
 
 // Returns the rules that one keyword stands for.
@@ -130,6 +174,23 @@ fn Reader.keyword(
     "items" => {
       first = if siblings.get("prefixItems") is some(:array(prefix)) { prefix.size } else { 0 }
       [@inside(:indexes_from(first), argument, location, "an item")]
+    }
+    "allOf" => [@add(:all(@branches(argument, location)), :applicator, location)]
+    "anyOf" => [@add(:any(@branches(argument, location)), :constraint, location, keyword)]
+    "oneOf" => [@add(:one(@branches(argument, location)), :constraint, location, keyword)]
+    "not" => [@add(:negation(@schema(argument, location)), :constraint, location, keyword)]
+    "$ref" => {
+      :string(reference) = argument else fail expected(location, "a string")
+      id = @add(:all([]), :applicator, location)
+      @references.push_back((id, reference))
+      [id]
+    }
+    "$defs" | "definitions" => {
+      for name, member in read_object(argument, location) {
+        _ = @schema(member, pointer.child(location, name))
+      }
+
+      []
     }
     else => {
       // OpenAPI 3.0's `nullable` makes null valid, where we'd offer it as an invalid example.
@@ -239,6 +300,48 @@ fn each_item(
   var ids = List<Id>()
   for index, item in items { ids.push(read_item(index, item, "{location}/{index}")) }
   ids
+}
+
+fn fragment_pointer(reference: Str) -> Text? { (try reference.strip_prefix("#")).percent_decode() }
+
+fn is_old_draft(document: Value) -> Bool {
+  document.at(["$schema"]) is some(:string(address)) and address.contains("/draft-0")
+}
+
+// Below an `$id` of its own, a reference is relative to that subschema and not to the whole text.
+fn is_in_embedded_resource(document: Value, location: Str) -> Bool {
+  tokens = pointer.split(location[1..]) else panic("a location is # and a pointer")
+  for end in 1..tokens.size {
+    if document.at(tokens[..end] + ["$id"]) is some(:string(id)) and not id.starts_with("#") {
+      return true
+    }
+  }
+
+  false
+}
+
+// Refuses a schema that would send the check of one value around in circles, or off the stack.
+fn check_chains(rules: Rules) fails SchemaError {
+  operands = Graph.of(rules.list, (edit edges, rule) => {
+    for operand in rule.condition.operands() { edges.add(Int(operand)) }
+  })
+
+  order = operands.reverse_toposort() catch cycle {
+    fail SchemaError { location: rules.list[cycle.nodes[0]].location, problem: :circular }
+  }
+
+  var lengths = List.filled(rules.list.size, 0)
+  for index in order {
+    rule = rules.list[index]
+    for operand in operands.successors(index) {
+      lengths[index] = max(lengths[index], lengths[operand])
+    }
+
+    if rule.role == :schema { lengths[index] += 1 }
+    if lengths[index] > max_nesting {
+      fail SchemaError { location: rule.location, problem: :too_deep }
+    }
+  }
 }
 
 fn expected(location: Str, what: Str) -> SchemaError {

@@ -25,12 +25,23 @@ pub type Role =
 pub type Condition =
   | all(List<Id>)
   | any(List<Id>)
+  | one(List<Id>)
+  | negation(Id)
   | kind(Kind)
   | equals(Value)  // Never an array or an object, which are spelled out as rules about their parts.
   | bound(Bound)
   | multiple_of(Number)
   | required(Text)
   | inside(Selector, Id)
+
+// Returns the rules that a condition applies to the same value, and not to a part of it.
+pub fn Condition.operands(self) -> List<Id> {
+  match self {
+    :all(ids) | :any(ids) | :one(ids) => ids
+    :negation(inner) => [inner]
+    :kind(_) | :equals(_) | :bound(_) | :multiple_of(_) | :required(_) | :inside(_, _) => []
+  }
+}
 
 pub type Side = lower | upper
 
@@ -71,6 +82,8 @@ pub fn Rules.accepts(self, id: Id, value: Value) -> Bool {
   match @at(id).condition {
     :all(parts) => parts.all(part => @accepts(part, value))
     :any(branches) => branches.any(branch => @accepts(branch, value))
+    :one(branches) => branches.count(branch => @accepts(branch, value)) == 1
+    :negation(inner) => not @accepts(inner, value)
     :kind(kind) => value.kind() == kind
     :equals(expected) => value == expected
     :bound(bound) => value.kind() != bound.kind or value.measure() is some(n) and bound.admits(n)

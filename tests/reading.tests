@@ -75,3 +75,74 @@ test "a malformed schema is refused, with the place" {
   expect refusal(`{"required": [1]}`) == "#/required/0 should be a name"
   expect refusal(`{"properties": []}`) == "#/properties should be an object"
 }
+
+test "alternatives count the branches that match" {
+  branches = `[{"type": "integer"}, {"type": "number", "minimum": 5}]`
+  expect divides(`{"anyOf": ` + branches + `}`, ["1", "5", "5.5"], ["0.5"])
+  expect divides(`{"oneOf": ` + branches + `}`, ["1", "5.5"], ["0.5", "5"])
+  expect divides(`{"allOf": ` + branches + `}`, ["5"], ["1", "5.5"])
+  expect divides(`{"not": {"type": "integer"}}`, ["0.5", "null"], ["1"])
+}
+
+test "references may be recursive, escaped or beside other keywords" {
+  expect divides(`{"type": "array", "items": {"$ref": "#"}}`, ["[[], [[]]]"], ["[[1]]"])
+  expect divides(
+    `{"$ref": "#/$defs/a~1b%20c", "maximum": 2, "$defs": {"a/b c": {"minimum": 1}}}`,
+    ["1"],
+    ["0", "3"],
+  )
+  expect divides(
+    `{"prefixItems": [{"const": 1}, {"$ref": "#/prefixItems/0"}]}`,
+    ["[1, 1]"],
+    ["[1, 2]"],
+  )
+}
+
+test "a root reads just the part of a text that it needs" {
+  source = `{"schemas": {"A": {"$ref": "#/schemas/B"}, "B": {"const": 1}, "C": {"pattern": "x"}}}`
+  schema = Schema(source, "#/schemas/A")
+  expect schema.accepts("1") and not schema.accepts("2")
+  expect Schema(source, "#/schemas/D") fails SchemaError {
+    location: "#/schemas/D",
+    problem: :unknown_reference,
+  }
+}
+
+test "a reference to nothing in this text is refused" {
+  reference = each("#/$defs/a", "other.json#", "#anchor", "#/allOf/00", "#/allOf/1", "#/%")
+  expect refusal(`{"allOf": [{}], "$ref": "` + reference + `"}`)
+    == "#/$ref doesn't point to anything in this schema"
+}
+
+test "a reference that would be misread is refused" {
+  expect refusal(`{"items": {"$id": "urn:a", "items": {"$ref": "#"}}}`)
+    == "#/items/items/$ref isn't supported"
+  expect refusal(`{"$id": "urn:a", "items": {"$id": "#/items", "$ref": "#"}}`) == "accepted"
+
+  draft = `{"$schema": "http://json-schema.org/draft-07/schema#", "items": {"$ref": "#", `
+  expect refusal(draft + `"title": "a"}}`) == "accepted"
+  expect refusal(draft + `"maxItems": 1}}`).starts_with("#/items should be a lone $ref")
+}
+
+test "a schema that only refers to itself has no meaning" {
+  source = each(`{"$ref": "#"}`, `{"anyOf": [{}, {"$ref": "#"}]}`, `{"not": {"$ref": "#"}}`)
+  expect Schema(source) fails SchemaError { problem: :circular, .. }
+}
+
+// Returns a schema of nested arrays that applies a chain of `length` schemas to each level.
+fn chain(length: Int) -> Text {
+  var links = List<Text>()
+  for link in 1..length - 1 {
+    links.push(
+      `"THIS": {"$ref": "#/$defs/NEXT"}`.replace("THIS", "{link}").replace("NEXT", "{link + 1}")
+    )
+  }
+
+  links.push(`"` + "{length - 1}" + `": {"type": "array", "items": {"$ref": "#/$defs/1"}}`)
+  `{"$ref": "#/$defs/1", "$defs": {` + links.join(", ") + "}}"
+}
+
+test "the longest chain checks the deepest document, and a longer one is refused" {
+  expect Schema(chain(100)).accepts("[".repeat(100) + "]".repeat(100))
+  expect Schema(chain(101)) fails SchemaError { problem: :too_deep, .. }
+}
