@@ -1,0 +1,71 @@
+// The numbers between two limits.
+
+import ../document/number { Number }
+import ../document/value { Kind }
+import ../schema/rules { Bound }
+
+pub type Range { lower: Bound? = none, upper: Bound? = none }
+
+// Returns the measures that a kind of value can have. Only a number's can be negative.
+pub fn Range.of(kind: Kind) -> Range {
+  Range {
+    lower: if kind == :number { none } else { Bound { kind, side: :lower, limit: Number(0) } },
+  }
+}
+
+pub fn Range.admits(self, number: Number) -> Bool {
+  admits(@lower, number) and admits(@upper, number)
+}
+
+pub fn Range.narrow(edit self, bound: Bound) {
+  edit end = if bound.side == :lower { @lower } else { @upper }
+  if admits(end, bound.limit) { end = bound }
+}
+
+// Whether the range has no width, so that at most one number is in it.
+pub fn Range.is_pinched(self) -> Bool {
+  @lower is some(lower) and @upper is some(upper) and lower.limit.compare(upper.limit) >= 0
+}
+
+// Returns the target, or the limit that it's beyond.
+pub fn Range.clamp(self, target: Number) -> Number {
+  if @lower is some(lower) and not lower.admits(target) { return lower.limit }
+  if @upper is some(upper) and not upper.admits(target) { return upper.limit }
+  target
+}
+
+// Returns the allowed multiple of `step` in the range that's nearest to the target, and of two, the
+// greater. In each direction, `is_allowed` has to accept a multiple sooner or later.
+pub fn Range.nearest(
+  self,
+  target: Number,
+  step: Number,
+  is_allowed: fn(Number) -> Bool,
+) -> Number? {
+  start = @clamp(target).round_down(step)
+  if start == target and @admits(start) and is_allowed(start) { return start }
+
+  var below = start, above = start.add(step)
+  while admits(@lower, below) and not (@admits(below) and is_allowed(below)) {
+    below = below.add(step.negated())
+  }
+
+  while admits(@upper, above) and not (@admits(above) and is_allowed(above)) {
+    above = above.add(step)
+  }
+
+  if not @admits(below) {
+    return if @admits(above) { above } else { none }
+  }
+
+  is_above_nearer = @admits(above) and above.distance(target).compare(below.distance(target)) <= 0
+  if is_above_nearer { above } else { below }
+}
+
+pub fn Range.nearest_whole(self, target: Number) -> Number? {
+  @nearest(target, Number(1), _ => true)
+}
+
+fn admits(end: Bound?, number: Number) -> Bool {
+  if end is some(bound) { bound.admits(number) } else { true }
+}
