@@ -53,6 +53,15 @@ pub fn Bound.admits(self, measure: Number) -> Bool {
   if order == 0 { not @is_exclusive } else { (order > 0) == (@side == :lower) }
 }
 
+// Returns the bound that admits just the measures that this one doesn't.
+pub fn Bound.opposite(self) -> Bound {
+  Bound {
+    ..self,
+    side: if @side == :lower { :upper } else { :lower },
+    is_exclusive: not @is_exclusive,
+  }
+}
+
 // Names one part of an object or an array.
 pub type Key = name(Text) | index(Int)
 

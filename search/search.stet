@@ -1,0 +1,72 @@
+// Finds the smallest value that meets a goal.
+//
+// Alternatives are what make this hard: for one branch of a `oneOf` to be the only match, each
+// other branch has to fail in one of many ways. So such choices are set aside at first. The best
+// value without them usually meets them anyway, and the search only branches on one that it misses.
+
+import ../schema/rules { Rules }
+import ./goal { Demand, Found, Goal }
+import ./shape { Shape }
+import ./table { GaveUp, Table }
+
+// Returns none only if no finite value meets the goal.
+pub fn solve(rules: Rules, edit table: Table, goal: Goal) -> Found? fails GaveUp {
+  table.solve(goal, (edit known, next) => attempt(rules, edit known, next))
+}
+
+fn attempt(rules: Rules, edit table: Table, goal: Goal) -> Found? fails GaveUp {
+  var best: Found? = none
+  explore(rules, edit table, Shape(), goal.demands, edit best)
+  best
+}
+
+// Replaces `best` with any better value that fits the shape and meets the added demands.
+fn explore(rules: Rules, edit table: Table, base: Shape, added: [Demand], edit best: Found?)
+    fails GaveUp {
+  var shape = base
+  for demand in added { shape.add(rules, demand) }
+  table.spend(shape.weight())
+
+  // Meeting the choices too can't make a value any better than this one.
+  candidate = shape.best(edit table) else return
+  if not candidate.beats(best) { return }
+
+  missed = shape.choices.find_where(choice => not is_met(rules, choice, candidate)) else {
+    best = candidate
+    return
+  }
+
+  for option in options(rules, shape.take_choice(missed)) {
+    explore(rules, edit table, shape, option, edit best)
+    if not candidate.beats(best) { return }
+  }
+}
+
+// What's too large to build can't be checked, so it has to be made to meet each choice.
+fn is_met(rules: Rules, demand: Demand, found: Found) -> Bool {
+  draft = found.draft else return false
+  rules.accepts(demand.rule, draft.value.value) == (demand.stance == :holds)
+}
+
+// Returns the ways to meet a choice. Each is a list of demands that all have to be met.
+fn options(rules: Rules, choice: Demand) -> List<List<Demand>> {
+  condition = rules.at(choice.rule).condition
+  branches = condition.operands().map(id => choice.on(id))
+  if condition is not :one(_) { return branches.map(branch => [branch]) }
+
+  if choice.stance == :holds {
+    return branches.map(chosen => branches.map(branch => if branch == chosen {
+      branch
+    } else {
+      branch.opposite()
+    }))
+  }
+
+  // Either no branch holds, or some two do.
+  var ways: List<List<Demand>> = [branches]
+  for index, branch in branches {
+    for earlier in branches[..index] { ways.push([earlier.opposite(), branch.opposite()]) }
+  }
+
+  ways
+}

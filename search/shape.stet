@@ -1,0 +1,109 @@
+// Gathers what a goal's rules ask of one value, and finds the smallest value that fits.
+
+import ../document/number { Number }
+import ../document/value { Kind, Value }
+import ../schema/rules { Bound, Rules, Side }
+import ./goal { Demand, Found }
+import ./range { Range }
+import ./scalars { Numbers, Strings }
+import ./table { GaveUp, Table }
+
+pub type Shape {
+  // The demands that can be met in several ways. They're set aside, and don't narrow the shape.
+  pub readonly choices: List<Demand> = [],
+  demands: Set<Demand> = Set(),
+  kinds: List<Kind>,    // It's empty once two demands are known to conflict.
+  ranges: List<Range>,  // The measures that are allowed, by kind.
+  booleans: List<Bool> = [false, true],
+  numbers: Numbers = Numbers {},
+  strings: Strings = Strings {},
+}
+
+pub fn Shape.new() -> Shape {
+  Shape { kinds: copy Kind.all[..], ranges: Kind.all.map(kind => Range.of(kind)) }
+}
+
+// How much work it is to copy the shape or to find a value for it.
+pub fn Shape.weight(self) -> Size { @demands.size }
+
+pub fn Shape.add(edit self, rules: Rules, demand: Demand) {
+  if @demands.has(demand.opposite()) { @kinds.clear() }
+  if @kinds.is_empty() or not @demands.add(demand) { return }
+
+  holds = demand.stance == :holds
+  match rules.at(demand.rule).condition {
+    :all(ids) if holds or ids.size == 1 => for id in ids { @add(rules, demand.on(id)) }
+    :any(ids) if not holds or ids.size == 1 => for id in ids { @add(rules, demand.on(id)) }
+    :all(_) | :any(_) | :one(_) => @choices.push(demand)
+    :negation(inner) => @add(rules, demand.on(inner).opposite())
+    :kind(kind) => @kinds.retain(other => (other == kind) == holds)
+    :equals(value) => if holds { @pin(value) } else { @exclude(value) }
+    :bound(bound) if holds => @narrow(bound)
+    :bound(bound) => {
+      @keep(bound.kind)
+      @narrow(bound.opposite())
+    }
+    :multiple_of(step) if holds => @numbers.add_step(step)
+    :multiple_of(step) => {
+      @keep(:number)
+      @numbers.avoided_steps.push(step)
+    }
+    :required(_) | :inside(_, _) => if not holds { @kinds.clear() }  // Only scalars are built.
+  }
+}
+
+// Removes a choice, for the caller to add one of the ways to meet it.
+pub fn Shape.take_choice(edit self, index: Size) -> Demand { @choices.remove(index) }
+
+fn Shape.keep(edit self, kind: Kind) { @kinds.retain(other => other == kind) }
+
+fn Shape.narrow(edit self, bound: Bound) { @ranges[Int(bound.kind)].narrow(bound) }
+
+fn Shape.pin(edit self, value: Value) {
+  @keep(value.kind())
+  if value.measure() is some(limit) {
+    for side in Side.all { @narrow(Bound { kind: value.kind(), side, limit }) }
+  }
+
+  if value is :boolean(flag) { @booleans.retain(other => other == flag) }
+  if value is :string(text) {
+    if @strings.exact is some(earlier) and earlier != text { @kinds.clear() }
+    @strings.exact = text
+  }
+}
+
+fn Shape.exclude(edit self, value: Value) {
+  match value {
+    :null => @kinds.retain(kind => kind != :null)
+    :boolean(flag) => @booleans.retain(other => other != flag)
+    :number(number) => _ = @numbers.excluded.add(number)
+    :string(text) => _ = @strings.excluded.add(text)
+    :array(_) | :object(_) => panic("the reader spells these out as rules about their parts")
+  }
+}
+
+// Returns the smallest value that meets all the demands, apart from the choices.
+pub fn Shape.best(self, edit table: Table) -> Found? fails GaveUp {
+  var best: Found? = none
+  for kind in @kinds {
+    if @best_of(kind, edit table) is some(found) and found.beats(best) { best = found }
+    if best?.size() == 1 { break }
+  }
+
+  best
+}
+
+fn Shape.best_of(self, kind: Kind, edit table: Table) -> Found? fails GaveUp {
+  range = @ranges[Int(kind)]
+  match kind {
+    :null => Found.scalar(:null)
+    :boolean => Found.scalar(:boolean(try @booleans.first()))
+    :number => Found.scalar(:number(try @numbers.choose(range, Number(0), 0)))
+    :string => {
+      length =
+        table.buildable(try @strings.choose_length(range, Number(0))) else return Found.too_large()
+      Found.scalar(:string(@strings.choose(length) else fail GaveUp {}))
+    }
+    :array | :object => none
+  }
+}

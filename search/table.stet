@@ -1,0 +1,109 @@
+// The best value that's known for each goal, and the limits on finding them.
+//
+// A goal starts with no value, and is tried again whenever a goal that it looked up gets a better
+// one. So a recursive type gets its value from a branch that ends, and a goal that still has none
+// when nothing is left to try has no finite value at all.
+
+import ../document/number { Number }
+import ./goal { Found, Goal }
+
+pub data Limits {
+  // The size of the largest document to build, counting its values and its strings' characters.
+  max_size: MaxSize = 100_000,
+  // The work that the search for one example may take. Some schemas are puzzles that would take
+  // years, since alternatives can state any problem in logic.
+  max_steps: Size = 10_000_000,
+}
+
+// A larger document couldn't be read back as JSON.
+pub type MaxSize = Int where 1 <= it <= 100_000_000
+
+pub data GaveUp {}
+
+pub type Table {
+  limits: Limits,
+  settled: Map<Goal, Found?> = Map(),  // The final answers of earlier searches.
+  round: Round = Round {},
+}
+
+// The state of one search.
+type Round {
+  steps: Size = 0,
+  entries: List<Entry> = [],
+  positions: Map<Goal, Size> = Map(),
+  due: Heap<Size> = Heap(),
+  current: Size = 0,  // The entry that's being tried.
+}
+
+type Entry { goal: Goal, best: Found? = none, readers: Set<Size> = Set(), is_due: Bool = false }
+
+pub fn Table.new(limits: Limits) -> Table { Table { limits } }
+
+// Returns the best value for a goal. `attempt` makes a value for a goal from those that `look_up`
+// gives for its parts.
+pub fn Table.solve(
+  edit self,
+  goal: Goal,
+  attempt: fn(edit Table, Goal) -> Found? fails GaveUp,
+) -> Found? fails GaveUp {
+  if @settled.get(goal) is some(answer) { return answer }
+
+  @round = Round {}
+  first = @round.enter(goal)
+  while @round.next() is some(next) {
+    if attempt(edit self, next) is some(found) { @round.improve(found) }
+  }
+
+  for entry in @round.entries { @settled[entry.goal] = entry.best }
+  @round.entries[first].best
+}
+
+// Returns the best value so far for a part of the goal that's being tried.
+pub fn Table.look_up(edit self, goal: Goal) -> Found? fails GaveUp {
+  @spend(goal.demands.size + 1)
+  if @settled.get(goal) is some(answer) { return answer }
+
+  position = @round.enter(goal)
+  edit entry = @round.entries[position]
+  entry.readers.add(@round.current)
+  entry.best
+}
+
+pub fn Table.spend(edit self, steps: Size) fails GaveUp {
+  if steps > @limits.max_steps - @round.steps { fail GaveUp {} }
+  @round.steps += steps
+}
+
+// Returns a count of characters or parts, or none if a value with that many would be too large.
+pub fn Table.buildable(self, count: Number) -> Size? {
+  whole = try count.to_int()
+  if whole < @limits.max_size { Size(whole) } else { none }
+}
+
+fn Round.enter(edit self, goal: Goal) -> Size {
+  if @positions.get(goal) is some(position) { return position }
+  position = @entries.size
+  @positions[goal] = position
+  @entries.push(Entry { goal })
+  @schedule(position)
+  position
+}
+
+fn Round.schedule(edit self, position: Size) {
+  if not replace(edit @entries[position].is_due, true) { @due.push(position, is_newer) }
+}
+
+fn Round.next(edit self) -> Goal? {
+  @current = try @due.pop(is_newer)
+  @entries[@current].is_due = false
+  @entries[@current].goal
+}
+
+fn Round.improve(edit self, take found: Found) {
+  if not found.beats(@entries[@current].best) { return }
+  @entries[@current].best = found
+  for reader in @entries[@current].readers.keys() { @schedule(reader) }
+}
+
+// Newer goals go first, so that an object is tried again once for all its members and not for each.
+fn is_newer(a: Size, b: Size) -> Bool { a > b }
