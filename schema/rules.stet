@@ -75,6 +75,13 @@ pub fn Key.token(self) -> Text {
 // Says which parts of a value a rule applies to.
 pub type Selector = key(Key) | names_except(Set<Text>) | indexes_from(Int)
 
+pub fn Selector.kind(self) -> Kind {
+  match self {
+    :key(:name(_)) | :names_except(_) => :object
+    :key(:index(_)) | :indexes_from(_) => :array
+  }
+}
+
 pub fn Selector.selects(self, key: Key) -> Bool {
   match self {
     :key(selected) => key == selected

@@ -45,3 +45,7 @@ pub fn Found.beats(self, rival: Found?) -> Bool {
   other = rival else return true
   @size() < other.size()
 }
+
+pub fn Found.offer(take self, edit best: Found?) {
+  if @beats(best) { best = self }
+}

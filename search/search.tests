@@ -44,3 +44,71 @@ test "a value past the size limit is only known to exist" {
 test "the search gives up when it has used its steps" {
   expect smallest(`{"enum": [1, 2, 3], "minimum": 3}`, Limits { max_steps: 10 }) fails GaveUp {}
 }
+
+test "an object has its required members, and then its smallest" {
+  properties =
+    `"type": "object", "properties": {"a": {"const": "long"}, "b": {"const": 1}, "c": false}`
+  expect smallest(`{` + properties + `, "required": ["z", "a"]}`) == `{"a":"long","z":null}`
+  expect smallest(`{` + properties + `, "minProperties": 3}`)
+    == `{"b":1,"extra":null,"extra2":null}`
+
+  closed = properties + `, "additionalProperties": false`
+  expect smallest(`{` + closed + `, "minProperties": 2}`) == `{"b":1,"a":"long"}`
+  expect smallest(`{` + closed + `, "minProperties": 3}`) == "none"
+  expect smallest(`{"type": "object", "properties": {"extra": false}, "minProperties": 1}`)
+    == `{"extra2":null}`
+}
+
+test "an array has its first items, and then as many others as it needs" {
+  expect smallest(
+    `{"type": "array", "prefixItems": [{"const": 1}], "items": {"const": 2}, "minItems": 3}`
+  ) == "[1,2,2]"
+  expect smallest(`{"type": "array", "prefixItems": [{}, false, {}], "minItems": 2}`) == "none"
+  expect smallest(`{"const": {"a": [1, {"b": null}]}}`) == `{"a":[1,{"b":null}]}`
+}
+
+test "one part can serve two demands on some part" {
+  some_string = `{"not": {"items": {"not": {"type": "string"}}}}`
+  some_long = `{"not": {"items": {"maxLength": 1}}}`
+  expect smallest(`{"allOf": [` + some_string + ", " + some_long + "]}") == `["aa"]`
+  expect smallest(`{"allOf": [` + some_long + `, {"not": {"items": {"type": "string"}}}]}`)
+    == `["aa",null]`
+  expect smallest(`{"not": {"additionalProperties": {"type": "null"}}, "required": ["a"]}`)
+    == `{"a":false}`
+}
+
+test "a recursive type takes a branch that ends" {
+  pair = `{"type": "array", "minItems": 2, "items": {"$ref": "#"}}`
+  expect smallest(`{"oneOf": [` + pair + `, {"type": "string", "minLength": 9}]}`) == `"aaaaaaaaa"`
+  expect smallest(`{"type": "object", "properties": {"next": {"$ref": "#"}}}`) == `{}`
+  expect smallest(pair) == "none"
+}
+
+test "types that need each other end wherever one of them can" {
+  needs =
+    `{"type": "object", "required": ["next"], "properties": {"next": {"$ref": "#/$defs/NAME"}}}`
+  a = `{"anyOf": [` + needs.replace("NAME", "b") + `, {"const": "long"}]}`
+  source = `{"type": "array", "minItems": 2, "prefixItems": [{"$ref": "#/$defs/a"}, {"$ref": "#/$defs/b"}], "$defs": {"a": `
+  expect smallest(source + a + `, "b": ` + needs.replace("NAME", "a") + "}}")
+    == `["long",{"next":"long"}]`
+}
+
+test "a value that multiplies or nests past the limits isn't built" {
+  many = `{"type": "array", "minItems": 1000, "items": ITEM}`
+  expect smallest(many.replace("ITEM", many.replace("ITEM", many.replace("ITEM", "true"))))
+    == "too large"
+
+  var links = List<Text>()
+  for link in 0..101 {
+    links.push(
+      `"THIS": {"type": "array", "minItems": 1, "items": {"$ref": "#/$defs/NEXT"}}`
+        .replace("THIS", "{link}")
+        .replace("NEXT", "{link + 1}")
+    )
+  }
+
+  definitions = `"$defs": {"101": true, ` + links.join(", ") + "}}"
+  expect smallest(`{"$ref": "#/$defs/1", ` + definitions)
+    == "[".repeat(100) + "null" + "]".repeat(100)
+  expect smallest(`{"$ref": "#/$defs/0", ` + definitions) == "too large"
+}

@@ -4,6 +4,7 @@ import ../document/number { Number }
 import ../document/value { Kind, Value }
 import ../schema/rules { Bound, Rules, Side }
 import ./goal { Demand, Found }
+import ./parts { Parts }
 import ./range { Range }
 import ./scalars { Numbers, Strings }
 import ./table { GaveUp, Table }
@@ -17,6 +18,7 @@ pub type Shape {
   booleans: List<Bool> = [false, true],
   numbers: Numbers = Numbers {},
   strings: Strings = Strings {},
+  parts: Parts = Parts(),
 }
 
 pub fn Shape.new() -> Shape {
@@ -48,7 +50,16 @@ pub fn Shape.add(edit self, rules: Rules, demand: Demand) {
       @keep(:number)
       @numbers.avoided_steps.push(step)
     }
-    :required(_) | :inside(_, _) => if not holds { @kinds.clear() }  // Only scalars are built.
+    :required(name) if holds => @parts.include(:name(name))
+    :required(name) => {
+      @keep(:object)
+      @parts.leave_out(:name(name))
+    }
+    :inside(selector, inner) if holds => @parts.ask_every(selector, demand.on(inner))
+    :inside(selector, inner) => {
+      @keep(selector.kind())
+      @parts.ask_some(selector, demand.on(inner))
+    }
   }
 }
 
@@ -86,24 +97,29 @@ fn Shape.exclude(edit self, value: Value) {
 pub fn Shape.best(self, edit table: Table) -> Found? fails GaveUp {
   var best: Found? = none
   for kind in @kinds {
-    if @best_of(kind, edit table) is some(found) and found.beats(best) { best = found }
+    range = @ranges[Int(kind)]
+    match kind {
+      :null => Found.scalar(:null).offer(edit best)
+      :boolean => if @booleans.first() is some(flag) {
+        Found.scalar(:boolean(flag)).offer(edit best)
+      }
+      :number => if @best_number(range) is some(found) { found.offer(edit best) }
+      :string => if @best_string(range, table) is some(found) { found.offer(edit best) }
+      :array | :object => @parts.improve(kind, range, edit table, edit best)
+    }
+
     if best?.size() == 1 { break }
   }
 
   best
 }
 
-fn Shape.best_of(self, kind: Kind, edit table: Table) -> Found? fails GaveUp {
-  range = @ranges[Int(kind)]
-  match kind {
-    :null => Found.scalar(:null)
-    :boolean => Found.scalar(:boolean(try @booleans.first()))
-    :number => Found.scalar(:number(try @numbers.choose(range, Number(0), 0)))
-    :string => {
-      length =
-        table.buildable(try @strings.choose_length(range, Number(0))) else return Found.too_large()
-      Found.scalar(:string(@strings.choose(length) else fail GaveUp {}))
-    }
-    :array | :object => none
-  }
+fn Shape.best_number(self, range: Range) -> Found? {
+  Found.scalar(:number(try @numbers.choose(range, Number(0), 0)))
+}
+
+fn Shape.best_string(self, lengths: Range, table: Table) -> Found? fails GaveUp {
+  length =
+    table.buildable(try @strings.choose_length(lengths, Number(0))) else return Found.too_large()
+  Found.scalar(:string(@strings.choose(length) else fail GaveUp {}))
 }

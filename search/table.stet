@@ -74,6 +74,8 @@ pub fn Table.spend(edit self, steps: Size) fails GaveUp {
   @round.steps += steps
 }
 
+pub fn Table.has_room_for(self, size: Int) -> Bool { size <= @limits.max_size }
+
 // Returns a count of characters or parts, or none if a value with that many would be too large.
 pub fn Table.buildable(self, count: Number) -> Size? {
   whole = try count.to_int()
