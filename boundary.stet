@@ -5,11 +5,22 @@ pub module
 
 import json
 import ./document/value { Value }
+import ./report/builder
+import ./report/report
 import ./schema/reader
 import ./schema/rules { Rules }
+import ./search/table
+
+pub type MaxSize = table.MaxSize
 
 pub type SchemaError = reader.SchemaError
 pub type Problem = reader.Problem
+pub type Limits = table.Limits
+pub type Report = report.Report
+pub type Omission = report.Omission
+pub type Label = report.Label
+pub type Reason = report.Reason
+pub type NoExamples = report.NoExamples
 
 // A JSON Schema that has been read.
 pub type Schema { rules: Rules }
@@ -23,4 +34,9 @@ pub fn Schema.new(source: Str, root: Str = "#") -> Schema fails SchemaError {
 // Says whether a document is valid. It fails if the text isn't JSON.
 pub fn Schema.accepts(self, document: Str) -> Bool fails json.Error {
   @rules.accepts(@rules.root(), Value.parse(document))
+}
+
+// Builds the schema's examples. It fails if it can't build even the smallest valid document.
+pub fn Schema.examples(self, limits: Limits = Limits {}) -> Report fails NoExamples {
+  builder.build(@rules, limits)
 }

@@ -96,7 +96,7 @@ fn Reader.add(
 
 fn Reader.schema(edit self, source: Value, location: Str) -> Id fails SchemaError {
   if @schemas.get(location) is some(known) { return known }
-  id = @add(:all([]), :schema, location)
+  id = @add(:all([]), if source == :boolean(false) { :nothing } else { :schema }, location)
   @schemas[location] = id
   var parts = List<Id>()
   match source {

@@ -17,6 +17,7 @@ pub data Rule {
 
 pub type Role =
   | schema      // A subschema, which is met if all of its keywords are.
+  | nothing     // The subschema `false`, which is meant to have no value.
   | constraint  // A keyword that an example can break.
   | applicator  // A keyword that only applies other schemas, such as `properties` or `$ref`.
   | detail      // A piece of a constraint, such as one value of an `enum`.

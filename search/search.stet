@@ -4,13 +4,14 @@
 // other branch has to fail in one of many ways. So such choices are set aside at first. The best
 // value without them usually meets them anyway, and the search only branches on one that it misses.
 
-import ../schema/rules { Rules }
+import ../schema/rules { Id, Rules }
 import ./goal { Demand, Found, Goal }
 import ./shape { Shape }
 import ./table { GaveUp, Table }
 
-// Returns none only if no finite value meets the goal.
-pub fn solve(rules: Rules, edit table: Table, goal: Goal) -> Found? fails GaveUp {
+// Returns none only if no finite value meets the rule.
+pub fn find_smallest(rules: Rules, edit table: Table, rule: Id) -> Found? fails GaveUp {
+  goal = Goal([Demand { rule, stance: :holds }])
   table.solve(goal, (edit known, next) => attempt(rules, edit known, next))
 }
 

@@ -4,8 +4,7 @@ import ./table { Limits }
 fn smallest(source: Str, limits: Limits = Limits {}) -> Text {
   rules = reader.read(source, "#")
   var table = Table(limits)
-  found = solve(rules, edit table, Goal([Demand { rule: rules.root(), stance: :holds }]))
-    else return "none"
+  found = find_smallest(rules, edit table, rules.root()) else return "none"
   found.draft?.value.json() else "too large"
 }
 

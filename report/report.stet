@@ -1,0 +1,46 @@
+// What a caller gets back. A location is a pointer into the schema, such as #/$defs/Pet/required/0.
+
+pub data Report {
+  // No valid document has fewer values and characters. Like every document here, it's JSON text.
+  smallest: Text,
+  // What was tried, and has no example.
+  not_reached: List<Omission> = [],
+  // The locations of the subschemas that no finite value meets, apart from a plain `false`.
+  no_finite_example: List<Text> = [],
+}
+
+// Says what an example is meant to show.
+pub data Label {
+  location: Text,
+  description: Text,  // For people, such as "breaks maximum 120".
+}
+
+pub Label is Shown {
+  fn text(self) -> Text { "{@location} {@description}" }
+}
+
+pub data Omission { label: Label, reason: Reason }
+
+pub Omission is Shown {
+  fn text(self) -> Text { "{@label}: {@reason.explanation}" }
+}
+
+pub table Reason | explanation: Str {
+  gave_up        | "the search used up max_steps"
+}
+
+// Why a schema has no examples at all.
+pub type NoExamples =
+  | no_finite_example(List<Text>)  // It holds the locations of the root and of any others like it.
+  | too_large
+  | gave_up
+
+pub NoExamples is Shown {
+  fn text(self) -> Text {
+    match self {
+      :no_finite_example(locations) => "no finite example exists for {locations.join(", ")}"
+      :too_large => "the smallest valid document is past max_size, or nested too deeply"
+      :gave_up => "the search for a valid document used up max_steps"
+    }
+  }
+}
