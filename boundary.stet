@@ -9,6 +9,7 @@ import ./report/builder
 import ./report/report
 import ./schema/reader
 import ./schema/rules { Rules }
+import ./search/probe
 import ./search/table
 
 pub type MaxSize = table.MaxSize
@@ -17,6 +18,8 @@ pub type SchemaError = reader.SchemaError
 pub type Problem = reader.Problem
 pub type Limits = table.Limits
 pub type Report = report.Report
+pub type Example = report.Example
+pub type Aim = probe.Aim
 pub type Omission = report.Omission
 pub type Label = report.Label
 pub type Reason = report.Reason

@@ -1,9 +1,13 @@
 // Runs a search for each example, and sorts the outcomes into a report.
 
+import ../document/pointer
 import ../schema/rules { Id, Rules }
+import ../search/focus
+import ../search/probe { Probe, probes }
+import ../search/routes { Routes }
 import ../search/search
 import ../search/table { Limits, Table }
-import ./report { Label, NoExamples, Omission, Report }
+import ./report { Example, Label, NoExamples, Omission, Reason, Report }
 
 pub fn build(rules: Rules, limits: Limits) -> Report fails NoExamples {
   var table = Table(limits)
@@ -14,7 +18,20 @@ pub fn build(rules: Rules, limits: Limits) -> Report fails NoExamples {
   (no_finite_example, undecided) = find_empty_schemas(rules, edit table)
   found = smallest else fail NoExamples.no_finite_example(no_finite_example)
   draft = found.draft else fail NoExamples.too_large
-  Report { smallest: draft.value.json(), not_reached: undecided, no_finite_example }
+
+  var report = Report { smallest: draft.value.json(), not_reached: undecided, no_finite_example }
+  routes = Routes(rules)
+  for id: Id, rule in rules.list {
+    if rule.role != :schema { continue }
+    for probe in probes(rules, id) {
+      match try_probe(rules, routes, edit table, probe) {
+        :built(example) => report.valid.push(example)
+        :omitted(omission) => report.not_reached.push(omission)
+      }
+    }
+  }
+
+  report
 }
 
 // Returns the locations of the subschemas that have no finite value, and those it couldn't decide.
@@ -23,7 +40,7 @@ fn find_empty_schemas(rules: Rules, edit table: Table) -> (List<Text>, List<Omis
   for id: Id, rule in rules.list {
     if rule.role != :schema and id != rules.root() { continue }
     found = search.find_smallest(rules, edit table, id) catch _ {
-      label = Label { location: rule.location, description: "has a finite example" }
+      label = Label { location: rule.location, aim: none, description: "has a finite example" }
       undecided.push(Omission { label, reason: :gave_up })
       continue
     }
@@ -32,4 +49,41 @@ fn find_empty_schemas(rules: Rules, edit table: Table) -> (List<Text>, List<Omis
   }
 
   (empty, undecided)
+}
+
+type Outcome = built(Example) | omitted(Omission)
+
+fn try_probe(rules: Rules, routes: Routes, edit table: Table, probe: Probe) -> Outcome {
+  label = Label {
+    location: rules.at(probe.rule).location,
+    aim: probe.aim,
+    description: describe(rules, probe),
+  }
+
+  owner = routes.owner(probe.rule) else return omitted(label, :not_applied)
+  answer = focus.find_example(rules, routes, edit table, probe, owner) catch _ {
+    return omitted(label, :gave_up)
+  }
+
+  found = answer else return omitted(label, :impossible)
+  draft = found.draft else return omitted(label, :too_large)
+  :built(Example { label, document: draft.value.json(), path: pointer.join(found.path) })
+}
+
+fn omitted(take label: Label, reason: Reason) -> Outcome { :omitted(Omission { label, reason }) }
+
+fn describe(rules: Rules, probe: Probe) -> Text {
+  rule = rules.at(probe.rule)
+  match probe.aim {
+    :at_limit => "is nearest to {rule.statement}"
+    :present => "has {rule.statement}"
+    :alternative(index) => {
+      branch = rules.at(rule.condition.operands()[index])
+      if branch.role == :detail {
+        "takes {branch.statement}"
+      } else {
+        "takes branch {index} of {rule.statement}"
+      }
+    }
+  }
 }

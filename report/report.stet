@@ -1,17 +1,32 @@
 // What a caller gets back. A location is a pointer into the schema, such as #/$defs/Pet/required/0.
 
+import ../search/probe { Aim }
+
 pub data Report {
   // No valid document has fewer values and characters. Like every document here, it's JSON text.
   smallest: Text,
+  // Valid documents at each limit, for each alternative, and with each optional part.
+  valid: List<Example> = [],
   // What was tried, and has no example.
   not_reached: List<Omission> = [],
   // The locations of the subschemas that no finite value meets, apart from a plain `false`.
   no_finite_example: List<Text> = [],
 }
 
+pub data Example {
+  label: Label,
+  document: Text,
+  path: Text,  // A pointer to the value that the label is about, such as /pets/0. The top is "".
+}
+
+pub Example is Shown {
+  fn text(self) -> Text { "{@label}: {@document}" }
+}
+
 // Says what an example is meant to show.
 pub data Label {
   location: Text,
+  aim: Aim?,          // It's none for the question of whether a subschema has any finite value.
   description: Text,  // For people, such as "breaks maximum 120".
 }
 
@@ -26,6 +41,9 @@ pub Omission is Shown {
 }
 
 pub table Reason | explanation: Str {
+  impossible     | "the rest of the schema doesn't allow it"
+  not_applied    | "it's in an unused definition, or under a `not`"
+  too_large      | "the document is past max_size, or nested too deeply"
   gave_up        | "the search used up max_steps"
 }
 

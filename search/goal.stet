@@ -1,11 +1,15 @@
 // What the search is asked for, and what it finds.
 
+import ../document/number { Number }
 import ../document/value { Value }
 import ../schema/rules { Id }
 
-pub type Stance = holds | broken
+pub type Stance =
+  | holds
+  | broken
+  | leads  // The document's focus is this value or is inside it, and is reached through this rule.
 
-// Asks that a value meets a rule, or that it doesn't.
+// Asks something of a value and a rule.
 pub data Demand { rule: Id, stance: Stance }
 
 // Returns the same demand of another rule.
@@ -24,26 +28,38 @@ pub fn Goal.new(take demands: List<Demand>) -> Goal {
   Goal { demands: sorted }
 }
 
+// Returns the rule that leads on to the focus. Only the values around the focus have one.
+pub fn Goal.lead(self) -> Id? {
+  @demands.first_where(demand => demand.stance == :leads)?.rule
+}
+
 // A value that has been built. Its size is the count of its values, itself included, and of the
 // characters in its strings.
 pub data Draft { value: Frozen<Value>, size: Size, nesting: Size = 0 }
 
 // A value that meets a goal. If it's too large to build, it's only known to exist.
-pub data Found { draft: Draft? }
+pub data Found {
+  draft: Draft?,
+  gap: Number = Number(0),  // How far the focus is from the limit that it's aimed at.
+  path: List<Text> = [],    // The way to the focus.
+}
 
 pub fn Found.scalar(take value: Value) -> Found {
   characters = if value is :string(text) { text.char_count() } else { 0 }
   Found { draft: Draft { value: Frozen.of(value), size: 1 + characters } }
 }
 
-pub fn Found.too_large() -> Found { Found { draft: none } }
-
 // What's too large to build is larger than anything else.
 pub fn Found.size(self) -> Int { @draft?.size else Int.max_value() }
 
+// Being near the limit matters more than being small.
 pub fn Found.beats(self, rival: Found?) -> Bool {
   other = rival else return true
-  @size() < other.size()
+  (@gap.compare(other.gap), @size()) < (0, other.size())
+}
+
+pub fn Found.is_as_usable_as(self, other: Found) -> Bool {
+  @gap.compare(other.gap) <= 0 and (@draft is not none or other.draft is none)
 }
 
 pub fn Found.offer(take self, edit best: Found?) {

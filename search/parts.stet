@@ -15,6 +15,7 @@ pub type Parts {
   absent: Set<Key> = Set(),
   of_every: List<(Selector, Demand)> = [],
   of_some: List<(Selector, Demand)> = [],
+  toward_focus: Key? = none,  // The part that is the focus, or holds it.
 }
 
 pub fn Parts.new() -> Parts { Parts {} }
@@ -39,6 +40,7 @@ pub fn Parts.ask_every(edit self, selector: Selector, demand: Demand) {
 // Asks for a selected part that meets a demand.
 pub fn Parts.ask_some(edit self, selector: Selector, demand: Demand) {
   if selector is :key(key) {
+    if demand.stance == :leads { @toward_focus = key }
     @include(key)
     return @ask_every(selector, demand)
   }
@@ -121,7 +123,7 @@ fn Parts.assemble(self, kind: Kind, counts: Range, edit table: Table) -> Found? 
 
   var possible = counts
   possible.narrow(Bound { kind, side: :lower, limit: Number(needed.size) })
-  wanted = try possible.nearest_whole(Number(0))
+  wanted = try possible.nearest_whole()
   var lineup = Lineup { listed: @look_up_all(needed, edit table) }
   if lineup.listed.size < needed.size { return none }
 
@@ -143,8 +145,12 @@ fn Parts.assemble(self, kind: Kind, counts: Range, edit table: Table) -> Found? 
     }
   }
 
-  count = table.buildable(try possible.nearest_whole(Number(0))) else return Found.too_large()
-  Found { draft: @build(kind, lineup, count, table) }
+  count = try possible.nearest_whole()
+  draft = if table.buildable(count) is some(n) { @build(kind, lineup, n, table) } else { none }
+  (key, part) = lineup.listed.first_where(((listed, _)) => listed == @toward_focus)
+    else return Found { draft, gap: counts.gap(count) }
+
+  Found { draft, gap: part.gap, path: [key.token()] + part.path }
 }
 
 // An object takes on its smallest members first.

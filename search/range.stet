@@ -1,10 +1,14 @@
-// The numbers between two limits.
+// The numbers between two limits, and which of them is wanted most.
 
 import ../document/number { Number }
 import ../document/value { Kind }
 import ../schema/rules { Bound }
 
-pub type Range { lower: Bound? = none, upper: Bound? = none }
+pub type Range {
+  lower: Bound? = none,
+  upper: Bound? = none,
+  pub aim: Number? = none,  // The limit to get near to. Without one, that's zero.
+}
 
 // Returns the measures that a kind of value can have. Only a number's can be negative.
 pub fn Range.of(kind: Kind) -> Range {
@@ -27,8 +31,14 @@ pub fn Range.is_pinched(self) -> Bool {
   @lower is some(lower) and @upper is some(upper) and lower.limit.compare(upper.limit) >= 0
 }
 
+// Returns how far a number is from the aim, if there is one.
+pub fn Range.gap(self, number: Number) -> Number { @aim?.distance(number) else Number(0) }
+
+fn Range.target(self) -> Number { @aim else Number(0) }
+
 // Returns the target, or the limit that it's beyond.
-pub fn Range.clamp(self, target: Number) -> Number {
+pub fn Range.clamped_target(self) -> Number {
+  target = @target()
   if @lower is some(lower) and not lower.admits(target) { return lower.limit }
   if @upper is some(upper) and not upper.admits(target) { return upper.limit }
   target
@@ -36,13 +46,9 @@ pub fn Range.clamp(self, target: Number) -> Number {
 
 // Returns the allowed multiple of `step` in the range that's nearest to the target, and of two, the
 // greater. In each direction, `is_allowed` has to accept a multiple sooner or later.
-pub fn Range.nearest(
-  self,
-  target: Number,
-  step: Number,
-  is_allowed: fn(Number) -> Bool,
-) -> Number? {
-  start = @clamp(target).round_down(step)
+pub fn Range.nearest(self, step: Number, is_allowed: fn(Number) -> Bool) -> Number? {
+  target = @target()
+  start = @clamped_target().round_down(step)
   if start == target and @admits(start) and is_allowed(start) { return start }
 
   var below = start, above = start.add(step)
@@ -62,9 +68,7 @@ pub fn Range.nearest(
   if is_above_nearer { above } else { below }
 }
 
-pub fn Range.nearest_whole(self, target: Number) -> Number? {
-  @nearest(target, Number(1), _ => true)
-}
+pub fn Range.nearest_whole(self) -> Number? { @nearest(Number(1), _ => true) }
 
 fn admits(end: Bound?, number: Number) -> Bool {
   if end is some(bound) { bound.admits(number) } else { true }

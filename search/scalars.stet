@@ -14,28 +14,28 @@ pub fn Numbers.add_step(edit self, step: Number) {
   @step = if @step is some(earlier) { earlier.common_multiple(step) } else { step }
 }
 
-// Returns the number that's nearest to the target. Without a step there may be no nearest, so it
-// then uses `places` decimal places, or as few more as it can.
-pub fn Numbers.choose(self, range: Range, target: Number, places: Size) -> Number? {
+// Returns the number that's nearest to the range's target. Without a step there may be no nearest,
+// so it then uses one more decimal place than the aim has, or as few more as it can.
+pub fn Numbers.choose(self, range: Range) -> Number? {
   if range.is_pinched() {
-    only = range.clamp(target)
+    only = range.clamped_target()
     return if range.admits(only) and @allows(only) { only } else { none }
   }
 
-  if @step is some(step) { return @choose_multiple(range, target, step) }
+  if @step is some(step) { return @choose_multiple(range, step) }
 
   // This ends, since a range of any width has allowed numbers once the step is fine enough.
-  var finer = places
+  var places = range.aim.map(aim => aim.places + 1) else 0
   loop {
-    if @choose_multiple(range, target, Number.unit(finer)) is some(number) { return number }
-    finer += 1
+    if @choose_multiple(range, Number.unit(places)) is some(number) { return number }
+    places += 1
   }
 }
 
-fn Numbers.choose_multiple(self, range: Range, target: Number, step: Number) -> Number? {
+fn Numbers.choose_multiple(self, range: Range, step: Number) -> Number? {
   // Otherwise, only some of the multiples are avoided, and the next allowed one is never far.
   if @avoided_steps.any(avoided => step.is_multiple_of(avoided)) { return none }
-  range.nearest(target, step, number => @allows(number))
+  range.nearest(step, number => @allows(number))
 }
 
 fn Numbers.allows(self, number: Number) -> Bool {
@@ -48,10 +48,10 @@ fn Numbers.allows(self, number: Number) -> Bool {
 // the range of lengths has just that string's.
 pub data Strings { exact: Text? = none, excluded: Set<Text> = Set() }
 
-// Returns the length that's nearest to the target.
-pub fn Strings.choose_length(self, lengths: Range, target: Number) -> Number? {
+// Returns the length that's nearest to the range's target.
+pub fn Strings.choose_length(self, lengths: Range) -> Number? {
   if @exact is some(text) and @excluded.has(text) { return none }
-  lengths.nearest(target, Number(1), length => length.sign() > 0 or not @excluded.has(""))
+  lengths.nearest(Number(1), length => length.sign() > 0 or not @excluded.has(""))
 }
 
 // Returns a string of a length that `choose_length` chose. It's a run of a's, whose last character

@@ -6,8 +6,9 @@ data Limit { side: Side, quarters: Small, is_exclusive: Bool }
 
 fn quarters(count: Int) -> Number { Number.parse("{count * 25}e-2") else panic("it's short") }
 
-fn range_of(limits: [Limit]) -> Range {
+fn range_of(limits: [Limit], aim: Number? = none) -> Range {
   var range = Range.of(:number)
+  range.aim = aim
   for limit in limits {
     range.narrow(Bound {
       kind: :number,
@@ -55,34 +56,34 @@ test "a multiple is the one that trying them all finds" (
     if is_allowed and (n - target).abs() <= ((best else 999) - target).abs() { best = n }
   }
 
-  expect numbers.choose(range_of(limits), quarters(target), 0) == best.map(n => quarters(n))
+  expect numbers.choose(range_of(limits, quarters(target))) == best.map(n => quarters(n))
 }
 
 test "without a step, a number has as few decimal places as it can" {
   above_one = Limit { side: :lower, quarters: 4, is_exclusive: true }
   below_two = Limit { side: :upper, quarters: 8, is_exclusive: true }
-  expect Numbers {}.choose(range_of([above_one]), Number(0), 0) == Number(2)
-  expect Numbers {}.choose(range_of([above_one, below_two]), Number(0), 0) == Number.parse("1.1")
+  expect Numbers {}.choose(range_of([above_one])) == Number(2)
+  expect Numbers {}.choose(range_of([above_one, below_two])) == Number.parse("1.1")
+  expect Numbers {}.choose(range_of([above_one], Number(1))) == Number.parse("1.1")
 
   no_tenths = Numbers { avoided_steps: [Number.unit(1)] }
-  expect no_tenths.choose(range_of([]), Number(0), 0) == Number.unit(2)
+  expect no_tenths.choose(range_of([])) == Number.unit(2)
 }
 
 test "a range with no width has one number at most" {
   lower = Limit { side: :lower, quarters: 1, is_exclusive: false }
   upper = Limit { ..lower, side: :upper }
   target = Number(each(-1, 1))
-  expect Numbers {}.choose(range_of([lower, upper]), target, 0) == quarters(1)
-  expect Numbers {}.choose(range_of([lower, Limit { ..upper, is_exclusive: true }]), target, 0)
-    is none
-  expect Numbers {}.choose(range_of([lower, Limit { ..upper, quarters: 0 }]), target, 0) is none
-  expect Numbers { excluded: Set.of([quarters(1)]) }.choose(range_of([lower, upper]), target, 0)
+  expect Numbers {}.choose(range_of([lower, upper], target)) == quarters(1)
+  expect Numbers {}.choose(range_of([lower, Limit { ..upper, is_exclusive: true }], target)) is none
+  expect Numbers {}.choose(range_of([lower, Limit { ..upper, quarters: 0 }], target)) is none
+  expect Numbers { excluded: Set.of([quarters(1)]) }.choose(range_of([lower, upper], target))
     is none
 }
 
 test "a string avoids the excluded ones" {
   var strings = Strings { excluded: Set.of(["", "aa"]) }
-  expect strings.choose_length(Range.of(:string), Number(0)) == Number(1)
+  expect strings.choose_length(Range.of(:string)) == Number(1)
   expect strings.choose(1) == "a" and strings.choose(2) == "ab"
 
   for letter in "abcdefghijklmnopqrstuvwxyz".chars { strings.excluded.add("{letter}") }

@@ -12,20 +12,18 @@ import ./table { GaveUp, Table }
 // Returns none only if no finite value meets the rule.
 pub fn find_smallest(rules: Rules, edit table: Table, rule: Id) -> Found? fails GaveUp {
   goal = Goal([Demand { rule, stance: :holds }])
-  table.solve(goal, (edit known, next) => attempt(rules, edit known, next))
-}
-
-fn attempt(rules: Rules, edit table: Table, goal: Goal) -> Found? fails GaveUp {
-  var best: Found? = none
-  explore(rules, edit table, Shape(), goal.demands, edit best)
-  best
+  table.solve(goal, (edit known, next) => {
+    var best: Found? = none
+    explore(rules, edit known, Shape(), next.demands, edit best)
+    best
+  })
 }
 
 // Replaces `best` with any better value that fits the shape and meets the added demands.
-fn explore(rules: Rules, edit table: Table, base: Shape, added: [Demand], edit best: Found?)
+pub fn explore(rules: Rules, edit table: Table, base: Shape, added: [Demand], edit best: Found?)
     fails GaveUp {
   var shape = base
-  for demand in added { shape.add(rules, demand) }
+  shape.add_all(rules, added)
   table.spend(shape.weight())
 
   // Meeting the choices too can't make a value any better than this one.

@@ -1,8 +1,7 @@
 // Gathers what a goal's rules ask of one value, and finds the smallest value that fits.
 
-import ../document/number { Number }
 import ../document/value { Kind, Value }
-import ../schema/rules { Bound, Rules, Side }
+import ../schema/rules { Bound, Rules, Selector, Side }
 import ./goal { Demand, Found }
 import ./parts { Parts }
 import ./range { Range }
@@ -56,11 +55,24 @@ pub fn Shape.add(edit self, rules: Rules, demand: Demand) {
       @parts.leave_out(:name(name))
     }
     :inside(selector, inner) if holds => @parts.ask_every(selector, demand.on(inner))
-    :inside(selector, inner) => {
-      @keep(selector.kind())
-      @parts.ask_some(selector, demand.on(inner))
-    }
+    :inside(selector, inner) => @ask_some(selector, demand.on(inner))
   }
+}
+
+pub fn Shape.add_all(edit self, rules: Rules, demands: [Demand]) {
+  for demand in demands { @add(rules, demand) }
+}
+
+// Asks for an object or an array that has a selected part which meets the demand.
+pub fn Shape.ask_some(edit self, selector: Selector, demand: Demand) {
+  @keep(selector.kind())
+  @parts.ask_some(selector, demand)
+}
+
+// Asks for the value that's nearest to a bound's limit, in place of the smallest.
+pub fn Shape.aim_at(edit self, bound: Bound) {
+  @keep(bound.kind)
+  @ranges[Int(bound.kind)].aim = bound.limit
 }
 
 // Removes a choice, for the caller to add one of the ways to meet it.
@@ -93,7 +105,7 @@ fn Shape.exclude(edit self, value: Value) {
   }
 }
 
-// Returns the smallest value that meets all the demands, apart from the choices.
+// Returns the best value that meets all the demands, apart from the choices.
 pub fn Shape.best(self, edit table: Table) -> Found? fails GaveUp {
   var best: Found? = none
   for kind in @kinds {
@@ -115,11 +127,13 @@ pub fn Shape.best(self, edit table: Table) -> Found? fails GaveUp {
 }
 
 fn Shape.best_number(self, range: Range) -> Found? {
-  Found.scalar(:number(try @numbers.choose(range, Number(0), 0)))
+  number = try @numbers.choose(range)
+  Found { ..Found.scalar(:number(number)), gap: range.gap(number) }
 }
 
 fn Shape.best_string(self, lengths: Range, table: Table) -> Found? fails GaveUp {
-  length =
-    table.buildable(try @strings.choose_length(lengths, Number(0))) else return Found.too_large()
-  Found.scalar(:string(@strings.choose(length) else fail GaveUp {}))
+  length = try @strings.choose_length(lengths)
+  gap = lengths.gap(length)
+  count = table.buildable(length) else return Found { draft: none, gap }
+  Found { ..Found.scalar(:string(@strings.choose(count) else fail GaveUp {})), gap }
 }

@@ -54,7 +54,11 @@ pub fn Table.solve(
     if attempt(edit self, next) is some(found) { @round.improve(found) }
   }
 
-  for entry in @round.entries { @settled[entry.goal] = entry.best }
+  // Where a lead goes depends on the search, so those answers can't be used by another.
+  for entry in @round.entries {
+    if entry.goal.lead() is none { @settled[entry.goal] = entry.best }
+  }
+
   @round.entries[first].best
 }
 

@@ -1,0 +1,102 @@
+// Finds a document for a probe, by following a route from the root to the probe's rule.
+
+import ../schema/rules { Id, Rules }
+import ./goal { Demand, Found, Goal }
+import ./probe { Probe }
+import ./routes { Routes }
+import ./search { explore }
+import ./shape { Shape }
+import ./table { GaveUp, Table }
+
+// Returns a small document whose focus is as near to the probe's limit as it can be, or none if no
+// document has such a focus. The owner is the subschema that has the probe's rule.
+pub fn find_example(
+  rules: Rules,
+  routes: Routes,
+  edit table: Table,
+  probe: Probe,
+  owner: Id,
+) -> Found? fails GaveUp {
+  // The rest of the schema only adds demands, so no route does better than the subschema alone.
+  alone = Hunt { probe, allowed: Set.of([owner, probe.rule]) }
+  ideal = try alone.find(rules, edit table, owner)
+
+  // Trying every route can take the whole schema, and the shortest is nearly always as good.
+  direct = Hunt { probe, allowed: routes.shortest(probe.rule) }
+  if direct.find(rules, edit table, rules.root()) is some(found) and found.is_as_usable_as(ideal) {
+    return found
+  }
+
+  Hunt { probe, allowed: routes.all(rules, probe.rule) }.find(rules, edit table, rules.root())
+}
+
+// A search for a probe's focus, along routes that only use the allowed rules.
+data Hunt { probe: Probe, allowed: Set<Id> }
+
+fn Hunt.find(self, rules: Rules, edit table: Table, root: Id) -> Found? fails GaveUp {
+  goal = Goal([Demand { rule: root, stance: :holds }, Demand { rule: root, stance: :leads }])
+  table.solve(goal, (edit known, next) => {
+    var best: Found? = none
+    demands = next.demands.filter(demand => demand.stance != :leads)
+    if next.lead() is some(rule) {
+      @follow(rules, edit known, rule, demands, edit best)
+    } else {
+      explore(rules, edit known, Shape(), demands, edit best)
+    }
+
+    best
+  })
+}
+
+// Tries each way on from a rule, until the route ends at this value or goes into one of its parts.
+fn Hunt.follow(
+  self,
+  rules: Rules,
+  edit table: Table,
+  rule: Id,
+  demands: [Demand],
+  edit best: Found?,
+) fails GaveUp {
+  table.spend(demands.size)
+  if rule == @probe.rule { @arrive(rules, edit table, demands, edit best) }
+
+  match rules.at(rule).condition {
+    :all(ids) => for id in ids {
+      if @allowed.has(id) { @follow(rules, edit table, id, demands, edit best) }
+    }
+    :any(branches) | :one(branches) => for branch in branches {
+      if not @allowed.has(branch) { continue }
+      @follow(
+        rules,
+        edit table,
+        branch,
+        demands + [Demand { rule: branch, stance: :holds }],
+        edit best,
+      )
+    }
+    :inside(selector, inner) if @allowed.has(inner) => {
+      var shape = Shape()
+      shape.add_all(rules, demands)
+      shape.ask_some(selector, Demand { rule: inner, stance: :leads })
+      explore(rules, edit table, shape, [], edit best)
+    }
+    else => {}
+  }
+}
+
+// Makes this value the focus.
+fn Hunt.arrive(self, rules: Rules, edit table: Table, demands: [Demand], edit best: Found?)
+    fails GaveUp {
+  var shape = Shape()
+  shape.add_all(rules, demands)
+  match (@probe.aim, rules.at(@probe.rule).condition) {
+    (:at_limit, :bound(bound)) => shape.aim_at(bound)
+    (:alternative(index), :any(branches) | :one(branches)) =>
+      shape.add(rules, Demand { rule: branches[index], stance: :holds })
+    (:present, :inside(selector, inner)) =>
+      shape.ask_some(selector, Demand { rule: inner, stance: :holds })
+    else => panic("a probe's aim suits its rule")
+  }
+
+  explore(rules, edit table, shape, [], edit best)
+}

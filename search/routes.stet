@@ -1,0 +1,56 @@
+// The chains of rules by which a document comes to be checked against a rule.
+
+import graph { Graph }
+import ../schema/rules { Condition, Id, Rules }
+
+pub type Routes {
+  predecessors: Graph,
+  // The rule before each on its shortest route. The root has none, and nor does an unused rule.
+  previous: Map<Id, Id>,
+}
+
+pub fn Routes.new(rules: Rules) -> Routes {
+  var previous = Map<Id, Id>(), queue = Deque<Id>()
+  queue.push_back(rules.root())
+  while queue.pop_front() is some(id) {
+    for next in successors(rules.at(id).condition) {
+      if next == rules.root() or previous.has(next) { continue }
+      previous[next] = id
+      queue.push_back(next)
+    }
+  }
+
+  forward = Graph.of(rules.list, (edit edges, rule) => {
+    for next in successors(rule.condition) { edges.add(Int(next)) }
+  })
+
+  Routes { predecessors: forward.reversed(), previous }
+}
+
+// Returns the subschema that has this keyword, or none if no document has to meet it.
+pub fn Routes.owner(self, keyword: Id) -> Id? { @previous.get(keyword) }
+
+// Returns the rules on one shortest route from the root to this one.
+pub fn Routes.shortest(self, rule: Id) -> Set<Id> {
+  var route = Set.of([rule]), at = rule
+  while @previous.get(at) is some(earlier) {
+    route.add(earlier)
+    at = earlier
+  }
+
+  route
+}
+
+// Returns the rules on any route to this one.
+pub fn Routes.all(self, rules: Rules, rule: Id) -> Set<Id> {
+  Set.of(@predecessors.reachable([Int(rule)]).map(index => Id.at(rules.list, index)))
+}
+
+// No route goes through `not`, since the rules below one say what a document mustn't be.
+fn successors(condition: Condition) -> List<Id> {
+  match condition {
+    :negation(_) => []
+    :inside(_, inner) => [inner]
+    else => condition.operands()
+  }
+}
