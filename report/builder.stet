@@ -3,7 +3,7 @@
 import ../document/pointer
 import ../schema/rules { Id, Rules }
 import ../search/focus
-import ../search/probe { Probe, probes }
+import ../search/probe { Probe, invalid_probes, valid_probes }
 import ../search/routes { Routes }
 import ../search/search
 import ../search/table { Limits, Table }
@@ -22,12 +22,15 @@ pub fn build(rules: Rules, limits: Limits) -> Report fails NoExamples {
   var report = Report { smallest: draft.value.json(), not_reached: undecided, no_finite_example }
   routes = Routes(rules)
   for id: Id, rule in rules.list {
-    if rule.role != :schema { continue }
-    for probe in probes(rules, id) {
-      match try_probe(rules, routes, edit table, probe) {
-        :built(example) => report.valid.push(example)
-        :omitted(omission) => report.not_reached.push(omission)
+    match rule.role {
+      :schema => for probe in valid_probes(rules, id) {
+        match try_probe(rules, routes, edit table, probe) {
+          :built(example) => report.valid.push(example)
+          :omitted(omission) => report.not_reached.push(omission)
+        }
       }
+      :constraint => isolate(rules, routes, edit table, id, edit report)
+      :nothing | :applicator | :detail => {}
     }
   }
 
@@ -49,6 +52,25 @@ fn find_empty_schemas(rules: Rules, edit table: Table) -> (List<Text>, List<Omis
   }
 
   (empty, undecided)
+}
+
+// Adds a constraint's invalid examples to the report, or else lists it as not isolated.
+fn isolate(rules: Rules, routes: Routes, edit table: Table, constraint: Id, edit report: Report) {
+  var examples = List<Example>(), omissions = List<Omission>()
+  for probe in invalid_probes(rules, constraint) {
+    match try_probe(rules, routes, edit table, probe) {
+      :built(example) => examples.push(example)
+      :omitted(omission) => omissions.push(omission)
+    }
+  }
+
+  if examples.is_empty() {
+    report.not_isolated.append(omissions)
+  } else {
+    report.not_reached.append(omissions)
+  }
+
+  report.invalid.append(examples)
 }
 
 type Outcome = built(Example) | omitted(Omission)
@@ -76,6 +98,10 @@ fn describe(rules: Rules, probe: Probe) -> Text {
   rule = rules.at(probe.rule)
   match probe.aim {
     :at_limit => "is nearest to {rule.statement}"
+    :outside if rule.condition is :one(_) => "breaks oneOf by matching no branch"
+    :outside => "breaks {rule.statement}"
+    :fraction => "breaks {rule.statement} with a fraction"
+    :overlap => "breaks oneOf by matching several branches"
     :present => "has {rule.statement}"
     :alternative(index) => {
       branch = rules.at(rule.condition.operands()[index])

@@ -7,7 +7,11 @@ pub data Report {
   smallest: Text,
   // Valid documents at each limit, for each alternative, and with each optional part.
   valid: List<Example> = [],
-  // What was tried, and has no example.
+  // Invalid documents. Each would be valid if the constraint on its label were waived at its path.
+  invalid: List<Example> = [],
+  // The constraints that have no invalid example.
+  not_isolated: List<Omission> = [],
+  // All else that was tried and has no example, such as a limit that no valid document is near.
   not_reached: List<Omission> = [],
   // The locations of the subschemas that no finite value meets, apart from a plain `false`.
   no_finite_example: List<Text> = [],

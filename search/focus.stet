@@ -1,10 +1,13 @@
 // Finds a document for a probe, by following a route from the root to the probe's rule.
+//
+// An invalid example has to meet the root leniently, which is with its constraint waived at the
+// focus. It's invalid because it breaks that constraint, and no alternative on the route saves it.
 
 import ../schema/rules { Id, Rules }
-import ./goal { Demand, Found, Goal }
+import ./goal { Demand, Found, Goal, Stance }
 import ./probe { Probe }
 import ./routes { Routes }
-import ./search { explore }
+import ./search { explore, pairs }
 import ./shape { Shape }
 import ./table { GaveUp, Table }
 
@@ -33,15 +36,24 @@ pub fn find_example(
 // A search for a probe's focus, along routes that only use the allowed rules.
 data Hunt { probe: Probe, allowed: Set<Id> }
 
+fn Hunt.waived(self) -> Id? {
+  if @probe.aim.breaks() { @probe.rule } else { none }
+}
+
+// Asks that a rule on the route is met, apart from what the example breaks.
+fn Hunt.keeping(self, rule: Id) -> Demand {
+  Demand { rule, stance: :holds, is_lenient: @probe.aim.breaks() }
+}
+
 fn Hunt.find(self, rules: Rules, edit table: Table, root: Id) -> Found? fails GaveUp {
-  goal = Goal([Demand { rule: root, stance: :holds }, Demand { rule: root, stance: :leads }])
+  goal = Goal([@keeping(root), Demand { rule: root, stance: :leads }])
   table.solve(goal, (edit known, next) => {
     var best: Found? = none
     demands = next.demands.filter(demand => demand.stance != :leads)
     if next.lead() is some(rule) {
       @follow(rules, edit known, rule, demands, edit best)
     } else {
-      explore(rules, edit known, Shape(), demands, edit best)
+      explore(rules, edit known, Shape(), demands, none, edit best)
     }
 
     best
@@ -66,19 +78,18 @@ fn Hunt.follow(
     }
     :any(branches) | :one(branches) => for branch in branches {
       if not @allowed.has(branch) { continue }
-      @follow(
-        rules,
-        edit table,
-        branch,
-        demands + [Demand { rule: branch, stance: :holds }],
-        edit best,
-      )
+      var taken = demands + [@keeping(branch)]
+      if @probe.aim.breaks() {
+        taken += demand_each(branches.filter(other => other != branch), :broken)
+      }
+
+      @follow(rules, edit table, branch, taken, edit best)
     }
     :inside(selector, inner) if @allowed.has(inner) => {
       var shape = Shape()
       shape.add_all(rules, demands)
       shape.ask_some(selector, Demand { rule: inner, stance: :leads })
-      explore(rules, edit table, shape, [], edit best)
+      explore(rules, edit table, shape, [], @waived(), edit best)
     }
     else => {}
   }
@@ -87,16 +98,27 @@ fn Hunt.follow(
 // Makes this value the focus.
 fn Hunt.arrive(self, rules: Rules, edit table: Table, demands: [Demand], edit best: Found?)
     fails GaveUp {
-  var shape = Shape()
+  var shape = Shape(@waived())
   shape.add_all(rules, demands)
+
+  broken = Demand { rule: @probe.rule, stance: :broken }
+  var ways: List<List<Demand>> = if @probe.aim.breaks() { [[broken]] } else { [[]] }
   match (@probe.aim, rules.at(@probe.rule).condition) {
-    (:at_limit, :bound(bound)) => shape.aim_at(bound)
+    (:at_limit | :outside, :bound(bound)) => shape.aim_at(bound)
     (:alternative(index), :any(branches) | :one(branches)) =>
-      shape.add(rules, Demand { rule: branches[index], stance: :holds })
+      ways = [demand_each([branches[index]], :holds)]
     (:present, :inside(selector, inner)) =>
       shape.ask_some(selector, Demand { rule: inner, stance: :holds })
+    (:outside, :one(branches)) => ways = [demand_each(branches, :broken)]
+    (:outside, _) => {}
+    (:fraction, _) => shape.keep(:number)
+    (:overlap, :one(branches)) => ways = pairs(demand_each(branches, :holds))
     else => panic("a probe's aim suits its rule")
   }
 
-  explore(rules, edit table, shape, [], edit best)
+  for way in ways { explore(rules, edit table, shape, way, @waived(), edit best) }
+}
+
+fn demand_each(ids: [Id], stance: Stance) -> List<Demand> {
+  ids.map(rule => Demand { rule, stance })
 }

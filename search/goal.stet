@@ -10,7 +10,12 @@ pub type Stance =
   | leads  // The document's focus is this value or is inside it, and is reached through this rule.
 
 // Asks something of a value and a rule.
-pub data Demand { rule: Id, stance: Stance }
+pub data Demand {
+  rule: Id,
+  stance: Stance,
+  // Whether it's judged with the constraint that the example breaks waived at the focus.
+  is_lenient: Bool = false,
+}
 
 // Returns the same demand of another rule.
 pub fn Demand.on(self, rule: Id) -> Demand { Demand { ..self, rule } }
@@ -23,9 +28,16 @@ pub fn Demand.opposite(self) -> Demand {
 pub type Goal { pub readonly demands: List<Demand> }
 
 pub fn Goal.new(take demands: List<Demand>) -> Goal {
-  var sorted = demands.sorted_by(demand => (Int(demand.rule), Int(demand.stance)))
-  sorted.dedup()
-  Goal { demands: sorted }
+  var distinct = demands
+
+  // Nothing is waived away from the focus, so every example can share the answers there.
+  if distinct.all(demand => demand.stance != :leads) {
+    for edit demand in distinct { demand.is_lenient = false }
+  }
+
+  distinct.sort_by(demand => (Int(demand.rule), Int(demand.stance), demand.is_lenient))
+  distinct.dedup()
+  Goal { demands: distinct }
 }
 
 // Returns the rule that leads on to the focus. Only the values around the focus have one.

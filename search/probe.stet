@@ -3,14 +3,24 @@
 import ../schema/rules { Id, Rules }
 
 pub type Aim =
-  | at_limit          // At a bound, or as near inside it as the schema allows.
+  | at_limit  // At a bound, or as near inside it as the schema allows.
   | alternative(Int)  // Takes this branch of an anyOf or a oneOf, or this type or enum value.
-  | present           // Has a member or an item that it could do without.
+  | present  // Has a member or an item that it could do without.
+  | outside  // Breaks the constraint, and if it's a bound, by as little as the schema allows.
+  | fraction  // Breaks the type "integer" with a number.
+  | overlap  // Breaks a oneOf by matching several branches, where `outside` matches none.
+
+pub fn Aim.breaks(self) -> Bool {
+  match self {
+    :at_limit | :alternative(_) | :present => false
+    :outside | :fraction | :overlap => true
+  }
+}
 
 pub data Probe { rule: Id, aim: Aim }
 
-// Returns all that's worth trying on the keywords of one subschema.
-pub fn probes(rules: Rules, schema: Id) -> List<Probe> {
+// Returns the valid examples that are worth building for the keywords of one subschema.
+pub fn valid_probes(rules: Rules, schema: Id) -> List<Probe> {
   keywords = rules.at(schema).condition.operands()
   required = Set.of(keywords.filter_map(id => if rules.at(id).condition is :required(name) {
     name
@@ -18,10 +28,10 @@ pub fn probes(rules: Rules, schema: Id) -> List<Probe> {
     none
   }))
 
-  keywords.flat_map(rule => aims(rules, rule, required).map(aim => Probe { rule, aim }))
+  keywords.flat_map(rule => valid_aims(rules, rule, required).map(aim => Probe { rule, aim }))
 }
 
-fn aims(rules: Rules, rule: Id, required: Set<Str>) -> List<Aim> {
+fn valid_aims(rules: Rules, rule: Id, required: Set<Str>) -> List<Aim> {
   match rules.at(rule).condition {
     :bound(_) => [:at_limit]
     :any(branches) | :one(branches) if branches.size > 1 =>
@@ -30,4 +40,25 @@ fn aims(rules: Rules, rule: Id, required: Set<Str>) -> List<Aim> {
     :inside(_, inner) if rules.at(inner).role != :nothing => [:present]
     else => []
   }
+}
+
+// Returns the ways to break a constraint.
+pub fn invalid_probes(rules: Rules, rule: Id) -> List<Probe> {
+  aims: List<Aim> = match rules.at(rule).condition {
+    :any(branches) if branches.any(branch => is_integer_type(rules, branch)) => [
+      :outside,
+      :fraction,
+    ]
+    :one(branches) if branches.size > 1 => [:outside, :overlap]
+    else => [:outside]
+  }
+
+  aims.map(aim => Probe { rule, aim })
+}
+
+// No other piece of a constraint asks for a multiple.
+fn is_integer_type(rules: Rules, id: Id) -> Bool {
+  rule = rules.at(id)
+  rule.role == :detail
+    and rule.condition.operands().any(part => rules.at(part).condition is :multiple_of(_))
 }

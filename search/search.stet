@@ -4,7 +4,7 @@
 // other branch has to fail in one of many ways. So such choices are set aside at first. The best
 // value without them usually meets them anyway, and the search only branches on one that it misses.
 
-import ../schema/rules { Id, Rules }
+import ../schema/rules { Id, Rules, Waiver }
 import ./goal { Demand, Found, Goal }
 import ./shape { Shape }
 import ./table { GaveUp, Table }
@@ -14,14 +14,21 @@ pub fn find_smallest(rules: Rules, edit table: Table, rule: Id) -> Found? fails 
   goal = Goal([Demand { rule, stance: :holds }])
   table.solve(goal, (edit known, next) => {
     var best: Found? = none
-    explore(rules, edit known, Shape(), next.demands, edit best)
+    explore(rules, edit known, Shape(), next.demands, none, edit best)
     best
   })
 }
 
-// Replaces `best` with any better value that fits the shape and meets the added demands.
-pub fn explore(rules: Rules, edit table: Table, base: Shape, added: [Demand], edit best: Found?)
-    fails GaveUp {
+// Replaces `best` with any better value that fits the shape and meets the added demands. The
+// waived constraint is the one that the example breaks, if any.
+pub fn explore(
+  rules: Rules,
+  edit table: Table,
+  base: Shape,
+  added: [Demand],
+  waived: Id?,
+  edit best: Found?,
+) fails GaveUp {
   var shape = base
   shape.add_all(rules, added)
   table.spend(shape.weight())
@@ -30,21 +37,27 @@ pub fn explore(rules: Rules, edit table: Table, base: Shape, added: [Demand], ed
   candidate = shape.best(edit table) else return
   if not candidate.beats(best) { return }
 
-  missed = shape.choices.find_where(choice => not is_met(rules, choice, candidate)) else {
+  missed = shape.choices.find_where(choice => not is_met(rules, choice, candidate, waived)) else {
     best = candidate
     return
   }
 
   for option in options(rules, shape.take_choice(missed)) {
-    explore(rules, edit table, shape, option, edit best)
+    explore(rules, edit table, shape, option, waived, edit best)
     if not candidate.beats(best) { return }
   }
 }
 
 // What's too large to build can't be checked, so it has to be made to meet each choice.
-fn is_met(rules: Rules, demand: Demand, found: Found) -> Bool {
+fn is_met(rules: Rules, demand: Demand, found: Found, waived: Id?) -> Bool {
   draft = found.draft else return false
-  rules.accepts(demand.rule, draft.value.value) == (demand.stance == :holds)
+  waiver = if demand.is_lenient and waived is some(rule) {
+    Waiver { rule, path: found.path }
+  } else {
+    none
+  }
+
+  rules.accepts(demand.rule, draft.value.value, waiver) == (demand.stance == :holds)
 }
 
 // Returns the ways to meet a choice. Each is a list of demands that all have to be met.
@@ -62,10 +75,14 @@ fn options(rules: Rules, choice: Demand) -> List<List<Demand>> {
   }
 
   // Either no branch holds, or some two do.
-  var ways: List<List<Demand>> = [branches]
-  for index, branch in branches {
-    for earlier in branches[..index] { ways.push([earlier.opposite(), branch.opposite()]) }
+  [branches] + pairs(branches.map(branch => branch.opposite()))
+}
+
+pub fn pairs(demands: [Demand]) -> List<List<Demand>> {
+  var all = List<List<Demand>>()
+  for index, demand in demands {
+    for earlier in demands[..index] { all.push([earlier, demand]) }
   }
 
-  ways
+  all
 }

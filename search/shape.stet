@@ -1,7 +1,7 @@
 // Gathers what a goal's rules ask of one value, and finds the smallest value that fits.
 
 import ../document/value { Kind, Value }
-import ../schema/rules { Bound, Rules, Selector, Side }
+import ../schema/rules { Bound, Id, Rules, Selector, Side }
 import ./goal { Demand, Found }
 import ./parts { Parts }
 import ./range { Range }
@@ -11,6 +11,7 @@ import ./table { GaveUp, Table }
 pub type Shape {
   // The demands that can be met in several ways. They're set aside, and don't narrow the shape.
   pub readonly choices: List<Demand> = [],
+  waived: Id? = none,  // At the focus, the constraint that lenient demands overlook.
   demands: Set<Demand> = Set(),
   kinds: List<Kind>,    // It's empty once two demands are known to conflict.
   ranges: List<Range>,  // The measures that are allowed, by kind.
@@ -20,8 +21,8 @@ pub type Shape {
   parts: Parts = Parts(),
 }
 
-pub fn Shape.new() -> Shape {
-  Shape { kinds: copy Kind.all[..], ranges: Kind.all.map(kind => Range.of(kind)) }
+pub fn Shape.new(waived: Id? = none) -> Shape {
+  Shape { waived, kinds: copy Kind.all[..], ranges: Kind.all.map(kind => Range.of(kind)) }
 }
 
 // How much work it is to copy the shape or to find a value for it.
@@ -32,6 +33,11 @@ pub fn Shape.add(edit self, rules: Rules, demand: Demand) {
   if @kinds.is_empty() or not @demands.add(demand) { return }
 
   holds = demand.stance == :holds
+  if demand.is_lenient and demand.rule == @waived {
+    if not holds { @kinds.clear() }
+    return
+  }
+
   match rules.at(demand.rule).condition {
     :all(ids) if holds or ids.size == 1 => for id in ids { @add(rules, demand.on(id)) }
     :any(ids) if not holds or ids.size == 1 => for id in ids { @add(rules, demand.on(id)) }
@@ -78,7 +84,7 @@ pub fn Shape.aim_at(edit self, bound: Bound) {
 // Removes a choice, for the caller to add one of the ways to meet it.
 pub fn Shape.take_choice(edit self, index: Size) -> Demand { @choices.remove(index) }
 
-fn Shape.keep(edit self, kind: Kind) { @kinds.retain(other => other == kind) }
+pub fn Shape.keep(edit self, kind: Kind) { @kinds.retain(other => other == kind) }
 
 fn Shape.narrow(edit self, bound: Bound) { @ranges[Int(bound.kind)].narrow(bound) }
 
