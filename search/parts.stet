@@ -14,8 +14,8 @@ pub type Parts {
   present: Set<Key> = Set(),
   absent: Set<Key> = Set(),
   of_every: List<(Selector, Demand)> = [],
-  of_some: List<(Selector, Demand)> = [],
-  toward_focus: Key? = none,  // The part that is the focus, or holds it.
+  of_some: List<(Selector, Demand)> = [],  // Any lead comes first.
+  toward_focus: Key? = none,               // The part that is the focus, or holds it.
 }
 
 pub fn Parts.new() -> Parts { Parts {} }
@@ -46,7 +46,7 @@ pub fn Parts.ask_some(edit self, selector: Selector, demand: Demand) {
   }
 
   @mention_edges(selector)
-  @of_some.push((selector, demand))
+  @of_some.insert(if demand.stance == :leads { 0 } else { @of_some.size }, (selector, demand))
 }
 
 fn Parts.mention(edit self, key: Key) { _ = @mentioned.get_or_insert(key, []) }
@@ -62,21 +62,32 @@ fn Parts.mention_edges(edit self, selector: Selector) {
 // Replaces `best` with any better array or object whose count of parts is in `counts`.
 pub fn Parts.improve(self, kind: Kind, counts: Range, edit table: Table, edit best: Found?)
     fails GaveUp {
-  // This leaves out the demands on some part, so no value that meets those is any better.
-  candidate = @assemble(kind, counts, edit table) else return
-  if not candidate.beats(best) { return }
-  (selector, demand) = @of_some.first() else {
-    best = candidate
+  // Until the focus has a place, no part gets the waiver, so a candidate would show nothing.
+  if @of_some.first()?.1.stance == :leads {
+    for key in @places(kind) { @placed_at(key).improve(kind, counts, edit table, edit best) }
     return
   }
 
-  for key in @distinct_keys(kind).filter(key => selector.selects(key)) {
-    var placed = self
-    _ = placed.of_some.remove(0)
-    placed.ask_some(:key(key), demand)
-    placed.improve(kind, counts, edit table, edit best)
+  // This leaves out the demands on some part, so no value that meets those is any better.
+  candidate = @assemble(kind, counts, edit table) else return
+  if not candidate.beats(best) { return }
+  if @of_some.is_empty() { return candidate.offer(edit best) }
+
+  for key in @places(kind) {
+    @placed_at(key).improve(kind, counts, edit table, edit best)
     if not candidate.beats(best) { return }
   }
+}
+
+// Returns the keys that could meet the first of the demands on some part.
+fn Parts.places(self, kind: Kind) -> List<Key> {
+  @distinct_keys(kind).filter(key => @of_some[0].0.selects(key))
+}
+
+fn Parts.placed_at(take self, key: Key) -> Parts {
+  (_, demand) = @of_some.remove(0)
+  @ask_some(:key(key), demand)
+  self
 }
 
 // Returns the keys that rules tell apart, and last, one that stands for all the others.

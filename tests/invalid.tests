@@ -93,3 +93,11 @@ test "a constraint is broken deeper down if it can't be at the top" {
   expect "{example} at {example.path}"
     == "#/$defs/tree/maxItems breaks maxItems 1: [[null,null]] at /0"
 }
+
+test "an item is broken even if it has to be there, and has no valid value" {
+  expect invalid(`{"minItems": 1, "items": false}`) == ["#/minItems []", "#/items [null]"]
+
+  twice = `"anyOf": [{"$ref": "#/$defs/a"}, {"$ref": "#/$defs/a"}]`
+  source = `{` + twice + `, "$defs": {"a": {"items": {"multipleOf": 1.5}}}}`
+  expect invalid(source).has("#/$defs/a/items/multipleOf [1]")
+}
