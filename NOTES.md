@@ -6,7 +6,8 @@
   fields and alternatives, and refuses a schema with any other keyword that restricts documents.
 - **What does "breaks exactly one constraint" mean inside an alternative?** A document that fails
   `anyOf` fails something in every branch. Here it means that the document is invalid, and would be
-  valid if that one constraint were waived at the one place that the example names.
+  valid if that one constraint were waived at the one place that the example names. The constraint
+  has to be one that the document is held to, so those under a `not` are never isolated.
 - **Should `format` be honored?** The standard makes it an annotation, so it's ignored, and a field
   with `"format": "email"` can get `""`. A validator that's set to enforce formats will disagree.
 

@@ -1,0 +1,134 @@
+// Checks reports on random schemas against the plain validator. What a report calls smallest,
+// nearest or impossible is checked by trying all the small documents.
+
+import boundary { Label, Report, Schema }
+import json { Tree }
+import ./model { Model, Site, measure, parse, part, parts, paths }
+import ./random_schemas { random_schema, small_documents }
+
+fn report_on(source: Str) -> Report? {
+  Schema(source).examples() catch _ { none }
+}
+
+test "no valid document is smaller than the smallest, and an empty type has none" (seed: u64) {
+  source = random_schema(seed)
+  model = Model(source)
+  documents = small_documents()
+  valid = documents.filter(document => model.accepts(document))
+  report = Schema(source).examples() catch e {
+    expect e is :no_finite_example(["#", ..]) and valid == []
+    return
+  }
+
+  smallest = parse(report.smallest)
+  expect model.accepts(smallest)
+  expect valid.filter(document => size(document) < size(smallest)) == []
+  for location in report.no_finite_example {
+    expect documents.filter(document => model.accepts(document, location)) == []
+  }
+
+  // A definition that isn't listed has an example of its own.
+  for location in ["#/$defs/a", "#/$defs/b"] {
+    if report.no_finite_example.has(location) { continue }
+    expect model.accepts(parse(Schema(source, location).examples().smallest), location)
+  }
+}
+
+test "each constraint is isolated or listed, and not both" (seed: u64) {
+  source = random_schema(seed)
+  report = report_on(source) else return
+  isolated = Set.of(report.invalid.map(example => example.label.location))
+  listed = Set.of(report.not_isolated.map(omission => omission.label.location))
+  model = Model(source)
+  expect isolated.union(listed) == Set.of(model.constraints("#"))
+
+  // In `"not": false`, two constraints share a location.
+  expect isolated.intersection(listed).filter(location => not location.ends_with("/not")).is_empty()
+  for omission in report.not_isolated + report.not_reached {
+    expect omission.reason is :impossible | :not_applied
+  }
+}
+
+test "a valid example shows what its label says, as well as any document does" (seed: u64) {
+  source = random_schema(seed)
+  report = report_on(source) else return
+  model = Model(source)
+  rivals = small_documents().map(document => (document, model.met_sites(document)))
+
+  for example in report.valid {
+    document = parse(example.document)
+    expect model.accepts(document)
+    sites = model.met_sites(document).filter(site => focus(example.label, site) == example.path)
+    gap = try gaps_inside(model, example.label, document, sites).min()
+    expect rivals.filter(
+      ((rival, met)) => gaps_inside(model, example.label, rival, met).any(other => other < gap)
+    ) == []
+  }
+
+  for omission in report.not_reached {
+    if omission.label.aim is some(:outside | :fraction | :overlap) { continue }
+    expect rivals.filter(
+      ((rival, met)) => not gaps_inside(model, omission.label, rival, met).is_empty()
+    ) == []
+  }
+}
+
+test "an invalid example breaks just its constraint, and none exists for one that's listed" (
+  seed: u64,
+) {
+  set_time_limit(120s)
+  source = random_schema(seed)
+  report = report_on(source) else return
+  model = Model(source)
+  rivals = small_documents().filter(document => not model.accepts(document))
+
+  for example in report.invalid {
+    document = parse(example.document)
+    expect not model.accepts(document)
+    gap = try gaps_outside(model, example.label, document, [example.path]).min()
+    if gap == 0.0 { continue }
+    expect rivals.filter(
+      rival => gaps_outside(model, example.label, rival, paths(rival)).any(other => other < gap)
+    ) == []
+  }
+
+  for omission in report.not_isolated {
+    if omission.reason != :impossible { continue }
+    expect rivals.filter(
+      rival => not gaps_outside(model, omission.label, rival, paths(rival)).is_empty()
+    ) == []
+  }
+}
+
+// Returns the distance from the limit at each site that shows what a valid example's label says.
+fn gaps_inside(model: Model, label: Label, document: Tree, sites: [Site]) -> List<F64> {
+  location = if label.aim is some(:alternative(index)) {
+    "{label.location}/{index}"
+  } else {
+    label.location
+  }
+
+  sites.filter(site => site.location == location).filter_map(site => {
+    if label.aim == :at_limit { distance(model, location, part(document, site.path)) } else { 0.0 }
+  })
+}
+
+// Returns the distance from the limit at each path where a waiver makes the document valid.
+fn gaps_outside(model: Model, label: Label, document: Tree, places: [Text]) -> List<F64> {
+  places
+    .filter(path => model.is_mended_by(document, Site { location: label.location, path }))
+    .map(path => distance(model, label.location, part(document, path)) else 0.0)
+}
+
+fn distance(model: Model, location: Str, value: Tree) -> F64? {
+  (try measure(try location.cut_last('/').1, value) - try model.at(location).as_float()).abs()
+}
+
+// An example that has an optional part points to the value that has it.
+fn focus(label: Label, site: Site) -> Text {
+  if label.aim == :present { site.path.cut_last('/').0 } else { site.path }
+}
+
+fn size(document: Tree) -> Int {
+  1 + (document.as_text()?.char_count() else 0) + parts(document).sum(((_, inner)) => size(inner))
+}

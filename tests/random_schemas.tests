@@ -1,0 +1,132 @@
+// Small random schemas, and all the small documents that they could tell apart.
+
+import json { Tree }
+import random { Rng }
+import ./model
+
+const types: List<Text> = [
+  `"null"`,
+  `"boolean"`,
+  `"integer"`,
+  `"number"`,
+  `"string"`,
+  `"array"`,
+  `"object"`,
+]
+
+const literals: List<Text> = ["null", "false", "0", "1", "0.5", `""`, `"a"`, "[]", "[0]", `{"a":1}`]
+const numbers: List<Text> = ["-1", "0", "0.5", "1", "2"]
+
+// Returns a schema with two definitions. They refer to each other and to the root, but never in a
+// circle that stays on one value.
+pub fn random_schema(seed: u64) -> Text {
+  var rng = random.new(seed)
+  a = keywords(edit rng, 1, ["#/$defs/b"])
+  b = keywords(edit rng, 1, [])
+  root = keywords(edit rng, 2, ["#/$defs/a", "#/$defs/b"])
+  `{` + root + `, "$defs": {"a": {` + a + `}, "b": {` + b + "}}}"
+}
+
+fn subschema(edit rng: Rng, depth: Int, targets: [Text]) -> Text {
+  match rng.below(12) {
+    0 => "false"
+    1 => "true"
+    2..=4 if not targets.is_empty() => `{"$ref": "` + pick(edit rng, targets) + `"}`
+    else => `{` + keywords(edit rng, depth, targets) + "}"
+  }
+}
+
+fn subschemas(edit rng: Rng, depth: Int, targets: [Text]) -> Text {
+  "[" + List.filled_by(1 + rng.below(3), _ => subschema(edit rng, depth, targets)).join(", ") + "]"
+}
+
+fn keywords(edit rng: Rng, depth: Int, targets: [Text]) -> Text {
+  var chosen = Map<Text, Text>()
+  for _ in 0..1 + rng.below(3) {
+    (keyword, argument) = if depth > 0 and rng.below(2) == 0 {
+      applicator(edit rng, depth - 1, targets)
+    } else {
+      assertion(edit rng)
+    }
+
+    chosen[keyword] = argument
+  }
+
+  if not targets.is_empty() and rng.below(5) == 0 {
+    chosen["$ref"] = json.quote(pick(edit rng, targets))
+  }
+
+  chosen.map((keyword, argument) => "{json.quote(keyword)}: {argument}").join(", ")
+}
+
+fn assertion(edit rng: Rng) -> (Text, Text) {
+  match rng.below(12) {
+    0 | 1 => ("type", pick(edit rng, types))
+    2 => ("type", "[{pick(edit rng, types)}, {pick(edit rng, types)}]")
+    3 => ("const", pick(edit rng, literals))
+    4 => ("enum", "[{pick(edit rng, literals)}, {pick(edit rng, literals)}]")
+    5 | 6 => (
+      pick(edit rng, ["minimum", "maximum", "exclusiveMinimum", "exclusiveMaximum"]),
+      pick(edit rng, numbers),
+    )
+    7 => ("multipleOf", pick(edit rng, ["0.5", "1.5", "2"]))
+    8 => ("required", pick(edit rng, [`["a"]`, `["b"]`, `["a", "b"]`]))
+    else => (
+      pick(edit rng, ["min", "max"]) + pick(edit rng, ["Length", "Items", "Properties"]),
+      "{rng.below(3)}",
+    )
+  }
+}
+
+fn applicator(edit rng: Rng, depth: Int, targets: [Text]) -> (Text, Text) {
+  anywhere: List<Text> = ["#", "#/$defs/a", "#/$defs/b"]
+  match rng.below(9) {
+    0 | 1 => (
+      "properties",
+      `{"a": `
+        + subschema(edit rng, depth, anywhere)
+        + `, "b": `
+        + subschema(edit rng, depth, anywhere)
+        + "}",
+    )
+    2 | 3 =>
+      (pick(edit rng, ["items", "additionalProperties"]), subschema(edit rng, depth, anywhere))
+    4 => ("prefixItems", subschemas(edit rng, depth, anywhere))
+    5 => ("not", subschema(edit rng, depth, targets))
+    else => (pick(edit rng, ["allOf", "anyOf", "oneOf"]), subschemas(edit rng, depth, targets))
+  }
+}
+
+fn pick(edit rng: Rng, choices: [Text]) -> Text { choices[rng.below(choices.size)] }
+
+// Returns documents of up to three values, made of the scalars and names that the schemas use.
+pub fn small_documents() -> List<Tree> {
+  leaves: List<Text> = ["null", "true", "0", "0.5", "1", `""`, `"a"`, "[]", `{}`]
+  others: List<Text> = [
+    "false",
+    "-2",
+    "-1",
+    "-0.5",
+    "1.5",
+    "2",
+    "3",
+    `"b"`,
+    `"aa"`,
+    `"aaa"`,
+    "[0,0,0]",
+    `{"a":0,"b":0,"c":0}`,
+  ]
+  wrappers: List<Text> = ["[X]", `{"a":X}`, `{"b":X}`, `{"c":X}`]
+  doubles: List<Text> = ["[X,Y]", `{"a":X,"b":Y}`, `{"a":X,"c":Y}`]
+
+  once = wrappers.flat_map(wrapper => (leaves + others).map(inner => wrapper.replace("X", inner)))
+  twice = wrappers.flat_map(
+    outer => wrappers.flat_map(
+      wrapper => leaves.map(leaf => outer.replace("X", wrapper.replace("X", leaf)))
+    )
+  )
+  pairs = doubles.flat_map(
+    double => leaves.flat_map(x => leaves.map(y => double.replace("X", x).replace("Y", y)))
+  )
+  (leaves + others + once + twice + pairs).map(source => model.parse(source))
+}
