@@ -7,6 +7,7 @@ import json
 import ./document/value { Value }
 import ./report/builder
 import ./report/report
+import ./schema/check
 import ./schema/reader
 import ./schema/rules { Rules }
 import ./search/probe
@@ -36,7 +37,7 @@ pub fn Schema.new(source: Str, root: Str = "#") -> Schema fails SchemaError {
 
 // Says whether a document is valid. It fails if the text isn't JSON.
 pub fn Schema.accepts(self, document: Str) -> Bool fails json.Error {
-  @rules.accepts(@rules.root(), Value.parse(document))
+  check.accepts(@rules, @rules.root(), Value.parse(document))
 }
 
 // Builds the schema's examples. It fails if it can't build even the smallest valid document.

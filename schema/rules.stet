@@ -1,4 +1,4 @@
-// A schema as a graph of rules, and the check of a value against them.
+// A schema as a graph of rules.
 
 import ../document/number { Number }
 import ../document/value { Kind, Value }
@@ -94,49 +94,3 @@ pub fn Selector.selects(self, key: Key) -> Bool {
 pub fn Rules.root(self) -> Id { Id.at(@list, 0) }
 
 pub fn Rules.at(self, id: Id) -> read Rule { @list[id] }
-
-// Lets one value off one rule. The path leads to that value from the one that's being checked.
-pub data Waiver { rule: Id, path: [Text] }
-
-// Returns the waiver as it applies to a part of the value, if it does.
-fn Waiver.within(self, key: Key) -> Waiver? {
-  if (try @path.first()) == key.token() { Waiver { rule: @rule, path: @path[1..] } } else { none }
-}
-
-pub fn Rules.accepts(self, id: Id, value: Value, waiver: Waiver? = none) -> Bool {
-  if waiver is some(waived) and waived.rule == id and waived.path.is_empty() { return true }
-
-  match @at(id).condition {
-    :all(parts) => parts.all(part => @accepts(part, value, waiver))
-    :any(branches) => branches.any(branch => @accepts(branch, value, waiver))
-    :one(branches) => branches.count(branch => @accepts(branch, value, waiver)) == 1
-    :negation(inner) => not @accepts(inner, value, waiver)
-    :kind(kind) => value.kind() == kind
-    :equals(expected) => value == expected
-    :bound(bound) => value.kind() != bound.kind or value.measure() is some(n) and bound.admits(n)
-    :multiple_of(step) => if value is :number(number) { number.is_multiple_of(step) } else { true }
-    :required(name) => if value is :object(members) { members.has(name) } else { true }
-    :inside(selector, inner) =>
-      all_selected(value, selector, (key, part) => @accepts(inner, part, waiver?.within(key)))
-  }
-}
-
-fn all_selected(value: Value, selector: Selector, test: fn(Key, Value) -> Bool) -> Bool {
-  match value {
-    :object(members) => {
-      if selector is :key(key) and key is :name(name) {
-        return test(key, members.get(name) else return true)
-      }
-
-      members.all((name, member) => not selector.selects(:name(name)) or test(:name(name), member))
-    }
-    :array(items) => {
-      for index, item in items {
-        if selector.selects(:index(index)) and not test(:index(index), item) { return false }
-      }
-
-      true
-    }
-    else => true
-  }
-}

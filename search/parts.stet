@@ -84,10 +84,11 @@ fn Parts.places(self, kind: Kind) -> List<Key> {
   @distinct_keys(kind).filter(key => @of_some[0].0.selects(key))
 }
 
-fn Parts.placed_at(take self, key: Key) -> Parts {
-  (_, demand) = @of_some.remove(0)
-  @ask_some(:key(key), demand)
-  self
+fn Parts.placed_at(self, key: Key) -> Parts {
+  var placed = self
+  (_, demand) = placed.of_some.remove(0)
+  placed.ask_some(:key(key), demand)
+  placed
 }
 
 // Returns the keys that rules tell apart, and last, one that stands for all the others.

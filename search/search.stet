@@ -4,7 +4,8 @@
 // other branch has to fail in one of many ways. So such choices are set aside at first. The best
 // value without them usually meets them anyway, and the search only branches on one that it misses.
 
-import ../schema/rules { Id, Rules, Waiver }
+import ../schema/check { Waiver }
+import ../schema/rules { Id, Rules }
 import ./goal { Demand, Found, Goal }
 import ./shape { Shape }
 import ./table { GaveUp, Table }
@@ -57,7 +58,7 @@ fn is_met(rules: Rules, demand: Demand, found: Found, waived: Id?) -> Bool {
     none
   }
 
-  rules.accepts(demand.rule, draft.value.value, waiver) == (demand.stance == :holds)
+  check.accepts(rules, demand.rule, draft.value.value, waiver) == (demand.stance == :holds)
 }
 
 // Returns the ways to meet a choice. Each is a list of demands that all have to be met.

@@ -91,7 +91,9 @@ fn Shape.narrow(edit self, bound: Bound) { @ranges[Int(bound.kind)].narrow(bound
 fn Shape.pin(edit self, value: Value) {
   @keep(value.kind())
   if value.measure() is some(limit) {
-    for side in Side.all { @narrow(Bound { kind: value.kind(), side, limit }) }
+    for side in Side.all {
+      @narrow(Bound { kind: value.kind(), side, limit: copy limit })
+    }
   }
 
   if value is :boolean(flag) { @booleans.retain(other => other == flag) }

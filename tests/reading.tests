@@ -146,3 +146,8 @@ test "the longest chain checks the deepest document, and a longer one is refused
   expect Schema(chain(100)).accepts("[".repeat(100) + "]".repeat(100))
   expect Schema(chain(101)) fails SchemaError { problem: :too_deep, .. }
 }
+
+test "a subschema that many routes lead to is only checked once" {
+  twice = `{"allOf": [{"items": {"$ref": "#"}}, {"items": {"$ref": "#"}}], "type": "array"}`
+  expect divides(twice, ["[".repeat(90) + "]".repeat(90)], ["[".repeat(90) + "1" + "]".repeat(90)])
+}
