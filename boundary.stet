@@ -5,6 +5,7 @@ pub module
 
 import json
 import ./document/value { Value }
+import ./report/audit
 import ./report/builder
 import ./report/report
 import ./schema/check
@@ -42,5 +43,20 @@ pub fn Schema.accepts(self, document: Str) -> Bool fails json.Error {
 
 // Builds the schema's examples. It fails if it can't build even the smallest valid document.
 pub fn Schema.examples(self, limits: Limits = Limits {}) -> Report fails NoExamples {
+  claim if succeeds { audit.is_valid(@rules, result.smallest) }
+  claim if succeeds {
+    every example in result.valid { audit.is_valid(@rules, example.document) }
+  }
+
+  claim if succeeds {
+    every example in result.invalid { audit.breaks_only_its_label(@rules, example) }
+  }
+
+  claim if succeeds {
+    every rule in @rules.list {
+      if rule.role == :constraint { audit.accounts_for(result, rule.location) }
+    }
+  }
+
   builder.build(@rules, limits)
 }

@@ -7,9 +7,25 @@ import ../search/probe { Probe, invalid_probes, valid_probes }
 import ../search/routes { Routes }
 import ../search/search
 import ../search/table { Limits, Table }
+import ./audit
 import ./report { Example, Label, NoExamples, Omission, Reason, Report }
 
 pub fn build(rules: Rules, limits: Limits) -> Report fails NoExamples {
+  claim if succeeds { audit.is_valid(rules, result.smallest) }
+  claim if succeeds {
+    every example in result.valid { audit.is_valid(rules, example.document) }
+  }
+
+  claim if succeeds {
+    every example in result.invalid { audit.breaks_only_its_label(rules, example) }
+  }
+
+  claim if succeeds {
+    every rule in rules.list {
+      if rule.role == :constraint { audit.accounts_for(result, rule.location) }
+    }
+  }
+
   var table = Table(limits)
   smallest = search.find_smallest(rules, edit table, rules.root()) catch _ {
     fail NoExamples.gave_up
@@ -19,9 +35,20 @@ pub fn build(rules: Rules, limits: Limits) -> Report fails NoExamples {
   found = smallest else fail NoExamples.no_finite_example(no_finite_example)
   draft = found.draft else fail NoExamples.too_large
 
-  var report = Report { smallest: draft.value.json(), not_reached: undecided, no_finite_example }
+  document = draft.value.json()
+  if not audit.is_valid(rules, document) {
+    if audit.is_unreadably_large(document) { fail NoExamples.too_large }
+    panic("the search only finds valid documents")
+  }
+
+  var report = Report { smallest: document, not_reached: undecided, no_finite_example }
   routes = Routes(rules)
   for id: Id, rule in rules.list {
+    invariant every example in report.invalid { audit.breaks_only_its_label(rules, example) }
+    invariant every earlier in rules.list[..Int(id)] {
+      if earlier.role == :constraint { audit.accounts_for(report, earlier.location) }
+    }
+
     match rule.role {
       :schema => for probe in valid_probes(rules, id) {
         match try_probe(rules, routes, edit table, probe) {
@@ -56,6 +83,17 @@ fn find_empty_schemas(rules: Rules, edit table: Table) -> (List<Text>, List<Omis
 
 // Adds a constraint's invalid examples to the report, or else lists it as not isolated.
 fn isolate(rules: Rules, routes: Routes, edit table: Table, constraint: Id, edit report: Report) {
+  proved require Int(constraint) < rules.list.size and rules.list[constraint].role == :constraint
+  claim report.smallest == old report.smallest and report.valid == old report.valid
+  claim every example in report.invalid {
+    (old report.invalid).has(example) or audit.breaks_only_its_label(rules, example)
+  }
+
+  claim audit.accounts_for(report, rules.list[constraint].location)
+  claim every location: Text {
+    if audit.accounts_for(old report, location) { audit.accounts_for(report, location) }
+  }
+
   var examples = List<Example>(), omissions = List<Omission>()
   for probe in invalid_probes(rules, constraint) {
     match try_probe(rules, routes, edit table, probe) {
@@ -75,7 +113,24 @@ fn isolate(rules: Rules, routes: Routes, edit table: Table, constraint: Id, edit
 
 type Outcome = built(Example) | omitted(Omission)
 
+spec fn Outcome.label(self) -> Label {
+  match self {
+    :built(example) => example.label
+    :omitted(omission) => omission.label
+  }
+}
+
 fn try_probe(rules: Rules, routes: Routes, edit table: Table, probe: Probe) -> Outcome {
+  claim if result is :built(example) {
+    if probe.aim.breaks() {
+      audit.breaks_only(rules, probe.rule, example.document, example.path)
+    } else {
+      audit.is_valid(rules, example.document)
+    }
+  }
+
+  claim result.label().location == rules.at(probe.rule).location
+
   label = Label {
     location: rules.at(probe.rule).location,
     aim: probe.aim,
@@ -89,7 +144,17 @@ fn try_probe(rules: Rules, routes: Routes, edit table: Table, probe: Probe) -> O
 
   found = answer else return omitted(label, :impossible)
   draft = found.draft else return omitted(label, :too_large)
-  :built(Example { label, document: draft.value.json(), path: pointer.join(found.path) })
+  document = draft.value.json()
+  path = pointer.join(found.path)
+  is_right = if probe.aim.breaks() {
+    audit.breaks_only(rules, probe.rule, document, path)
+  } else {
+    audit.is_valid(rules, document)
+  }
+
+  if is_right { return :built(Example { label, document, path }) }
+  if audit.is_unreadably_large(document) { return omitted(label, :too_large) }
+  panic("the search only finds documents that are true to their labels")
 }
 
 fn omitted(take label: Label, reason: Reason) -> Outcome { :omitted(Omission { label, reason }) }

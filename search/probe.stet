@@ -21,6 +21,8 @@ pub data Probe { rule: Id, aim: Aim }
 
 // Returns the valid examples that are worth building for the keywords of one subschema.
 pub fn valid_probes(rules: Rules, schema: Id) -> List<Probe> {
+  claim every probe in result { not probe.aim.breaks() }
+
   keywords = rules.at(schema).condition.operands()
   required = Set.of(keywords.filter_map(id => if rules.at(id).condition is :required(name) {
     name
@@ -44,6 +46,9 @@ fn valid_aims(rules: Rules, rule: Id, required: Set<Str>) -> List<Aim> {
 
 // Returns the ways to break a constraint.
 pub fn invalid_probes(rules: Rules, rule: Id) -> List<Probe> {
+  claim result.size > 0
+  claim every probe in result { probe.rule == rule and probe.aim.breaks() }
+
   aims: List<Aim> = match rules.at(rule).condition {
     :any(branches) if branches.any(branch => is_integer_type(rules, branch)) => [
       :outside,

@@ -37,3 +37,8 @@ test "a limit isn't mistaken for a type with no example" {
   expect report.no_finite_example == []
   expect "{report.not_reached[0]}" == "#/$defs/a has a finite example: the search used up max_steps"
 }
+
+test "a smallest number that's too long to read back is too large" {
+  source = `{"type": "integer", "exclusiveMinimum": ` + "9".repeat(5_000) + "}"
+  expect Schema(source).examples() fails NoExamples.too_large
+}

@@ -101,3 +101,7 @@ test "an item is broken even if it has to be there, and has no valid value" {
   source = `{` + twice + `, "$defs": {"a": {"items": {"multipleOf": 1.5}}}}`
   expect invalid(source).has("#/$defs/a/items/multipleOf [1]")
 }
+
+test "a step past the longest number is too large, and isn't an error" {
+  expect not_isolated(`{"maximum": ` + "9".repeat(5_000) + "}") == ["#/maximum too_large"]
+}
