@@ -32,17 +32,17 @@ pub type Schema { rules: Rules }
 
 // Reads a schema from its JSON text. If the schema is inside a larger text, such as an OpenAPI
 // description, point to it with `root`, as in "#/components/schemas/Pet".
-pub fn Schema.new(source: Str, root: Str = "#") -> Schema fails SchemaError {
+export fn Schema.new(source: Str, root: Str = "#") -> Schema fails SchemaError {
   Schema { rules: reader.read(source, root) }
 }
 
 // Says whether a document is valid. It fails if the text isn't JSON.
-pub fn Schema.accepts(self, document: Str) -> Bool fails json.Error {
+export fn Schema.accepts(self, document: Str) -> Bool fails json.Error {
   check.accepts(@rules, @rules.root(), Value.parse(document))
 }
 
 // Builds the schema's examples. It fails if it can't build even the smallest valid document.
-pub fn Schema.examples(self, limits: Limits = Limits {}) -> Report fails NoExamples {
+export fn Schema.examples(self, limits: Limits = Limits {}) -> Report fails NoExamples {
   claim if succeeds { audit.is_valid(@rules, result.smallest) }
   claim if succeeds {
     every example in result.valid { audit.is_valid(@rules, example.document) }
