@@ -23,6 +23,7 @@ pub fn find_example(
   // The rest of the schema only adds demands, so no route does better than the subschema alone.
   alone = Hunt { probe, allowed: Set.of([owner, probe.rule]) }
   ideal = try alone.find(rules, edit table, owner)
+  if ideal.draft is none { return ideal }
 
   // Trying every route can take the whole schema, and the shortest is nearly always as good.
   direct = Hunt { probe, allowed: routes.shortest(probe.rule) }

@@ -70,6 +70,7 @@ pub fn Found.beats(self, rival: Found?) -> Bool {
   (@gap.compare(other.gap), @size()) < (0, other.size())
 }
 
+// Whether this is as near to the limit as the other, and was built if the other was.
 pub fn Found.is_as_usable_as(self, other: Found) -> Bool {
   @gap.compare(other.gap) <= 0 and (@draft is not none or other.draft is none)
 }
