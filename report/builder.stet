@@ -1,7 +1,7 @@
 // Runs a search for each example, and sorts the outcomes into a report.
 
 import ../document/pointer
-import ../schema/rules { Id, Rules }
+import ../schema/rules { Id, Rule, Rules }
 import ../search/focus
 import ../search/probe { Probe, invalid_probes, valid_probes }
 import ../search/routes { Routes }
@@ -31,7 +31,12 @@ pub fn build(rules: Rules, limits: Limits) -> Report fails NoExamples {
     fail NoExamples.gave_up
   }
 
-  (no_finite_example, undecided) = find_empty_schemas(rules, edit table)
+  var doubts = List<Omission>()
+  if table.is_hurried {
+    doubts.push(undecided(rules.at(rules.root()), "has no smaller example"))
+  }
+
+  no_finite_example = find_empty_schemas(rules, edit table, edit doubts)
   found = smallest else fail NoExamples.no_finite_example(no_finite_example)
   draft = found.draft else fail NoExamples.too_large
 
@@ -41,7 +46,7 @@ pub fn build(rules: Rules, limits: Limits) -> Report fails NoExamples {
     panic("the search only finds valid documents")
   }
 
-  var report = Report { smallest: document, not_reached: undecided, no_finite_example }
+  var report = Report { smallest: document, not_reached: doubts, no_finite_example }
   routes = Routes(rules)
   for id: Id, rule in rules.list {
     invariant every example in report.invalid { audit.breaks_only_its_label(rules, example) }
@@ -64,21 +69,28 @@ pub fn build(rules: Rules, limits: Limits) -> Report fails NoExamples {
   report
 }
 
-// Returns the locations of the subschemas that have no finite value, and those it couldn't decide.
-fn find_empty_schemas(rules: Rules, edit table: Table) -> (List<Text>, List<Omission>) {
-  var empty = List<Text>(), undecided = List<Omission>()
+// Returns the locations of the subschemas that have no finite value. Any that it can't decide are
+// added to the doubts.
+fn find_empty_schemas(rules: Rules, edit table: Table, edit doubts: List<Omission>) -> List<Text> {
+  var empty = List<Text>()
   for id: Id, rule in rules.list {
     if rule.role != :schema and id != rules.root() { continue }
     found = search.find_smallest(rules, edit table, id) catch _ {
-      label = Label { location: rule.location, aim: none, description: "has a finite example" }
-      undecided.push(Omission { label, reason: :gave_up })
+      doubts.push(undecided(rule, "has a finite example"))
       continue
     }
 
     if found is none { empty.push(rule.location) }
   }
 
-  (empty, undecided)
+  empty
+}
+
+fn undecided(schema: Rule, question: Str) -> Omission {
+  Omission {
+    label: Label { location: schema.location, aim: none, description: question },
+    reason: :gave_up,
+  }
 }
 
 // Adds a constraint's invalid examples to the report, or else lists it as not isolated.

@@ -3,7 +3,8 @@
 import ../search/probe { Aim }
 
 pub data Report {
-  // No valid document has fewer values and characters. Like every document here, it's JSON text.
+  // No valid document has fewer values and characters, unless `not_reached` begins by saying that
+  // the search gave up on that. Like every document here, it's JSON text.
   smallest: Text,
   // Valid documents at each limit, for each alternative, and with each optional part.
   valid: List<Example> = [],
@@ -30,7 +31,7 @@ pub Example is Shown {
 // Says what an example is meant to show.
 pub data Label {
   location: Text,
-  aim: Aim?,          // It's none for the question of whether a subschema has any finite value.
+  aim: Aim?,  // It's none for a question about a whole subschema, which the search gave up on.
   description: Text,  // For people, such as "breaks maximum 120".
 }
 

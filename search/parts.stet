@@ -70,12 +70,13 @@ pub fn Parts.improve(self, kind: Kind, counts: Range, edit table: Table, edit be
 
   // This leaves out the demands on some part, so no value that meets those is any better.
   candidate = @assemble(kind, counts, edit table) else return
-  if not candidate.beats(best) { return }
+  if not table.is_worth_trying(candidate, best) { return }
   if @of_some.is_empty() { return candidate.offer(edit best) }
 
+  if table.is_waiting() { return }
   for key in @places(kind) {
     @placed_at(key).improve(kind, counts, edit table, edit best)
-    if not candidate.beats(best) { return }
+    if not table.is_worth_trying(candidate, best) { return }
   }
 }
 

@@ -36,16 +36,17 @@ pub fn explore(
 
   // Meeting the choices too can't make a value any better than this one.
   candidate = shape.best(edit table) else return
-  if not candidate.beats(best) { return }
+  if not table.is_worth_trying(candidate, best) { return }
 
   missed = shape.choices.find_where(choice => not is_met(rules, choice, candidate, waived)) else {
     best = candidate
     return
   }
 
+  if table.is_waiting() { return }
   for option in options(rules, shape.take_choice(missed)) {
     explore(rules, edit table, shape, option, waived, edit best)
-    if not candidate.beats(best) { return }
+    if not table.is_worth_trying(candidate, best) { return }
   }
 }
 

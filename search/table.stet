@@ -24,6 +24,9 @@ pub type Table {
   limits: Limits,
   settled: Map<Goal, Found?> = Map(),  // The final answers of earlier searches.
   round: Round = Round {},
+  // Finding a value can be easy where showing that none is smaller isn't. Once a search has used
+  // half its steps, it and all later ones take the first value that's as near to its limit as any.
+  pub readonly is_hurried: Bool = false,
 }
 
 // The state of one search.
@@ -67,15 +70,27 @@ pub fn Table.look_up(edit self, goal: Goal) -> Found? fails GaveUp {
   @spend(goal.demands.size + 1)
   if @settled.get(goal) is some(answer) { return answer }
 
+  if not @round.positions.has(goal) { @round.schedule(@round.current) }
   position = @round.enter(goal)
   edit entry = @round.entries[position]
   entry.readers.add(@round.current)
   entry.best
 }
 
+// Whether the goal that's being tried has looked up a new one, and so will be tried again after it.
+// Until then, each branch that needs the new goal is a dead end, and there can be very many.
+pub fn Table.is_waiting(self) -> Bool { @round.entries[@round.current].is_due }
+
 pub fn Table.spend(edit self, steps: Size) fails GaveUp {
   if steps > @limits.max_steps - @round.steps { fail GaveUp {} }
   @round.steps += steps
+  if @round.steps > @limits.max_steps / 2 { @is_hurried = true }
+}
+
+// Whether to go on looking among values that are, at best, as good as the candidate.
+pub fn Table.is_worth_trying(self, candidate: Found, best: Found?) -> Bool {
+  if @is_hurried and best is some(found) and found.is_as_usable_as(candidate) { return false }
+  candidate.beats(best)
 }
 
 pub fn Table.has_room_for(self, size: Int) -> Bool { size <= @limits.max_size }

@@ -1,7 +1,7 @@
 // Checks reports on random schemas against the plain validator. What a report calls smallest,
 // nearest or impossible is checked by trying all the small documents.
 
-import boundary { Label, Report, Schema }
+import boundary { Label, Limits, Report, Schema }
 import json { Tree }
 import ./model { Model, Site, measure, parse, part, parts, paths }
 import ./random_schemas { random_schema, small_documents }
@@ -98,6 +98,23 @@ test "an invalid example breaks just its constraint, and none exists for one tha
       rival => not gaps_outside(model, omission.label, rival, paths(rival)).is_empty()
     ) == []
   }
+}
+
+test "tight limits never make something look impossible" (seed: u64, steps: u8, room: u8) {
+  source = random_schema(seed)
+  full = report_on(source) else return
+  limits = Limits { max_size: Int(room) % 8 + 1, max_steps: Int(steps) * 4 }
+  tight = Schema(source).examples(limits) catch e {
+    expect e is :too_large | :gave_up
+    return
+  }
+
+  omissions = full.not_isolated + full.not_reached
+  for omission in tight.not_isolated + tight.not_reached {
+    expect if omission.reason == :impossible { omissions.has(omission) }
+  }
+
+  expect tight.no_finite_example.all(location => full.no_finite_example.has(location))
 }
 
 // Returns the distance from the limit at each site that shows what a valid example's label says.
