@@ -7,7 +7,7 @@ import ../schema/rules { Id, Rules }
 import ./goal { Demand, Found, Goal, Stance }
 import ./probe { Probe }
 import ./routes { Routes }
-import ./search { explore, pairs }
+import ./search { all_pairs, explore }
 import ./shape { Shape }
 import ./table { GaveUp, Table }
 
@@ -101,23 +101,31 @@ fn Hunt.arrive(self, rules: Rules, edit table: Table, demands: [Demand], edit be
     fails GaveUp {
   var shape = Shape(@waived())
   shape.add_all(rules, demands)
+  if @probe.aim.breaks() {
+    shape.add(rules, Demand { rule: @probe.rule, stance: :broken })
+  }
 
-  broken = Demand { rule: @probe.rule, stance: :broken }
-  var ways: List<List<Demand>> = if @probe.aim.breaks() { [[broken]] } else { [[]] }
   match (@probe.aim, rules.at(@probe.rule).condition) {
     (:at_limit | :outside, :bound(bound)) => shape.aim_at(bound)
     (:alternative(index), :any(branches) | :one(branches)) =>
-      ways = [demand_each([branches[index]], :holds)]
+      shape.add(rules, Demand { rule: branches[index], stance: :holds })
     (:present, :inside(selector, inner)) =>
       shape.ask_some(selector, Demand { rule: inner, stance: :holds })
-    (:outside, :one(branches)) => ways = [demand_each(branches, :broken)]
+    (:outside, :one(branches)) => shape.add_all(rules, demand_each(branches, :broken))
     (:outside, _) => {}
     (:fraction, _) => shape.keep(:number)
-    (:overlap, :one(branches)) => ways = pairs(demand_each(branches, :holds))
+    (:overlap, :one(branches)) => {
+      _ = all_pairs(demand_each(branches, :holds), pair => {
+        explore(rules, edit table, shape, pair, @waived(), edit best)
+        true
+      })
+
+      return
+    }
     else => panic("a probe's aim suits its rule")
   }
 
-  for way in ways { explore(rules, edit table, shape, way, @waived(), edit best) }
+  explore(rules, edit table, shape, [], @waived(), edit best)
 }
 
 fn demand_each(ids: [Id], stance: Stance) -> List<Demand> {

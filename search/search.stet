@@ -44,10 +44,10 @@ pub fn explore(
   }
 
   if table.is_waiting() { return }
-  for option in options(rules, shape.take_choice(missed)) {
+  _ = all_options(rules, shape.take_choice(missed), option => {
     explore(rules, edit table, shape, option, waived, edit best)
-    if not table.is_worth_trying(candidate, best) { return }
-  }
+    table.is_worth_trying(candidate, best)
+  })
 }
 
 // What's too large to build can't be checked, so it has to be made to meet each choice.
@@ -62,29 +62,29 @@ fn is_met(rules: Rules, demand: Demand, found: Found, waived: Id?) -> Bool {
   check.accepts(rules, demand.rule, draft.value.value, waiver) == (demand.stance == :holds)
 }
 
-// Returns the ways to meet a choice. Each is a list of demands that all have to be met.
-fn options(rules: Rules, choice: Demand) -> List<List<Demand>> {
+// Visits the ways to meet a choice, until `visit` returns false. Each is a list of demands that all
+// have to be met. They aren't listed first, since those of a oneOf grow as the square of its size.
+fn all_options(rules: Rules, choice: Demand, visit: fn([Demand]) -> Bool fails GaveUp) -> Bool
+    fails GaveUp {
   condition = rules.at(choice.rule).condition
   branches = condition.operands().map(id => choice.on(id))
-  if condition is not :one(_) { return branches.map(branch => [branch]) }
+  if condition is not :one(_) { return branches.all(branch => visit([branch])) }
 
+  opposites = branches.map(branch => branch.opposite())
   if choice.stance == :holds {
-    return branches.map(chosen => branches.map(branch => if branch == chosen {
-      branch
-    } else {
-      branch.opposite()
-    }))
+    return branches.all(
+      chosen => visit([chosen] + opposites.filter(other => other.rule != chosen.rule))
+    )
   }
 
   // Either no branch holds, or some two do.
-  [branches] + pairs(branches.map(branch => branch.opposite()))
+  visit(branches) and all_pairs(opposites, visit)
 }
 
-pub fn pairs(demands: [Demand]) -> List<List<Demand>> {
-  var all = List<List<Demand>>()
+pub fn all_pairs(demands: [Demand], visit: fn([Demand]) -> Bool fails GaveUp) -> Bool fails GaveUp {
   for index, demand in demands {
-    for earlier in demands[..index] { all.push([earlier, demand]) }
+    if not demands[..index].all(earlier => visit([earlier, demand])) { return false }
   }
 
-  all
+  true
 }
