@@ -64,6 +64,7 @@ pub fn parse_json(source: Str) -> json.Doc fails json.Error {
 
 pub fn Value.parse(source: Str) -> Value fails json.Error { Value.read(parse_json(source).root()) }
 
+// allow(may-not-terminate): it walks parsed JSON, which is at most max_nesting deep.
 pub fn Value.read(node: json.Node) -> Value fails json.Error {
   match node.value() {
     :null => :null

@@ -20,6 +20,7 @@ pub fn accepts(rules: Rules, id: Id, value: Value, waiver: Waiver? = none) -> Bo
 // and checking it again for each would take exponential time.
 type Memo { verdicts: Map<Id, Bool> = Map(), parts: Map<Key, Memo> = Map() }
 
+// allow(may-not-terminate): the reader limits each value's chain of rules, and values are finite.
 fn meets(rules: Rules, id: Id, value: Value, waiver: Waiver?, edit memo: Memo) -> Bool {
   if waiver is some(waived) and waived.rule == id and waived.path.is_empty() { return true }
 

@@ -62,6 +62,7 @@ fn Hunt.find(self, rules: Rules, edit table: Table, root: Id) -> Found? fails Ga
 }
 
 // Tries each way on from a rule, until the route ends at this value or goes into one of its parts.
+// allow(may-not-terminate): the reader limits the chain of rules on one value.
 fn Hunt.follow(
   self,
   rules: Rules,

@@ -60,6 +60,7 @@ fn Parts.mention_edges(edit self, selector: Selector) {
 }
 
 // Replaces `best` with any better array or object whose count of parts is in `counts`.
+// allow(may-not-terminate): each call places one demand, and spends steps.
 pub fn Parts.improve(self, kind: Kind, counts: Range, edit table: Table, edit best: Found?)
     fails GaveUp {
   // Until the focus has a place, no part gets the waiver, so a candidate would show nothing.

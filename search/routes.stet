@@ -43,6 +43,7 @@ pub fn Routes.shortest(self, rule: Id) -> Set<Id> {
 
 // Returns the rules on any route to this one.
 pub fn Routes.all(self, rules: Rules, rule: Id) -> Set<Id> {
+  // allow(slow-guard): the list that's checked has one item.
   Set.of(@predecessors.reachable([Int(rule)]).map(index => Id.at(rules.list, index)))
 }
 

@@ -22,6 +22,7 @@ pub fn find_smallest(rules: Rules, edit table: Table, rule: Id) -> Found? fails 
 
 // Replaces `best` with any better value that fits the shape and meets the added demands. The
 // waived constraint is the one that the example breaks, if any.
+// allow(may-not-terminate): each call spends steps, and fails when there are none left.
 pub fn explore(
   rules: Rules,
   edit table: Table,

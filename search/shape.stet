@@ -28,6 +28,7 @@ pub fn Shape.new(waived: Id? = none) -> Shape {
 // How much work it is to copy the shape or to find a value for it.
 pub fn Shape.weight(self) -> Size { @demands.size }
 
+// allow(may-not-terminate): the reader limits the chain of rules on one value.
 pub fn Shape.add(edit self, rules: Rules, demand: Demand) {
   if @demands.has(demand.opposite()) { @kinds.clear() }
   if @kinds.is_empty() or not @demands.add(demand) { return }
