@@ -41,9 +41,7 @@ test "each constraint is isolated or listed, and not both" (seed: u64) {
   listed = Set.of(report.not_isolated.map(omission => omission.label.location))
   model = Model(source)
   expect isolated.union(listed) == Set.of(model.constraints("#"))
-
-  // In `"not": false`, two constraints share a location.
-  expect isolated.intersection(listed).filter(location => not location.ends_with("/not")).is_empty()
+  expect not isolated.has_any(listed)
   for omission in report.not_isolated + report.not_reached {
     expect omission.reason is :impossible | :not_applied
   }
