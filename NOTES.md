@@ -20,3 +20,27 @@
 5. No valid document is smaller than the smallest example.
 6. A boundary example is at its limit, or as near to it as the rest of the schema allows.
 7. Every call ends, even if types refer to themselves.
+
+## Other rules
+- If the search can't show that the smallest document is the smallest within half of `max_steps`,
+  rule 5 gives way: it returns a valid one, and the first entry of `not_reached` says so.
+- The other examples are small, but not always the smallest. Each takes the shortest route to its
+  constraint, unless another gets nearer to the limit.
+- Among equally small values, null comes first, then false, a number, a string, an array and an
+  object. A number is the whole one nearest to zero if there is one, a string is a run of a's, and a
+  member that the schema doesn't name is `extra`, `extra2` and so on.
+- A number with no step has no nearest neighbor, so it moves by one more decimal place than its
+  limit has: just under `"minimum": 0.25` is 0.249. Numbers are written without an exponent.
+- Each name in `required` is a constraint of its own, as is each schema `false`. The type `integer`
+  is broken both by the smallest other value and by a fraction, and a `oneOf` both by no match and
+  by several. If just one of the two can be done, the other is in `not_reached`.
+- A limit is `too_large` if its own subschema needs too large a document, whether or not the rest of
+  the schema would allow one.
+- A schema or a document may nest 100 levels deep, at most 100 schemas may be chained on one value,
+  and a number may take 5,000 digits to write out. A schema past those is refused, and an example
+  past them is `too_large`.
+- A schema that refers to itself with no member or item in between is refused as circular, since
+  the standard gives it no meaning.
+- All of a schema's `$defs` are read, so an unsupported keyword is refused even in an unused one.
+- These are refused because their meaning would be misread: OpenAPI 3.0's `"nullable": true`, a
+  `$ref` below a nested `$id`, and constraints beside a `$ref` if `$schema` names draft 7 or older.

@@ -1,4 +1,84 @@
 # boundary
+Builds test documents from a JSON Schema: a smallest valid one, valid ones at each limit, and invalid
+ones that each break a single named constraint. Use them in documentation, or to test a validator.
 
-Builds small valid documents at each limit of a JSON Schema, and invalid ones that each break a
-single named constraint.
+Add the package with `stet add DIR you/boundary`, where DIR is this folder. Then:
+
+```stet
+import you/boundary { Schema }
+
+fn main() {
+  report = Schema(`{"type": "integer", "minimum": 1, "maximum": 99}`).examples()
+  Console.print("smallest: {report.smallest}")
+  for example in report.valid + report.invalid { Console.print("{example}") }
+  for omission in report.not_isolated { Console.print("not isolated: {omission}") }
+}
+```
+```
+smallest: 1
+#/minimum is nearest to minimum 1: 1
+#/maximum is nearest to maximum 99: 99
+#/type breaks type "integer": null
+#/type breaks type "integer" with a fraction: 1.1
+#/minimum breaks minimum 1: 0
+#/maximum breaks maximum 99: 100
+```
+
+demo/main.stet prints the whole report for a schema file, or for a sample with alternatives and
+recursive types. Build it with `stet build demo/main.stet -o tmp/demo`, and run `tmp/demo [FILE]`.
+Python can call the same functions from the wheel that
+`stet build --lib python boundary.stet -o dist/python` writes.
+
+## Calls
+| Call | What it does |
+|-|-|
+| `Schema(text)` | Reads a schema, or fails with a `SchemaError` that says where it can't. |
+| `Schema(text, "#/components/schemas/Pet")` | Reads one schema in a larger text, with those it refers to. |
+| `schema.examples()` | Returns a `Report`. It fails with `NoExamples` if it can't build any valid document, as when the schema has no finite example. |
+| `schema.accepts(document)` | Says whether a JSON text is valid. |
+
+| In a `Report` | |
+|-|-|
+| `smallest` | A valid document with the fewest values and string characters. |
+| `valid` | Examples at each limit, for each alternative, type and enum value, and with each optional part. |
+| `invalid` | Examples that would be valid if the labeled constraint were waived at one place. |
+| `not_isolated` | The constraints that have no invalid example, each with a reason. |
+| `not_reached` | Anything else that was tried and has no example, each with a reason. |
+| `no_finite_example` | The subschemas that nothing meets, since they're endless or contradict themselves. |
+
+An example has its `document` as JSON text, a `label` whose `location` points into the schema, and
+the `path` of the value that the label is about. A reason is `impossible`, `not_applied` (in an
+unused definition or under a `not`), `too_large` or `gave_up`. The last two come from
+`examples(Limits { max_size: 100_000, max_steps: 10_000_000 })`, which shows the defaults. They
+limit each document and each search, and not the whole call.
+
+## Schemas that it reads
+JSON Schema 2020-12, with these keywords:
+
+| For | Keywords |
+|-|-|
+| Any value | `type`, `enum`, `const`, and the schemas `true` and `false` |
+| Numbers | `minimum`, `maximum`, `exclusiveMinimum`, `exclusiveMaximum`, `multipleOf` |
+| Strings | `minLength`, `maxLength` |
+| Arrays | `items`, `prefixItems`, `minItems`, `maxItems` |
+| Objects | `properties`, `required`, `additionalProperties`, `minProperties`, `maxProperties` |
+| Combining | `anyOf`, `oneOf`, `allOf`, `not`, `$defs`, `definitions`, and `$ref` to a pointer in the same text |
+
+Any other keyword that restricts documents, such as `pattern`, `uniqueItems` or `if`, is refused,
+since ignoring it would make the labels wrong. Annotations are ignored, and `format` is one. Numbers
+are exact decimals, so a validator that rounds them to floats may disagree at extreme limits.
+
+## How sure it is
+**Checked on every call.** The smallest document and each valid example are read back from their
+text and validated. So is each invalid example, which has to fail, and then pass with its label's
+constraint waived at its path. It's proved that no document is returned without passing that check.
+One that didn't pass would be a panic.
+
+**Proved.** Each constraint that was read from the schema has an invalid example or is listed in
+`not_isolated`.
+
+**Only tested.** Reading the schema and the validator itself are compared with a plain model on
+random schemas, and the examples are checked by Python's jsonschema. That the smallest document is
+the smallest, that an example is as near to its limit as it can be, and that nothing is wrongly
+called impossible or said to have no finite example, are tested by trying several hundred small
+documents on each random schema. That every call ends is only tested too.

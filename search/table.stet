@@ -10,7 +10,7 @@ import ./goal { Found, Goal }
 pub data Limits {
   // The size of the largest document to build, counting its values and its strings' characters.
   max_size: MaxSize = 100_000,
-  // The work that the search for one example may take. Some schemas are puzzles that would take
+  // The work that one search may take, and an example takes up to three. Some schemas would take
   // years, since alternatives can state any problem in logic.
   max_steps: Size = 10_000_000,
 }
