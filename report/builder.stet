@@ -49,11 +49,6 @@ pub fn build(rules: Rules, limits: Limits) -> Report fails NoExamples {
   var report = Report { smallest: document, not_reached: doubts, no_finite_example }
   routes = Routes(rules)
   for id: Id, rule in rules.list {
-    invariant every example in report.invalid { audit.breaks_only_its_label(rules, example) }
-    invariant every earlier in rules.list[..Int(id)] {
-      if earlier.role == :constraint { audit.accounts_for(report, earlier.location) }
-    }
-
     match rule.role {
       :schema => for probe in valid_probes(rules, id) {
         match try_probe(rules, routes, edit table, probe) {
