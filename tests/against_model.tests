@@ -3,6 +3,7 @@
 
 import boundary { Label, Limits, Report, Schema }
 import json { Tree }
+import ./expected_labels { applied_subschemas, labels, subschemas }
 import ./model { Model, Site, measure, parse, part, parts, paths }
 import ./random_schemas { random_schema, small_documents }
 
@@ -45,6 +46,34 @@ test "each constraint is isolated or listed, and not both" (seed: u64) {
   for omission in report.not_isolated + report.not_reached {
     expect omission.reason is :impossible | :not_applied
   }
+}
+
+test "each limit, alternative, optional part and way of breaking is in the report once" (
+  seed: u64,
+) {
+  source = random_schema(seed)
+  report = report_on(source) else return
+  model = Model(source)
+  expected = subschemas(model).flat_map(location => labels(model, location))
+  reported = (report.valid + report.invalid).map(example => example.label)
+    + (report.not_isolated + report.not_reached).map(omission => omission.label)
+  expect reported.size == expected.size
+  expect expected.filter(
+    label => reported.count(other => other == label) != expected.count(other => other == label)
+  ) == []
+}
+
+test "the reason is not_applied just for what's in an unused definition or under a not" (
+  seed: u64,
+) {
+  source = random_schema(seed)
+  report = report_on(source) else return
+  model = Model(source)
+  applied = applied_subschemas(model)
+  unused = subschemas(model).filter(location => not applied.has(location))
+  omissions = report.not_isolated + report.not_reached
+  expect Set.of(omissions.filter(each => each.reason == :not_applied).map(each => each.label))
+    == Set.of(unused.flat_map(location => labels(model, location)))
 }
 
 test "a valid example shows what its label says, as well as any document does" (seed: u64) {
