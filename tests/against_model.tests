@@ -28,9 +28,9 @@ test "no valid document is smaller than the smallest, and an empty type has none
     expect documents.filter(document => model.accepts(document, location)) == []
   }
 
-  // A definition that isn't listed has an example of its own.
-  for location in ["#/$defs/a", "#/$defs/b"] {
-    if report.no_finite_example.has(location) { continue }
+  // A subschema that isn't listed has an example of its own.
+  for location in subschemas(model) {
+    if report.no_finite_example.has(location) or model.at(location) == :bool(false) { continue }
     expect model.accepts(parse(Schema(source, location).examples().smallest), location)
   }
 }
@@ -93,7 +93,7 @@ test "a valid example shows what its label says, as well as any document does" (
   }
 
   for omission in report.not_reached {
-    if omission.label.aim is some(:outside | :fraction | :overlap) { continue }
+    if is_breaking(omission.label) { continue }
     expect rivals.filter(
       ((rival, met)) => not gaps_inside(model, omission.label, rival, met).is_empty()
     ) == []
@@ -119,8 +119,8 @@ test "an invalid example breaks just its constraint, and none exists for one tha
     ) == []
   }
 
-  for omission in report.not_isolated {
-    if omission.reason != :impossible { continue }
+  for omission in report.not_isolated + report.not_reached {
+    if omission.reason != :impossible or not is_breaking(omission.label) { continue }
     expect rivals.filter(
       rival => not gaps_outside(model, omission.label, rival, paths(rival)).is_empty()
     ) == []
@@ -157,11 +157,25 @@ fn gaps_inside(model: Model, label: Label, document: Tree, sites: [Site]) -> Lis
   })
 }
 
-// Returns the distance from the limit at each path where a waiver makes the document valid.
+// Returns the distance from the limit at each path where the constraint is broken in the way that
+// the label says, and a waiver makes the document valid.
 fn gaps_outside(model: Model, label: Label, document: Tree, places: [Text]) -> List<F64> {
   places
+    .filter(path => is_labeled_way(model, label, part(document, path)))
     .filter(path => model.is_mended_by(document, Site { location: label.location, path }))
     .map(path => distance(model, label.location, part(document, path)) else 0.0)
+}
+
+fn is_breaking(label: Label) -> Bool { label.aim is some(:outside | :fraction | :overlap) }
+
+// A type or a oneOf can be broken in two ways, which a waiver doesn't tell apart.
+fn is_labeled_way(model: Model, label: Label, value: Tree) -> Bool {
+  if label.aim == :fraction { return value is :number(_) }
+  if not label.location.ends_with("/oneOf") { return true }
+
+  matches = parts(model.at(label.location))
+    .count(((index, _)) => model.accepts(value, "{label.location}/{index}"))
+  if label.aim == :overlap { matches > 1 } else { matches == 0 }
 }
 
 fn distance(model: Model, location: Str, value: Tree) -> F64? {
