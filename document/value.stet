@@ -42,6 +42,30 @@ pub fn Value.measure(self) -> Number? {
   }
 }
 
+// Returns how many levels a value has. Each part has fewer, which is why a walk over them ends.
+pub spec fn Value.height(self) -> Int {
+  claim result >= 0
+  claim if self is :array(items) {
+    every item in items { item.height() < result }
+  }
+
+  claim if self is :object(members) {
+    every _, member in members { member.height() < result }
+  }
+
+  var height = 0
+  match self {
+    :array(items) => for index, item in items {
+      invariant height >= 0 and every earlier in items[..index] { earlier.height() < height }
+      height = max(height, item.height() + 1)
+    }
+    :object(members) => for _, member in members { height = max(height, member.height() + 1) }
+    else => {}
+  }
+
+  height
+}
+
 // Returns the part that a pointer's tokens lead to.
 pub fn Value.at(self, tokens: [Text]) -> read Value? {
   [token, ..] = tokens else return self

@@ -12,6 +12,8 @@ fn Waiver.within(self, key: Key) -> Waiver? {
 }
 
 pub fn accepts(rules: Rules, id: Id, value: Value, waiver: Waiver? = none) -> Bool {
+  claim terminates
+
   var memo = Memo {}
   meets(rules, id, value, waiver, edit memo)
 }
@@ -20,8 +22,11 @@ pub fn accepts(rules: Rules, id: Id, value: Value, waiver: Waiver? = none) -> Bo
 // and checking it again for each would take exponential time.
 type Memo { verdicts: Map<Id, Bool> = Map(), parts: Map<Key, Memo> = Map() }
 
-// allow(may-not-terminate): the reader limits each value's chain of rules, and values are finite.
+// allow(deep-input): the reader limits the chain of rules on one value, and how deep values nest.
 fn meets(rules: Rules, id: Id, value: Value, waiver: Waiver?, edit memo: Memo) -> Bool {
+  claim terminates
+  decreases (value.height(), 2 + rules.rank(id))
+
   if waiver is some(waived) and waived.rule == id and waived.path.is_empty() { return true }
 
   rule = rules.at(id)
@@ -41,29 +46,53 @@ fn meets(rules: Rules, id: Id, value: Value, waiver: Waiver?, edit memo: Memo) -
     :bound(bound) => value.kind() != bound.kind or value.measure() is some(n) and bound.admits(n)
     :multiple_of(step) => if value is :number(number) { number.is_multiple_of(step) } else { true }
     :required(name) => if value is :object(members) { members.has(name) } else { true }
-    :inside(selector, inner) => all_selected(value, selector, (key, part) => {
-      edit inner_memo = memo.parts.get_or_insert(key, Memo {})
-      meets(rules, inner, part, waiver?.within(key), edit inner_memo)
-    })
+    :inside(selector, inner) => parts_meet(rules, selector, inner, value, waiver, edit memo)
   }
 }
 
-fn all_selected(value: Value, selector: Selector, test: fn(Key, Value) -> Bool) -> Bool {
+// Whether each part that's selected meets a rule.
+fn parts_meet(
+  rules: Rules,
+  selector: Selector,
+  id: Id,
+  value: Value,
+  waiver: Waiver?,
+  edit memo: Memo,
+) -> Bool {
+  decreases (value.height(), 1)
+
+  if selector is :key(key) { return part_meets(rules, id, key, value, waiver, edit memo) }
+
   match value {
-    :object(members) => {
-      if selector is :key(key) and key is :name(name) {
-        return test(key, members.get(name) else return true)
+    :object(members) => for name, _ in members {
+      if selector.selects(:name(name))
+          and not part_meets(rules, id, :name(name), value, waiver, edit memo) {
+        return false
       }
-
-      members.all((name, member) => not selector.selects(:name(name)) or test(:name(name), member))
     }
-    :array(items) => {
-      for index, item in items {
-        if selector.selects(:index(index)) and not test(:index(index), item) { return false }
+    :array(items) => for index in 0..items.size {
+      if selector.selects(:index(index))
+          and not part_meets(rules, id, :index(index), value, waiver, edit memo) {
+        return false
       }
-
-      true
     }
-    else => true
+    else => {}
   }
+
+  true
+}
+
+fn part_meets(
+  rules: Rules,
+  id: Id,
+  key: Key,
+  value: Value,
+  waiver: Waiver?,
+  edit memo: Memo,
+) -> Bool {
+  decreases (value.height(), 0)
+
+  part = key.part_of(value) else return true
+  edit inner_memo = memo.parts.get_or_insert(key, Memo {})
+  meets(rules, id, part, waiver?.within(key), edit inner_memo)
 }

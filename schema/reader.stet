@@ -1,6 +1,5 @@
 // Reads JSON Schema 2020-12 into rules.
 
-import graph { Graph }
 import json
 import ../document/number { Number }
 import ../document/pointer
@@ -61,22 +60,26 @@ pub fn read(source: Str, root: Str) -> Rules fails SchemaError {
   var reader = Reader { is_old_draft: is_old_draft(document) }
   _ = reader.follow(document, root, root)
   while reader.references.pop_front() is some((id, reference)) {
-    location = reader.rules.at(id).location
+    location = reader.rules[Int(id)].location
     if is_in_embedded_resource(document, location) {
       fail SchemaError { location, problem: :unsupported }
     }
 
     target = reader.follow(document, reference, location)
-    reader.rules.list[id].condition = :all([target])
+    reader.rules[Int(id)].condition = :all([target])
   }
 
-  check_chains(reader.rules)
-  reader.rules
+  rules = Rules(reader.rules) catch circle {
+    fail SchemaError { location: circle.location, problem: :circular }
+  }
+
+  check_chains(rules)
+  rules
 }
 
 type Reader {
   is_old_draft: Bool,
-  rules: Rules = Rules { list: [] },
+  rules: List<Rule> = [],
   schemas: Map<Text, Id> = Map(),           // By location.
   references: Deque<(Id, Text)> = Deque(),  // Each `$ref` that hasn't been followed yet.
 }
@@ -90,8 +93,8 @@ fn Reader.add(
   location: Str,
   statement: Str = "",
 ) -> Id {
-  @rules.list.push(Rule { condition, role, location, statement })
-  Id.at(@rules.list, @rules.list.size - 1)
+  @rules.push(Rule { condition, role, location, statement })
+  Id(@rules.size - 1)
 }
 
 fn Reader.schema(edit self, source: Value, location: Str) -> Id fails SchemaError {
@@ -113,7 +116,7 @@ fn Reader.schema(edit self, source: Value, location: Str) -> Id fails SchemaErro
     fail expected(location, "a lone $ref, since its draft ignores the keywords beside one")
   }
 
-  @rules.list[id].condition = :all(parts)
+  @rules[Int(id)].condition = :all(parts)
   id
 }
 
@@ -320,21 +323,14 @@ fn is_in_embedded_resource(document: Value, location: Str) -> Bool {
   false
 }
 
-// Refuses a schema that would send the check of one value around in circles, or off the stack.
+// Refuses a schema that would send the check of one value off the stack.
 fn check_chains(rules: Rules) fails SchemaError {
-  operands = Graph.of(rules.list, (edit edges, rule) => {
-    for operand in rule.condition.operands() { edges.add(Int(operand)) }
-  })
-
-  order = operands.reverse_toposort() catch cycle {
-    fail SchemaError { location: rules.list[cycle.nodes[0]].location, problem: :circular }
-  }
-
+  order = List.filled_by(rules.list.size, index => index).sorted_by(index => rules.ranks[index])
   var lengths = List.filled(rules.list.size, 0)
   for index in order {
     rule = rules.list[index]
-    for operand in operands.successors(index) {
-      lengths[index] = max(lengths[index], lengths[operand])
+    for operand in rule.condition.operands() {
+      lengths[index] = max(lengths[index], lengths[Int(operand)])
     }
 
     if rule.role == :schema { lengths[index] += 1 }

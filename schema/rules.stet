@@ -1,12 +1,36 @@
 // A schema as a graph of rules.
 
+import graph { Graph }
 import ../document/number { Number }
 import ../document/value { Kind, Value }
 
 pub type Id = index of Rules.list
 
-// The first rule is the root.
-pub data Rules { list: List<Rule> }
+// The first rule is the root. A rule ranks above those that it applies to the same value, so the
+// check of a value can't go around in circles.
+pub type Rules { pub readonly list: List<Rule>, pub readonly ranks: List<Size> }
+  where ranks.size == list.size and every index, rule in list {
+    every operand in rule.condition.operands() {
+      Int(operand) < ranks.size and ranks[Int(operand)] < ranks[index]
+    }
+  }
+
+// Names a rule that applies itself to the same value.
+pub data Circular { location: Text }
+
+pub fn Rules.new(take list: List<Rule>) -> Rules fails Circular {
+  operands = Graph.of(list, (edit edges, rule) => {
+    for operand in rule.condition.operands() { edges.add(Int(operand)) }
+  })
+
+  order = operands.reverse_toposort() catch cycle {
+    fail Circular { location: list[cycle.nodes[0]].location }
+  }
+
+  var ranks: List<Size> = List.filled(list.size, 0)
+  for rank, index in order { ranks[index] = rank }
+  Rules { list, ranks }
+}
 
 pub data Rule {
   condition: Condition,
@@ -73,6 +97,17 @@ pub fn Key.token(self) -> Text {
   }
 }
 
+// Returns the member or the item that has this key, if the value has one.
+pub fn Key.part_of(self, value: Value) -> read Value? {
+  claim if result is some(part) { part.height() < value.height() }
+
+  match (self, value) {
+    (:name(name), :object(members)) => (try members.get(name)).value
+    (:index(index), :array(items)) => (try items.get(index)).value
+    else => none
+  }
+}
+
 // Says which parts of a value a rule applies to.
 pub type Selector = key(Key) | names_except(Set<Text>) | indexes_from(Int)
 
@@ -94,3 +129,5 @@ pub fn Selector.selects(self, key: Key) -> Bool {
 pub fn Rules.root(self) -> Id { Id.at(@list, 0) }
 
 pub fn Rules.at(self, id: Id) -> read Rule { @list[id] }
+
+pub spec fn Rules.rank(self, id: Id) -> Int { @ranks.get(Int(id)) else 0 }
