@@ -5,11 +5,34 @@ import big { Integer, Nat }
 
 // The value is digits / 10^places. No zero ends the fraction, so `==` compares values.
 pub type Number { digits: Integer, pub readonly places: Size }
+  claim @places == 0 or @digits.value() % 10 != 0
 
 // Arithmetic on a number such as 1e999999999 would fill the memory.
 pub const max_digits = big.max_decimal_digits
 
-pub fn Number.new(whole: Int) -> Number { Number { digits: Integer.from_int(whole), places: 0 } }
+// Returns the number times 10^places, which is whole if it has no more places than that.
+pub spec fn Number.scaled(self, places: Int) -> Int {
+  require places >= @places
+
+  @digits.value() * big.power(10, places - @places)
+}
+
+// Two spellings of a number, such as 1 and 1.0, are never told apart.
+pub proof fn Number.equals_by_value(self, other: Number) {
+  spec common = max(@places, other.places)
+  claim (self == other) == (@scaled(common) == other.scaled(common))
+
+  @digits.equals_by_value(other.digits)
+  if @places < other.places { prove @scaled(common) == 10 * @scaled(common - 1) }
+  if other.places < @places { prove other.scaled(common) == 10 * other.scaled(common - 1) }
+}
+
+pub fn Number.new(whole: Int) -> Number {
+  claim result.places == 0
+    and every places: Size { result.scaled(places) == whole * big.power(10, places) }
+
+  Number { digits: Integer.from_int(whole), places: 0 }
+}
 
 // Returns one unit in a decimal place, such as 0.01 for the second.
 pub fn Number.unit(places: Size) -> Number { Number { digits: Integer.from_int(1), places } }
@@ -49,6 +72,9 @@ pub fn Number.sign(self) -> Int { @digits.sign() }
 
 // Returns -1, 0 or 1, as this number is less than, equal to or greater than the other.
 pub fn Number.compare(self, other: Number) -> Int {
+  spec common = max(@places, other.places)
+  claim result == (@scaled(common) - other.scaled(common)).sign()
+
   if @places == other.places { return @digits.compare(other.digits) }
   (left, right, _) = aligned(self, other)
   left.compare(right)
@@ -74,7 +100,14 @@ pub fn Number.round_down(self, step: Number) -> Number {
   reduced(digits.sub(divide(digits, divisor).remainder), places)
 }
 
-pub fn Number.is_multiple_of(self, step: Number) -> Bool { @round_down(step) == self }
+pub fn Number.is_multiple_of(self, step: Number) -> Bool {
+  require step.sign() > 0
+  spec common = max(@places, step.places)
+  claim step.scaled(common) > 0 and result == (@scaled(common) % step.scaled(common) == 0)
+
+  (digits, divisor, _) = aligned(self, step)
+  divide(digits, divisor).remainder.is_zero()
+}
 
 // Returns the least positive number that's a multiple of both.
 pub fn Number.common_multiple(self, other: Number) -> Number {
@@ -92,18 +125,22 @@ fn aligned(a: Number, b: Number) -> (Integer, Integer, Size) {
 }
 
 fn Number.digits_at(self, places: Size) -> Integer {
+  require places >= @places
+  claim result.value() == @scaled(places)
+
   if places == @places { @digits } else { @digits.mul(power_of_ten(places - @places)) }
 }
 
 fn reduced(take digits: Integer, places: Size) -> Number {
-  var number = Number { digits, places }
-  while number.places > 0 {
-    division = divide(number.digits, Integer.from_int(10))
+  var kept = digits, kept_places = places
+  while kept_places > 0 {
+    division = divide(kept, Integer.from_int(10))
     if not division.remainder.is_zero() { break }
-    number = Number { digits: division.quotient, places: number.places - 1 }
+    kept = division.quotient
+    kept_places -= 1
   }
 
-  number
+  Number { digits: kept, places: kept_places }
 }
 
 fn divide(dividend: Integer, divisor: Integer) -> big.Division {
