@@ -9,6 +9,7 @@ import ./report/audit
 import ./report/builder
 import ./report/report
 import ./schema/check
+import ./schema/meaning
 import ./schema/reader
 import ./schema/rules { Rules }
 import ./search/probe
@@ -38,6 +39,10 @@ export fn Schema.new(source: Str, root: Str = "#") -> Schema fails SchemaError {
 
 // Says whether a document is valid. It fails if the text isn't JSON.
 export fn Schema.accepts(self, document: Str) -> Bool fails json.Error {
+  claim if Value.parse(document) returns value {
+    succeeds and result == meaning.meets(@rules, @rules.root(), value, none)
+  }
+
   check.accepts(@rules, @rules.root(), Value.parse(document))
 }
 

@@ -1,7 +1,8 @@
 // Checks a value against a schema's rules.
 
 import ../document/value { Value }
-import ./rules { Id, Key, Rules, Selector }
+import ./meaning
+import ./rules { Bound, Id, Key, Rules, Scalar, Selector }
 
 // Lets one value off one rule. The path leads to that value from the one that's being checked.
 pub data Waiver { rule: Id, path: [Text] }
@@ -12,6 +13,7 @@ fn Waiver.within(self, key: Key) -> Waiver? {
 }
 
 pub fn accepts(rules: Rules, id: Id, value: Value, waiver: Waiver? = none) -> Bool {
+  claim result == meaning.meets(rules, id, value, waiver)
   claim terminates
 
   var memo = Memo {}
@@ -22,8 +24,27 @@ pub fn accepts(rules: Rules, id: Id, value: Value, waiver: Waiver? = none) -> Bo
 // and checking it again for each would take exponential time.
 type Memo { verdicts: Map<Id, Bool> = Map(), parts: Map<Key, Memo> = Map() }
 
+spec fn Memo.is_right(self, rules: Rules, value: Value, waiver: Waiver?) -> Bool {
+  decreases value.height()
+
+  (every id, verdict in @verdicts { verdict == meaning.meets(rules, id, value, waiver) })
+    and every key, memo in @parts {
+      if key.part_of(value) is some(part) { memo.is_right(rules, part, waiver_for(key, waiver)) }
+    }
+}
+
+spec fn waiver_for(key: Key, waiver: Waiver?) -> Waiver? {
+  match key {
+    :name(name) => meaning.below(waiver, name)
+    :index(index) => meaning.below(waiver, signed_decimal(index))
+  }
+}
+
 // allow(deep-input): the reader limits the chain of rules on one value, and how deep values nest.
 fn meets(rules: Rules, id: Id, value: Value, waiver: Waiver?, edit memo: Memo) -> Bool {
+  proved require memo.is_right(rules, value, waiver)
+  claim memo.is_right(rules, value, waiver)
+  claim result == meaning.meets(rules, id, value, waiver)
   claim terminates
   decreases (value.height(), 2 + rules.rank(id))
 
@@ -39,15 +60,43 @@ fn meets(rules: Rules, id: Id, value: Value, waiver: Waiver?, edit memo: Memo) -
     }
     :all(parts) => parts.all(part => meets(rules, part, value, waiver, edit memo))
     :any(branches) => branches.any(branch => meets(rules, branch, value, waiver, edit memo))
-    :one(branches) => branches.count(branch => meets(rules, branch, value, waiver, edit memo)) == 1
+    :one(branches) => {
+      var chosen: Size? = none
+      for index, branch in branches {
+        invariant memo.is_right(rules, value, waiver)
+        invariant if chosen is some(at) { at < index }
+        invariant every at, earlier in branches[..index] {
+          meaning.meets(rules, earlier, value, waiver) == (at == chosen)
+        }
+
+        if not meets(rules, branch, value, waiver, edit memo) { continue }
+        if chosen is not none { return false }
+        chosen = index
+      }
+
+      chosen is not none
+    }
     :negation(inner) => not meets(rules, inner, value, waiver, edit memo)
     :kind(kind) => value.kind() == kind
-    :equals(expected) => value == expected
-    :bound(bound) => value.kind() != bound.kind or value.measure() is some(n) and bound.admits(n)
+    :equals(expected) => is_same(value, expected)
+    :bound(bound) => keeps(value, bound)
     :multiple_of(step) => if value is :number(number) { number.is_multiple_of(step) } else { true }
     :required(name) => if value is :object(members) { members.has(name) } else { true }
     :inside(selector, inner) => parts_meet(rules, selector, inner, value, waiver, edit memo)
   }
+}
+
+fn is_same(value: Value, expected: Scalar) -> Bool {
+  claim result == meaning.is_same(value, expected)
+
+  proof if value is :number(a) and expected is :number(b) { a.equals_by_value(b) }
+  value == expected
+}
+
+fn keeps(value: Value, bound: Bound) -> Bool {
+  claim result == meaning.keeps(value, bound)
+
+  value.kind() != bound.kind or bound.admits(value.measure() else return true)
 }
 
 // Whether each part that's selected meets a rule.
@@ -59,6 +108,9 @@ fn parts_meet(
   waiver: Waiver?,
   edit memo: Memo,
 ) -> Bool {
+  proved require memo.is_right(rules, value, waiver)
+  claim memo.is_right(rules, value, waiver)
+  claim result == meaning.parts_meet(rules, selector, id, value, waiver)
   decreases (value.height(), 1)
 
   if selector is :key(key) { return part_meets(rules, id, key, value, waiver, edit memo) }
@@ -90,6 +142,15 @@ fn part_meets(
   waiver: Waiver?,
   edit memo: Memo,
 ) -> Bool {
+  proved require memo.is_right(rules, value, waiver)
+  claim memo.is_right(rules, value, waiver)
+  claim result
+    == if key.part_of(value) is some(part) {
+      meaning.meets(rules, id, part, waiver_for(key, waiver))
+    } else {
+      true
+    }
+
   decreases (value.height(), 0)
 
   part = key.part_of(value) else return true

@@ -53,11 +53,14 @@ pub type Condition =
   | one(List<Id>)
   | negation(Id)
   | kind(Kind)
-  | equals(Value)  // Never an array or an object, which are spelled out as rules about their parts.
+  | equals(Scalar)
   | bound(Bound)
   | multiple_of(Number)
   | required(Text)
   | inside(Selector, Id)
+
+// An array or an object is spelled out as rules about its parts.
+pub type Scalar = Value where it is not :array(_) | :object(_)
 
 // Returns the rules that a condition applies to the same value, and not to a part of it.
 pub fn Condition.operands(self) -> List<Id> {
