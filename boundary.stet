@@ -5,8 +5,8 @@ pub module
 
 import json
 import ./document/value { Value }
-import ./report/audit
 import ./report/builder
+import ./report/promises
 import ./report/report
 import ./schema/check
 import ./schema/meaning
@@ -48,18 +48,18 @@ export fn Schema.accepts(self, document: Str) -> Bool fails json.Error {
 
 // Builds the schema's examples. It fails if it can't build even the smallest valid document.
 export fn Schema.examples(self, limits: Limits = Limits {}) -> Report fails NoExamples {
-  claim if succeeds { audit.is_valid(@rules, result.smallest) }
+  claim if succeeds { promises.is_valid(@rules, result.smallest) }
   claim if succeeds {
-    every example in result.valid { audit.is_valid(@rules, example.document) }
+    every example in result.valid { promises.is_valid_example(@rules, example) }
   }
 
   claim if succeeds {
-    every example in result.invalid { audit.breaks_only_its_label(@rules, example) }
+    every example in result.invalid { promises.is_invalid_example(@rules, example) }
   }
 
   claim if succeeds {
     every rule in @rules.list {
-      if rule.role == :constraint { audit.accounts_for(result, rule.location) }
+      if rule.role == :constraint { promises.accounts_for(result, rule.location) }
     }
   }
 

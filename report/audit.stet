@@ -1,23 +1,32 @@
-// What it means for an example to be right. Each is checked as the text that the caller gets, so a
-// mistake in the search can't become a wrong example.
+// Checks that a document keeps its ./promises. Each is checked as the text that the caller gets, so
+// a mistake in the search can't become a wrong example.
 
 import ../document/pointer
 import ../document/value { Value }
 import ../schema/check { Waiver }
-import ../schema/rules { Id, Rules }
-import ./report { Example, Report }
+import ../schema/meaning
+import ../schema/rules { Id, Key, Rules, Selector }
+import ../search/probe { Probe }
+import ./promises
 
 pub fn is_valid(rules: Rules, document: Str) -> Bool {
+  claim result == promises.is_valid(rules, document)
+
   value = Value.parse(document) catch _ { return false }
   check.accepts(rules, rules.root(), value)
 }
 
-// Whether the document is invalid, and would be valid if one value were let off one constraint.
-pub fn breaks_only(rules: Rules, constraint: Id, document: Str, path: Str) -> Bool {
+// Whether the document does what the probe asks at the path, and breaks nothing else.
+pub fn is_true_to(rules: Rules, probe: Probe, document: Str, path: Str) -> Bool {
+  claim if result { promises.is_true_to(rules, probe, document, path) }
+
   value = Value.parse(document) catch _ { return false }
   tokens = pointer.split(path) else return false
-  not check.accepts(rules, rules.root(), value)
-    and check.accepts(rules, rules.root(), value, Waiver { rule: constraint, path: tokens })
+  if probe.aim.breaks() and check.accepts(rules, rules.root(), value) { return false }
+
+  var dead_ends = DeadEnds()
+  is_met(rules, rules.root(), value, probe, tokens)
+    and leads_to_focus(rules, rules.root(), value, probe, tokens, edit dead_ends)
 }
 
 // Whether a document that we wrote is past what can be read back, as a number is if it's one digit
@@ -27,15 +36,101 @@ pub fn is_unreadably_large(document: Str) -> Bool {
   false
 }
 
-pub spec fn breaks_only_its_label(rules: Rules, example: Example) -> Bool {
-  any id: Id, rule in rules.list {
-    rule.role == :constraint
-      and rule.location == example.label.location
-      and breaks_only(rules, id, example.document, example.path)
+fn is_met(rules: Rules, id: Id, value: Value, probe: Probe, path: [Text]) -> Bool {
+  claim result == meaning.meets(rules, id, value, promises.waiver_at(probe, path))
+
+  waiver = if probe.aim.breaks() { Waiver { rule: probe.rule, path } } else { none }
+  check.accepts(rules, id, value, waiver)
+}
+
+// The subschemas that don't lead to the focus, each with how much of the path was left. References
+// let exponentially many routes meet at one.
+type DeadEnds = Set<(Id, Size)>
+
+// Takes it as given that the value meets this rule, so only a branch on the way has to be checked.
+// allow(deep-input): the reader limits the chain of rules on one value, and how deep values nest.
+fn leads_to_focus(
+  rules: Rules,
+  id: Id,
+  value: Value,
+  probe: Probe,
+  path: [Text],
+  edit dead_ends: DeadEnds,
+) -> Bool {
+  claim if result and meaning.meets(rules, id, value, promises.waiver_at(probe, path)) {
+    promises.leads_to_focus(rules, id, value, probe, path)
+  }
+
+  claim terminates
+  decreases (path.size, rules.rank(id))
+
+  if id == probe.rule and path.is_empty() { return shows(rules, probe, value) }
+
+  rule = rules.at(id)
+  match rule.condition {
+    :all([target]) if rule.role == :applicator => {
+      if dead_ends.has((target, path.size)) { return false }
+      if leads_to_focus(rules, target, value, probe, path, edit dead_ends) { return true }
+      dead_ends.add((target, path.size))
+    }
+    :all(parts) => for part in parts {
+      if leads_to_focus(rules, part, value, probe, path, edit dead_ends) { return true }
+    }
+    :any(branches) | :one(branches) => for branch in branches {
+      if leads_to_focus(rules, branch, value, probe, path, edit dead_ends)
+          and is_met(rules, branch, value, probe, path) {
+        return true
+      }
+    }
+    :inside(selector, inner) if not path.is_empty() => {
+      part = selected_part(value, selector, path[0]) else return false
+      return leads_to_focus(rules, inner, part, probe, path[1..], edit dead_ends)
+    }
+    else => {}
+  }
+
+  false
+}
+
+// Returns the part that a pointer's token names, if the selector selects it.
+fn selected_part(value: Value, selector: Selector, token: Text) -> read Value? {
+  from value
+
+  key: Key = if value is :array(_) { :index(try token.to_int()) } else { :name(token) }
+  if selector.selects(key) and key.token() == token { key.part_of(value) } else { none }
+}
+
+fn shows(rules: Rules, probe: Probe, focus: Value) -> Bool {
+  claim if result { promises.shows(rules, probe, focus) }
+
+  match (probe.aim, rules.at(probe.rule).condition) {
+    (:at_limit, :bound(bound)) => focus.kind() == bound.kind
+    (:alternative(index), :any(branches) | :one(branches)) =>
+      check.accepts(rules, branches.get(index) else return false, focus)
+    (:present, :inside(selector, _)) => has_selected_part(focus, selector)
+    (:outside, :one(branches)) => not branches.any(branch => check.accepts(rules, branch, focus))
+    (:outside, _) => not check.accepts(rules, probe.rule, focus)
+    (:fraction, _) =>
+      focus is :number(number) and number.places > 0 and not check.accepts(rules, probe.rule, focus)
+    (:overlap, :one(branches)) => not check.accepts(rules, probe.rule, focus)
+      and branches.any(branch => check.accepts(rules, branch, focus))
+    else => false
   }
 }
 
-pub spec fn accounts_for(report: Report, location: Str) -> Bool {
-  report.invalid.any(example => example.label.location == location)
-    or report.not_isolated.any(omission => omission.label.location == location)
+fn has_selected_part(value: Value, selector: Selector) -> Bool {
+  claim if result { promises.has_selected_part(value, selector) }
+
+  match value {
+    :object(members) => members.any((name, _) => selector.selects(:name(name)))
+    :array(items) => {
+      for index in 0..items.size {
+        prove range_list(0, items.size)[index] == index
+        if selector.selects(:index(index)) { return true }
+      }
+
+      false
+    }
+    else => false
+  }
 }

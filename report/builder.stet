@@ -8,21 +8,22 @@ import ../search/routes { Routes }
 import ../search/search
 import ../search/table { Limits, Table }
 import ./audit
+import ./promises
 import ./report { Example, Label, NoExamples, Omission, Reason, Report }
 
 pub fn build(rules: Rules, limits: Limits) -> Report fails NoExamples {
-  claim if succeeds { audit.is_valid(rules, result.smallest) }
+  claim if succeeds { promises.is_valid(rules, result.smallest) }
   claim if succeeds {
-    every example in result.valid { audit.is_valid(rules, example.document) }
+    every example in result.valid { promises.is_valid_example(rules, example) }
   }
 
   claim if succeeds {
-    every example in result.invalid { audit.breaks_only_its_label(rules, example) }
+    every example in result.invalid { promises.is_invalid_example(rules, example) }
   }
 
   claim if succeeds {
     every rule in rules.list {
-      if rule.role == :constraint { audit.accounts_for(result, rule.location) }
+      if rule.role == :constraint { promises.accounts_for(result, rule.location) }
     }
   }
 
@@ -93,12 +94,12 @@ fn isolate(rules: Rules, routes: Routes, edit table: Table, constraint: Id, edit
   proved require Int(constraint) < rules.list.size and rules.list[constraint].role == :constraint
   claim report.smallest == old report.smallest and report.valid == old report.valid
   claim every example in report.invalid {
-    (old report.invalid).has(example) or audit.breaks_only_its_label(rules, example)
+    (old report.invalid).has(example) or promises.is_invalid_example(rules, example)
   }
 
-  claim audit.accounts_for(report, rules.list[constraint].location)
+  claim promises.accounts_for(report, rules.list[constraint].location)
   claim every location: Text {
-    if audit.accounts_for(old report, location) { audit.accounts_for(report, location) }
+    if promises.accounts_for(old report, location) { promises.accounts_for(report, location) }
   }
 
   var examples = List<Example>(), omissions = List<Omission>()
@@ -129,14 +130,11 @@ spec fn Outcome.label(self) -> Label {
 
 fn try_probe(rules: Rules, routes: Routes, edit table: Table, probe: Probe) -> Outcome {
   claim if result is :built(example) {
-    if probe.aim.breaks() {
-      audit.breaks_only(rules, probe.rule, example.document, example.path)
-    } else {
-      audit.is_valid(rules, example.document)
-    }
+    promises.is_true_to(rules, probe, example.document, example.path)
   }
 
   claim result.label().location == rules.at(probe.rule).location
+  claim result.label().aim == probe.aim
 
   label = Label {
     location: rules.at(probe.rule).location,
@@ -153,13 +151,10 @@ fn try_probe(rules: Rules, routes: Routes, edit table: Table, probe: Probe) -> O
   draft = found.draft else return omitted(label, :too_large)
   document = draft.value.json()
   path = pointer.join(found.path)
-  is_right = if probe.aim.breaks() {
-    audit.breaks_only(rules, probe.rule, document, path)
-  } else {
-    audit.is_valid(rules, document)
+  if audit.is_true_to(rules, probe, document, path) {
+    return :built(Example { label, document, path })
   }
 
-  if is_right { return :built(Example { label, document, path }) }
   if audit.is_unreadably_large(document) { return omitted(label, :too_large) }
   panic("the search only finds documents that are true to their labels")
 }

@@ -102,6 +102,7 @@ pub fn Key.token(self) -> Text {
 
 // Returns the member or the item that has this key, if the value has one.
 pub fn Key.part_of(self, value: Value) -> read Value? {
+  from value
   claim if result is some(part) { part.height() < value.height() }
 
   match (self, value) {

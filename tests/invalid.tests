@@ -66,6 +66,16 @@ test "a oneOf is broken by no match, and by several if that can be done" {
   expect apart.not_reached.map(omission => omission.label.aim) == [some(:overlap)]
 }
 
+test "a oneOf that every integer matches isn't said to be broken by no match" {
+  report = Schema(`{"type": "integer", "oneOf": [{"minimum": 0}, {"maximum": 5}]}`).examples()
+  expect report.invalid
+      .filter(example => example.label.location == "#/oneOf")
+      .map(example => "{example}")
+    == ["#/oneOf breaks oneOf by matching several branches: 0"]
+  expect report.not_reached.map(omission => "{omission.label}: {omission.reason.name}")
+    == ["#/oneOf breaks oneOf by matching no branch: impossible"]
+}
+
 test "a constraint that applies to one value twice is still one constraint" {
   source =
     `{"allOf": [{"$ref": "#/$defs/a"}, {"$ref": "#/$defs/a"}], "$defs": {"a": {"maximum": 1}}}`

@@ -1,0 +1,106 @@
+// What a report promises of each document, stated plainly for claims. None of this runs.
+
+import ../document/pointer
+import ../document/value { Value }
+import ../schema/check { Waiver }
+import ../schema/meaning { has_kind, meets, selects_item, selects_member }
+import ../schema/rules { Id, Rules, Selector }
+import ../search/probe { Aim, Probe }
+import ./report { Example, Report }
+
+pub spec fn is_valid(rules: Rules, document: Str) -> Bool {
+  value = Value.parse(document) catch _ { return false }
+  meets(rules, rules.root(), value, none)
+}
+
+pub spec fn is_valid_example(rules: Rules, example: Example) -> Bool {
+  is_valid(rules, example.document) and is_true_to_its_label(rules, example)
+}
+
+pub spec fn is_invalid_example(rules: Rules, example: Example) -> Bool {
+  not is_valid(rules, example.document) and is_true_to_its_label(rules, example)
+}
+
+// Whether the example does what its label says, to the rule that its label names.
+spec fn is_true_to_its_label(rules: Rules, example: Example) -> Bool {
+  aim = example.label.aim else return false
+  any id: Id, rule in rules.list {
+    rule.location == example.label.location
+      and (rule.role == :constraint or not is_breaking(aim))
+      and is_true_to(rules, Probe { rule: id, aim }, example.document, example.path)
+  }
+}
+
+pub spec fn is_true_to(rules: Rules, probe: Probe, document: Str, path: Str) -> Bool {
+  value = Value.parse(document) catch _ { return false }
+  tokens = pointer.split(path) else return false
+  meets(rules, rules.root(), value, none) == not is_breaking(probe.aim)
+    and leads_to_focus(rules, rules.root(), value, probe, tokens)
+}
+
+pub spec fn is_breaking(aim: Aim) -> Bool { aim is :outside | :fraction | :overlap }
+
+// Whether a chain of rules that are all met leads from this one to the probe's, and holds the value
+// at the path to it. So that rule isn't under a `not`, or in a branch that the document doesn't
+// take.
+pub spec fn leads_to_focus(rules: Rules, id: Id, value: Value, probe: Probe, path: [Text]) -> Bool {
+  decreases (path.size, rules.rank(id))
+
+  if not meets(rules, id, value, waiver_at(probe, path)) { return false }
+  if id == probe.rule and path.size == 0 { return shows(rules, probe, value) }
+
+  rule = rules.list.get(Int(id)) else return false
+  match rule.condition {
+    :all(ids) | :any(ids) | :one(ids) => any next in ids {
+      leads_to_focus(rules, next, value, probe, path)
+    }
+    :inside(selector, inner) if path.size > 0 => match value {
+      :object(members) => selects_member(selector, path[0])
+        and members.get(path[0]) is some(member)
+        and leads_to_focus(rules, inner, member, probe, path[1..])
+      :array(items) => any index, item in items {
+        signed_decimal(index) == path[0].bytes
+          and selects_item(selector, index)
+          and leads_to_focus(rules, inner, item, probe, path[1..])
+      }
+      else => false
+    }
+    else => false
+  }
+}
+
+// An invalid example is let off one rule at one place, and has to meet all else.
+pub spec fn waiver_at(probe: Probe, path: [Text]) -> Waiver? {
+  if is_breaking(probe.aim) { Waiver { rule: probe.rule, path } } else { none }
+}
+
+// Whether the focus does what the aim says. How near it is to a limit isn't part of this.
+pub spec fn shows(rules: Rules, probe: Probe, focus: Value) -> Bool {
+  rule = rules.list.get(Int(probe.rule)) else return false
+  is_broken = not meets(rules, probe.rule, focus, none)
+  match (probe.aim, rule.condition) {
+    (:at_limit, :bound(bound)) => has_kind(focus, bound.kind)
+    (:alternative(index), :any(branches) | :one(branches)) =>
+      branches.get(index) is some(branch) and meets(rules, branch, focus, none)
+    (:present, :inside(selector, _)) => has_selected_part(focus, selector)
+    (:outside, :one(branches)) => every branch in branches { not meets(rules, branch, focus, none) }
+    (:outside, _) => is_broken
+    (:fraction, _) => is_broken and focus is :number(number) and number.places > 0
+    (:overlap, :one(branches)) => is_broken
+      and any branch in branches { meets(rules, branch, focus, none) }
+    else => false
+  }
+}
+
+pub spec fn has_selected_part(value: Value, selector: Selector) -> Bool {
+  match value {
+    :object(members) => any name, _ in members { selects_member(selector, name) }
+    :array(items) => range_list(0, items.size).any(index => selects_item(selector, index))
+    else => false
+  }
+}
+
+pub spec fn accounts_for(report: Report, location: Str) -> Bool {
+  report.invalid.any(example => example.label.location == location)
+    or report.not_isolated.any(omission => omission.label.location == location)
+}
