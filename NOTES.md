@@ -34,6 +34,8 @@
 - Each name in `required` is a constraint of its own, as is each schema `false`. The type `integer`
   is broken both by the smallest other value and by a fraction, and a `oneOf` both by no match and
   by several. If just one of the two can be done, the other is in `not_reached`.
+- A constraint is known by its location. Two can share one, as in `"not": false`, and they then count
+  as two ways of breaking one constraint.
 - A limit is `too_large` if its own subschema needs too large a document, whether or not the rest of
   the schema would allow one.
 - A schema or a document may nest 100 levels deep, at most 100 schemas may be chained on one value,

@@ -57,11 +57,7 @@ export fn Schema.examples(self, limits: Limits = Limits {}) -> Report fails NoEx
     every example in result.invalid { promises.is_invalid_example(@rules, example) }
   }
 
-  claim if succeeds {
-    every rule in @rules.list {
-      if rule.role == :constraint { promises.accounts_for(result, rule.location) }
-    }
-  }
+  claim if succeeds { promises.isolates_or_lists_each_constraint(@rules, result) }
 
   builder.build(@rules, limits)
 }

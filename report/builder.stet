@@ -3,7 +3,7 @@
 import ../document/pointer
 import ../schema/rules { Id, Rule, Rules }
 import ../search/focus
-import ../search/probe { Probe, invalid_probes, valid_probes }
+import ../search/probe { Aim, Probe, all_probes }
 import ../search/routes { Routes }
 import ../search/search
 import ../search/table { Limits, Table }
@@ -21,11 +21,7 @@ pub fn build(rules: Rules, limits: Limits) -> Report fails NoExamples {
     every example in result.invalid { promises.is_invalid_example(rules, example) }
   }
 
-  claim if succeeds {
-    every rule in rules.list {
-      if rule.role == :constraint { promises.accounts_for(result, rule.location) }
-    }
-  }
+  claim if succeeds { promises.isolates_or_lists_each_constraint(rules, result) }
 
   var table = Table(limits)
   smallest = search.find_smallest(rules, edit table, rules.root()) catch _ {
@@ -48,21 +44,91 @@ pub fn build(rules: Rules, limits: Limits) -> Report fails NoExamples {
   }
 
   var report = Report { smallest: document, not_reached: doubts, no_finite_example }
+  add_examples(rules, edit table, edit report)
+  report
+}
+
+// Tries every probe, and adds each outcome to the list that it belongs in.
+fn add_examples(rules: Rules, edit table: Table, edit report: Report) {
+  proved require report.valid == [] and report.invalid == [] and report.not_isolated == []
+  claim report.smallest == old report.smallest
+  claim every example in report.valid { promises.is_valid_example(rules, example) }
+  claim every example in report.invalid { promises.is_invalid_example(rules, example) }
+  claim promises.isolates_or_lists_each_constraint(rules, report)
+
+  Outcomes { valid, invalid, omissions } = try_all(rules, edit table, all_probes(rules))
+  (not_isolated, others) = sort_out(omissions, invalid)
+  report.valid = valid
+  report.invalid = invalid
+  report.not_isolated = not_isolated
+  report.not_reached.append(others)
+}
+
+data Outcomes {
+  valid: List<Example> = [],
+  invalid: List<Example> = [],
+  omissions: List<Omission> = [],
+}
+
+spec fn Outcomes.answers(self, location: Str, aim: Aim) -> Bool {
+  examples = if promises.is_breaking(aim) { @invalid } else { @valid }
+  promises.has_example(examples, location, aim) or promises.has_omission(@omissions, location, aim)
+}
+
+fn try_all(rules: Rules, edit table: Table, probes: [Probe]) -> Outcomes {
+  proved require every probe in probes {
+    Int(probe.rule) < rules.list.size
+      and (rules.list[probe.rule].role == :constraint or not probe.aim.breaks())
+  }
+
+  claim every example in result.valid { promises.is_valid_example(rules, example) }
+  claim every example in result.invalid { promises.is_invalid_example(rules, example) }
+  claim every probe in probes { result.answers(rules.list[probe.rule].location, probe.aim) }
+
   routes = Routes(rules)
-  for id: Id, rule in rules.list {
-    match rule.role {
-      :schema => for probe in valid_probes(rules, id) {
-        match try_probe(rules, routes, edit table, probe) {
-          :built(example) => report.valid.push(example)
-          :omitted(omission) => report.not_reached.push(omission)
-        }
-      }
-      :constraint => isolate(rules, routes, edit table, id, edit report)
-      :nothing | :applicator | :detail => {}
+  var outcomes = Outcomes {}
+  for index, probe in probes {
+    invariant every example in outcomes.valid { promises.is_valid_example(rules, example) }
+    invariant every example in outcomes.invalid { promises.is_invalid_example(rules, example) }
+    invariant every earlier in probes[..index] {
+      outcomes.answers(rules.list[earlier.rule].location, earlier.aim)
+    }
+
+    match try_probe(rules, routes, edit table, probe) {
+      :built(example) if probe.aim.breaks() => outcomes.invalid.push(example)
+      :built(example) => outcomes.valid.push(example)
+      :omitted(omission) => outcomes.omissions.push(omission)
     }
   }
 
-  report
+  outcomes
+}
+
+// Returns the omissions of the constraints that have no invalid example, and then all the others.
+fn sort_out(omissions: [Omission], invalid: [Example]) -> (List<Omission>, List<Omission>) {
+  claim every omission in result.0 { not promises.mentions(invalid, omission.label.location) }
+  claim every omission in omissions {
+    if omission.label.aim is some(aim)
+        and promises.is_breaking(aim)
+        and not promises.mentions(invalid, omission.label.location) {
+      result.0.has(omission)
+    } else {
+      result.1.has(omission)
+    }
+  }
+
+  isolated = Set.of(invalid.map(example => example.label.location))
+  var not_isolated = List<Omission>(), others = List<Omission>()
+  for omission in omissions {
+    label = omission.label
+    if label.aim is some(aim) and aim.breaks() and not isolated.has(label.location) {
+      not_isolated.push(omission)
+    } else {
+      others.push(omission)
+    }
+  }
+
+  (not_isolated, others)
 }
 
 // Returns the locations of the subschemas that have no finite value. Any that it can't decide are
@@ -87,36 +153,6 @@ fn undecided(schema: Rule, question: Str) -> Omission {
     label: Label { location: schema.location, aim: none, description: question },
     reason: :gave_up,
   }
-}
-
-// Adds a constraint's invalid examples to the report, or else lists it as not isolated.
-fn isolate(rules: Rules, routes: Routes, edit table: Table, constraint: Id, edit report: Report) {
-  proved require Int(constraint) < rules.list.size and rules.list[constraint].role == :constraint
-  claim report.smallest == old report.smallest and report.valid == old report.valid
-  claim every example in report.invalid {
-    (old report.invalid).has(example) or promises.is_invalid_example(rules, example)
-  }
-
-  claim promises.accounts_for(report, rules.list[constraint].location)
-  claim every location: Text {
-    if promises.accounts_for(old report, location) { promises.accounts_for(report, location) }
-  }
-
-  var examples = List<Example>(), omissions = List<Omission>()
-  for probe in invalid_probes(rules, constraint) {
-    match try_probe(rules, routes, edit table, probe) {
-      :built(example) => examples.push(example)
-      :omitted(omission) => omissions.push(omission)
-    }
-  }
-
-  if examples.is_empty() {
-    report.not_isolated.append(omissions)
-  } else {
-    report.not_reached.append(omissions)
-  }
-
-  report.invalid.append(examples)
 }
 
 type Outcome = built(Example) | omitted(Omission)

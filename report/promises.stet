@@ -6,7 +6,7 @@ import ../schema/check { Waiver }
 import ../schema/meaning { has_kind, meets, selects_item, selects_member }
 import ../schema/rules { Id, Rules, Selector }
 import ../search/probe { Aim, Probe }
-import ./report { Example, Report }
+import ./report { Example, Omission, Report }
 
 pub spec fn is_valid(rules: Rules, document: Str) -> Bool {
   value = Value.parse(document) catch _ { return false }
@@ -100,7 +100,26 @@ pub spec fn has_selected_part(value: Value, selector: Selector) -> Bool {
   }
 }
 
-pub spec fn accounts_for(report: Report, location: Str) -> Bool {
-  report.invalid.any(example => example.label.location == location)
-    or report.not_isolated.any(omission => omission.label.location == location)
+// Each constraint has an invalid example or is listed as not isolated, and never both.
+pub spec fn isolates_or_lists_each_constraint(rules: Rules, report: Report) -> Bool {
+  every rule in rules.list {
+    is_listed = any omission in report.not_isolated { omission.label.location == rule.location }
+    rule.role != :constraint or mentions(report.invalid, rule.location) != is_listed
+  }
+}
+
+pub spec fn mentions(examples: [Example], location: Str) -> Bool {
+  any example in examples { example.label.location == location }
+}
+
+pub spec fn has_example(examples: [Example], location: Str, aim: Aim) -> Bool {
+  any example in examples {
+    example.label.location == location and example.label.aim == aim
+  }
+}
+
+pub spec fn has_omission(omissions: [Omission], location: Str, aim: Aim) -> Bool {
+  any omission in omissions {
+    omission.label.location == location and omission.label.aim == aim
+  }
 }

@@ -19,8 +19,31 @@ pub fn Aim.breaks(self) -> Bool {
 
 pub data Probe { rule: Id, aim: Aim }
 
+// Returns all the examples to try, in the order of the schema's rules.
+pub fn all_probes(rules: Rules) -> List<Probe> {
+  claim every probe in result {
+    Int(probe.rule) < rules.list.size
+      and (rules.list[probe.rule].role == :constraint or not probe.aim.breaks())
+  }
+
+  claim every id: Id, rule in rules.list {
+    if rule.role == :constraint { result.has(Probe { rule: id, aim: :outside }) }
+  }
+
+  var probes = List<Probe>()
+  for id: Id, rule in rules.list {
+    match rule.role {
+      :schema => probes.append(valid_probes(rules, id))
+      :constraint => probes.append(invalid_probes(rules, id))
+      :nothing | :applicator | :detail => {}
+    }
+  }
+
+  probes
+}
+
 // Returns the valid examples that are worth building for the keywords of one subschema.
-pub fn valid_probes(rules: Rules, schema: Id) -> List<Probe> {
+fn valid_probes(rules: Rules, schema: Id) -> List<Probe> {
   claim every probe in result { not probe.aim.breaks() }
 
   keywords = rules.at(schema).condition.operands()
@@ -45,8 +68,8 @@ fn valid_aims(rules: Rules, rule: Id, required: Set<Str>) -> List<Aim> {
 }
 
 // Returns the ways to break a constraint.
-pub fn invalid_probes(rules: Rules, rule: Id) -> List<Probe> {
-  claim result.size > 0
+fn invalid_probes(rules: Rules, rule: Id) -> List<Probe> {
+  claim result.has(Probe { rule, aim: :outside })
   claim every probe in result { probe.rule == rule and probe.aim.breaks() }
 
   aims: List<Aim> = match rules.at(rule).condition {

@@ -44,6 +44,14 @@ test "a constraint that's too large to break, or that nothing applies, is listed
     == ["#/maxItems too_large", "#/not/const not_applied", "#/$defs/a not_applied"]
 }
 
+test "a location that two constraints share is isolated or listed, and not both" {
+  source = `{"not": false, "properties": {"a": {"$ref": "#/not"}}}`
+  expect invalid(source) == [`#/not {"a":null}`] and not_isolated(source) == []
+  expect Schema(source)
+    .examples().not_reached
+    .any(omission => "{omission.label}" == "#/not breaks not")
+}
+
 test "a step outside one alternative doesn't land in another" {
   source = `{"type": "integer", "anyOf": [{"maximum": 3}, {"enum": [4, 5]}]}`
   expect invalid(source).has("#/anyOf/0/maximum 6")
