@@ -58,6 +58,7 @@ export fn Schema.examples(self, limits: Limits = Limits {}) -> Report fails NoEx
   }
 
   claim if succeeds { promises.isolates_or_lists_each_constraint(@rules, result) }
+  claim if succeeds { promises.leaves_nothing_out(@rules, result) }
 
   builder.build(@rules, limits)
 }

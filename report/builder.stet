@@ -22,6 +22,7 @@ pub fn build(rules: Rules, limits: Limits) -> Report fails NoExamples {
   }
 
   claim if succeeds { promises.isolates_or_lists_each_constraint(rules, result) }
+  claim if succeeds { promises.leaves_nothing_out(rules, result) }
 
   var table = Table(limits)
   smallest = search.find_smallest(rules, edit table, rules.root()) catch _ {
@@ -55,8 +56,17 @@ fn add_examples(rules: Rules, edit table: Table, edit report: Report) {
   claim every example in report.valid { promises.is_valid_example(rules, example) }
   claim every example in report.invalid { promises.is_invalid_example(rules, example) }
   claim promises.isolates_or_lists_each_constraint(rules, report)
+  claim promises.leaves_nothing_out(rules, report)
 
-  Outcomes { valid, invalid, omissions } = try_all(rules, edit table, all_probes(rules))
+  probes = all_probes(rules)
+  outcomes = try_all(rules, edit table, probes)
+  prove every id: Id, rule in rules.list {
+    if rule.role == :constraint { outcomes.answers(rule.location, :outside) }
+  } by {
+    prove promises.calls_for(rules, id, Probe { rule: id, aim: :outside })
+  }
+
+  Outcomes { valid, invalid, omissions } = take outcomes
   (not_isolated, others) = sort_out(omissions, invalid)
   report.valid = valid
   report.invalid = invalid

@@ -4,7 +4,7 @@ import ../document/pointer
 import ../document/value { Value }
 import ../schema/check { Waiver }
 import ../schema/meaning { has_kind, meets, selects_item, selects_member }
-import ../schema/rules { Id, Rules, Selector }
+import ../schema/rules { Condition, Id, Rules, Selector }
 import ../search/probe { Aim, Probe }
 import ./report { Example, Omission, Report }
 
@@ -105,6 +105,75 @@ pub spec fn isolates_or_lists_each_constraint(rules: Rules, report: Report) -> B
   every rule in rules.list {
     is_listed = any omission in report.not_isolated { omission.label.location == rule.location }
     rule.role != :constraint or mentions(report.invalid, rule.location) != is_listed
+  }
+}
+
+// Each example that the schema calls for is in the report, or is listed with the reason it isn't.
+pub spec fn leaves_nothing_out(rules: Rules, report: Report) -> Bool {
+  every id: Id, _ in rules.list {
+    every probe: Probe {
+      if calls_for(rules, id, probe) { reports(report, rules.list[probe.rule].location, probe.aim) }
+    }
+  }
+}
+
+pub spec fn reports(report: Report, location: Str, aim: Aim) -> Bool {
+  has_omission(report.not_reached, location, aim)
+    or if is_breaking(aim) {
+      has_example(report.invalid, location, aim) or has_omission(report.not_isolated, location, aim)
+    } else {
+      has_example(report.valid, location, aim)
+    }
+}
+
+// A constraint calls for its own invalid examples, and a subschema for its keywords' valid ones.
+pub spec fn calls_for(rules: Rules, id: Id, probe: Probe) -> Bool {
+  rule = rules.list.get(Int(id)) else return false
+  probed = rules.list.get(Int(probe.rule)) else return false
+  match (rule.role, rule.condition) {
+    (:constraint, _) => probe.rule == id and is_way_to_break(rules, rule.condition, probe.aim)
+    (:schema, :all(keywords)) =>
+      keywords.has(probe.rule) and is_worth_showing(rules, keywords, probed.condition, probe.aim)
+    else => false
+  }
+}
+
+pub spec fn is_way_to_break(rules: Rules, condition: Condition, aim: Aim) -> Bool {
+  match (aim, condition) {
+    (:outside, _) => true
+    (:overlap, :one(branches)) => branches.size > 1
+    (:fraction, :any(types)) => any id in types { is_integer_type(rules, id) }
+    else => false
+  }
+}
+
+// The reader makes "integer" a piece of its `type`, which asks for a number and a multiple of 1.
+pub spec fn is_integer_type(rules: Rules, id: Id) -> Bool {
+  rule = rules.list.get(Int(id)) else return false
+  rule.role == :detail and rule.condition is :all(parts) and any part in parts {
+    rules.list.get(Int(part)) is some(piece) and piece.condition is :multiple_of(_)
+  }
+}
+
+// A valid example is owed for each limit, each of several alternatives, and each part that its
+// subschema neither requires nor forbids.
+pub spec fn is_worth_showing(rules: Rules, keywords: [Id], condition: Condition, aim: Aim) -> Bool {
+  match (aim, condition) {
+    (:at_limit, :bound(_)) => true
+    (:alternative(index), :any(branches) | :one(branches)) =>
+      branches.size > 1 and 0 <= index < branches.size
+    (:present, :inside(selector, inner)) => rules.list.get(Int(inner)) is some(schema)
+      and schema.role != :nothing
+      and not (selector is :key(:name(name)) and requires(rules, keywords, name))
+    else => false
+  }
+}
+
+pub spec fn requires(rules: Rules, keywords: [Id], name: Text) -> Bool {
+  any keyword in keywords {
+    rules.list.get(Int(keyword)) is some(rule)
+      and rule.condition is :required(required)
+      and required == name
   }
 }
 

@@ -1,5 +1,6 @@
 // What an example tries on one rule. The value that it's tried on is the document's *focus*.
 
+import ../report/promises
 import ../schema/rules { Id, Rules }
 
 pub type Aim =
@@ -26,12 +27,14 @@ pub fn all_probes(rules: Rules) -> List<Probe> {
       and (rules.list[probe.rule].role == :constraint or not probe.aim.breaks())
   }
 
-  claim every id: Id, rule in rules.list {
-    if rule.role == :constraint { result.has(Probe { rule: id, aim: :outside }) }
-  }
+  claim every id: Id, _ in rules.list { has_all_for(result, rules, id) }
 
   var probes = List<Probe>()
   for id: Id, rule in rules.list {
+    invariant every earlier: Id, _ in rules.list {
+      if Int(earlier) < id { has_all_for(probes, rules, earlier) }
+    }
+
     match rule.role {
       :schema => probes.append(valid_probes(rules, id))
       :constraint => probes.append(invalid_probes(rules, id))
@@ -42,22 +45,64 @@ pub fn all_probes(rules: Rules) -> List<Probe> {
   probes
 }
 
-// Returns the valid examples that are worth building for the keywords of one subschema.
-fn valid_probes(rules: Rules, schema: Id) -> List<Probe> {
-  claim every probe in result { not probe.aim.breaks() }
-
-  keywords = rules.at(schema).condition.operands()
-  required = Set.of(keywords.filter_map(id => if rules.at(id).condition is :required(name) {
-    name
-  } else {
-    none
-  }))
-
-  keywords.flat_map(rule => valid_aims(rules, rule, required).map(aim => Probe { rule, aim }))
+pub spec fn has_all_for(probes: [Probe], rules: Rules, id: Id) -> Bool {
+  every probe: Probe {
+    if promises.calls_for(rules, id, probe) { probes.has(probe) }
+  }
 }
 
-fn valid_aims(rules: Rules, rule: Id, required: Set<Str>) -> List<Aim> {
-  match rules.at(rule).condition {
+// Returns the valid examples that are worth building for the keywords of one subschema.
+fn valid_probes(rules: Rules, schema: Id) -> List<Probe> {
+  claim every probe in result { Int(probe.rule) < rules.list.size and not probe.aim.breaks() }
+  claim if rules.at(schema).role == :schema { has_all_for(result, rules, schema) }
+
+  :all(keywords) = rules.at(schema).condition else panic("a subschema is a list of keywords")
+  required = required_names(rules, keywords)
+  var probes = List<Probe>()
+  for index, rule in keywords {
+    invariant every probe in probes { Int(probe.rule) < rules.list.size and not probe.aim.breaks() }
+    invariant every probe: Probe {
+      if keywords[..index].has(probe.rule)
+          and promises.calls_for(rules, schema, probe)
+          and rules.at(schema).role == :schema {
+        probes.has(probe)
+      }
+    }
+
+    probes.append(keyword_probes(rules, rule, required, proof_only(keywords)))
+  }
+
+  probes
+}
+
+fn required_names(rules: Rules, keywords: [Id]) -> Set<Text> {
+  claim every name in result { promises.requires(rules, keywords, name) }
+
+  var names = Set<Text>()
+  for keyword in keywords {
+    if rules.at(keyword).condition is :required(name) { names.add(name) }
+  }
+
+  names
+}
+
+fn keyword_probes(
+  rules: Rules,
+  rule: Id,
+  required: Set<Text>,
+  siblings: ProofOnly<List<Id>>,
+) -> List<Probe> {
+  proved require every name in required { promises.requires(rules, siblings, name) }
+  claim every probe in result { Int(probe.rule) < rules.list.size and not probe.aim.breaks() }
+  claim every aim: Aim {
+    if promises.is_worth_showing(rules, siblings, rules.at(rule).condition, aim) {
+      result.has(Probe { rule, aim })
+    }
+  } by {
+    if aim is :alternative(index) and 0 <= index < result.size { prove result[index].rule == rule }
+  }
+
+  aims: List<Aim> = match rules.at(rule).condition {
     :bound(_) => [:at_limit]
     :any(branches) | :one(branches) if branches.size > 1 =>
       List.filled_by(branches.size, index => Aim.alternative(index))
@@ -65,11 +110,18 @@ fn valid_aims(rules: Rules, rule: Id, required: Set<Str>) -> List<Aim> {
     :inside(_, inner) if rules.at(inner).role != :nothing => [:present]
     else => []
   }
+
+  aims.map(aim => Probe { rule, aim })
 }
 
 // Returns the ways to break a constraint.
 fn invalid_probes(rules: Rules, rule: Id) -> List<Probe> {
-  claim result.has(Probe { rule, aim: :outside })
+  claim every aim: Aim {
+    if promises.is_way_to_break(rules, rules.at(rule).condition, aim) {
+      result.has(Probe { rule, aim })
+    }
+  }
+
   claim every probe in result { probe.rule == rule and probe.aim.breaks() }
 
   aims: List<Aim> = match rules.at(rule).condition {

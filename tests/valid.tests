@@ -46,6 +46,17 @@ test "each alternative and each optional part has a document" {
     == [`has property "b": {"a":null,"b":null}`, "has an item: [null]"]
 }
 
+test "an additional property and each of the first items has a document" {
+  expect valid(`{"additionalProperties": {"const": 1}, "prefixItems": [{}, {"const": 2}]}`)
+    == [`has an additional property: {"extra":1}`, "has item 0: [null]", "has item 1: [null,2]"]
+}
+
+test "the last of many alternatives has a document too" {
+  values = List.filled_by(300, index => "{index}")
+  expect valid(`{"enum": [` + values.join(", ") + "]}")
+    == values.map(value => "takes enum {value}: {value}")
+}
+
 test "a limit deep inside is reached, and the example says where" {
   source = `{"properties": {"a/b": {"minItems": 2, "items": {"anyOf": [{"type": "null"}, {"maxLength": 1}]}}}}`
   example = Schema(source).examples().valid.last() else panic("there are examples")
