@@ -4,7 +4,7 @@
 import boundary { Label, Limits, Report, Schema }
 import json { Tree }
 import ./expected_labels { applied_subschemas, labels, subschemas }
-import ./model { Model, Site, measure, parse, part, parts, paths }
+import ./model { Model, Site, measure, parse, part, parts, paths, size }
 import ./random_schemas { random_schema, small_documents }
 
 fn report_on(source: Str) -> Report? {
@@ -185,8 +185,4 @@ fn distance(model: Model, location: Str, value: Tree) -> F64? {
 // An example that has an optional part points to the value that has it.
 fn focus(label: Label, site: Site) -> Text {
   if label.aim == :present { site.path.cut_last('/').0 } else { site.path }
-}
-
-fn size(document: Tree) -> Int {
-  1 + (document.as_text()?.char_count() else 0) + parts(document).sum(((_, inner)) => size(inner))
 }

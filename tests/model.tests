@@ -65,6 +65,10 @@ pub fn parts(tree: Tree) -> List<(Text, Tree)> {
   }
 }
 
+pub fn size(document: Tree) -> Int {
+  1 + (document.as_text()?.char_count() else 0) + parts(document).sum(((_, inner)) => size(inner))
+}
+
 // Returns what a keyword such as maxLength limits, if it applies to this value.
 pub fn measure(keyword: Str, value: Tree) -> F64? {
   match (keyword, value) {
