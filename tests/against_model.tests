@@ -1,7 +1,7 @@
 // Checks reports on random schemas against the plain validator. What a report calls smallest,
 // nearest or impossible is checked by trying all the small documents.
 
-import boundary { Label, Limits, Report, Schema }
+import boundary { Example, Label, Limits, NoExamples, Report, Schema }
 import json { Tree }
 import ./expected_labels { applied_subschemas, labels, subschemas }
 import ./model { Model, Site, measure, parse, part, parts, paths, size }
@@ -142,6 +142,58 @@ test "tight limits never make something look impossible" (seed: u64, steps: u8, 
   }
 
   expect tight.no_finite_example.all(location => full.no_finite_example.has(location))
+}
+
+test "few steps never leave an example further from its limit, or a smaller document unmentioned" (
+  seed: u64,
+  steps: u8,
+) {
+  source = random_schema(seed)
+  full = report_on(source) else return
+  hurried = Schema(source).examples(Limits { max_steps: Int(steps) * 2 }) catch e {
+    expect e is :gave_up
+    return
+  }
+
+  is_in_doubt = hurried.not_reached.first()?.label.description == "has no smaller example"
+  expect is_in_doubt or size(parse(hurried.smallest)) == size(parse(full.smallest))
+
+  model = Model(source)
+  gaps = Map.of(full.valid + full.invalid, example => (example.label, gap_of(model, example)))
+  for example in hurried.valid + hurried.invalid {
+    expect gaps.get(example.label) == gap_of(model, example)
+  }
+}
+
+test "a document is built just if it's within max_size" (seed: u64, room: u8) {
+  source = random_schema(seed)
+  full = report_on(source) else return
+  limits = Limits { max_size: Int(room) % 6 + 1 }
+  if size(parse(full.smallest)) > limits.max_size {
+    expect Schema(source).examples(limits) fails NoExamples.too_large
+    return
+  }
+
+  tight = Schema(source).examples(limits)
+  for example in tight.valid + tight.invalid {
+    expect size(parse(example.document)) <= limits.max_size
+  }
+
+  too_large = (tight.not_isolated + tight.not_reached)
+    .filter(omission => omission.reason == :too_large)
+    .map(omission => omission.label)
+  model = Model(source)
+  for example in full.valid + full.invalid {
+    // A limit is too large if it is for its own subschema, even where the rest keeps further from
+    // it.
+    if gap_of(model, example) > if is_breaking(example.label) { 1.0 } else { 0.0 } { continue }
+    expect if too_large.has(example.label) { size(parse(example.document)) > limits.max_size }
+  }
+}
+
+// Returns how far an example is from its limit, or 0 if it isn't about one.
+fn gap_of(model: Model, example: Example) -> F64 {
+  distance(model, example.label.location, part(parse(example.document), example.path)) else 0.0
 }
 
 // Returns the distance from the limit at each site that shows what a valid example's label says.

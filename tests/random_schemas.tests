@@ -23,8 +23,21 @@ pub fn random_schema(seed: u64) -> Text {
   var rng = random.new(seed)
   a = keywords(edit rng, 1, ["#/$defs/b"])
   b = keywords(edit rng, 1, [])
-  root = keywords(edit rng, 2, ["#/$defs/a", "#/$defs/b"])
+  var root = keywords(edit rng, 2, ["#/$defs/a", "#/$defs/b"])
+  if rng.below(2) == 0 { root = with_parts(edit rng, root) }
   `{` + root + `, "$defs": {"a": {` + a + `}, "b": {` + b + "}}}"
+}
+
+// Adds a demand for parts, since null or another lone value meets nearly all random keywords.
+fn with_parts(edit rng: Rng, root: Str) -> Text {
+  demand = pick(edit rng, [
+    `"type": "array", "minItems": 1, "items": `,
+    `"type": "array", "minItems": 2, "items": `,
+    `"type": "object", "required": ["a"], "additionalProperties": `,
+    `"type": ["object", "string"], "minProperties": 1, "minLength": 2, "additionalProperties": `,
+  ])
+
+  demand + subschema(edit rng, 1, ["#/$defs/a", "#/$defs/b"]) + `, "allOf": [{` + root + "}]"
 }
 
 fn subschema(edit rng: Rng, depth: Int, targets: [Text]) -> Text {
