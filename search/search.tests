@@ -17,6 +17,11 @@ test "the smallest scalar is nearest to zero, or shortest" {
   expect smallest(`{"type": ["string", "boolean"], "minLength": 1}`) == "false"
 }
 
+test "size counts characters and not bytes, and an empty array is smaller than one character" {
+  expect smallest(`{"enum": ["aaa", "éé"]}`) == `"éé"`
+  expect smallest(`{"not": {"type": ["null", "boolean", "number"]}, "minLength": 1}`) == "[]"
+}
+
 test "a contradiction has no value" {
   expect smallest("false") == "none"
   expect smallest(`{"type": "integer", "minimum": 0.1, "maximum": 0.9}`) == "none"
@@ -64,6 +69,10 @@ test "an array has its first items, and then as many others as it needs" {
   ) == "[1,2,2]"
   expect smallest(`{"type": "array", "prefixItems": [{}, false, {}], "minItems": 2}`) == "none"
   expect smallest(`{"const": {"a": [1, {"b": null}]}}`) == `{"a":[1,{"b":null}]}`
+}
+
+test "a demand on some later item is met after the first items" {
+  expect smallest(`{"not": {"prefixItems": [{}], "items": {"type": "null"}}}`) == "[null,false]"
 }
 
 test "one part can serve two demands on some part" {

@@ -31,6 +31,19 @@ test "a hurried search still gets as near to a limit as it can" {
   expect example.document.contains(`"d9":10`)
 }
 
+test "a hurried search doesn't settle for the first alternative that's inside a limit" {
+  schema = Schema(`{"maximum": 9, "enum": [1, 7, 3, 8]}`)
+  var nearest = Set<Text>()
+  for max_steps in 20..200 {
+    report = schema.examples(Limits { max_steps })
+    for example in report.valid {
+      if example.label.aim == :at_limit { nearest.add(example.document) }
+    }
+  }
+
+  expect nearest.keys() == ["8"]
+}
+
 test "a constraint that the search gives up on is listed as that" {
   values = List.filled_by(50, index => index + 1).map(value => "{value}").join(", ")
   source = `{"properties": {"a": {"enum": [` + values + `], "minimum": 1}}}`

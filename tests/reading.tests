@@ -42,6 +42,7 @@ test "each member and item is checked by the schema that selects it" {
     ["[]", "[1, 2, 2]", `{"0": 5}`],
     ["[2]", "[1, 1]"],
   )
+  expect divides(`{"prefixItems": [{}, {}, {}], "items": false}`, ["[1, 2, 3]"], ["[1, 2, 3, 4]"])
 }
 
 test "annotations are ignored" {
@@ -60,6 +61,26 @@ test "a keyword that would make the labels wrong is refused" {
 
   expect refusal(`{"uniqueItems": true}`) == "#/uniqueItems isn't supported"
   expect refusal(`{"nullable": true}`) == "#/nullable isn't supported"
+}
+
+test "each of the standard's other keywords that restrict documents is refused" {
+  keyword = each(
+    "pattern",
+    "patternProperties",
+    "propertyNames",
+    "contains",
+    "if",
+    "dependentRequired",
+    "dependentSchemas",
+    "unevaluatedItems",
+    "unevaluatedProperties",
+    "$dynamicRef",
+    "dependencies",
+    "additionalItems",
+    "$recursiveRef",
+  )
+
+  expect refusal(`{"KEYWORD": {}}`.replace("KEYWORD", keyword)) == "#/{keyword} isn't supported"
 }
 
 test "a malformed schema is refused, with the place" {

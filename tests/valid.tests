@@ -72,6 +72,13 @@ test "a shared type is tried where its limit can be reached" {
     .has(`is nearest to maximum 99: {"list":[99]}`)
 }
 
+test "a longer route is taken if the shortest needs too large a document" {
+  properties =
+    `{"big": {"$ref": "#/$defs/a", "minItems": 1e9}, "list": {"items": {"$ref": "#/$defs/a"}}}`
+  expect valid(`{"properties": ` + properties + `, "$defs": {"a": {"items": {"maximum": 9}}}}`)
+    .has(`is nearest to maximum 9: {"list":[[9]]}`)
+}
+
 test "what has no valid example is listed, with the reason" {
   expect not_reached(`{"type": "string", "maxLength": 2147483647, "maximum": 1}`) == [
     "#/maxLength is nearest to maxLength 2147483647: too_large",
