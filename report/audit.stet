@@ -3,7 +3,7 @@
 
 import ../document/pointer
 import ../document/value { Value }
-import ../schema/check { Waiver }
+import ../schema/check { Memo, Waiver }
 import ../schema/meaning
 import ../schema/rules { Id, Key, Rules, Selector }
 import ../search/probe { Probe }
@@ -24,9 +24,9 @@ pub fn is_true_to(rules: Rules, probe: Probe, document: Str, path: Str) -> Bool 
   tokens = pointer.split(path) else return false
   if probe.aim.breaks() and check.accepts(rules, rules.root(), value) { return false }
 
-  var dead_ends = DeadEnds()
-  is_met(rules, rules.root(), value, probe, tokens)
-    and leads_to_focus(rules, rules.root(), value, probe, tokens, edit dead_ends)
+  var memo = Memo {}, dead_ends = DeadEnds()
+  check.meets(rules, rules.root(), value, waiver_at(probe, tokens), edit memo)
+    and leads_to_focus(rules, rules.root(), value, probe, tokens, edit memo, edit dead_ends)
 }
 
 // Whether a document that we wrote is past what can be read back, as a number is if it's one digit
@@ -36,11 +36,8 @@ pub fn is_unreadably_large(document: Str) -> Bool {
   false
 }
 
-fn is_met(rules: Rules, id: Id, value: Value, probe: Probe, path: [Text]) -> Bool {
-  claim result == meaning.meets(rules, id, value, promises.waiver_at(probe, path))
-
-  waiver = if probe.aim.breaks() { Waiver { rule: probe.rule, path } } else { none }
-  check.accepts(rules, id, value, waiver)
+fn waiver_at(probe: Probe, path: [Text]) -> Waiver? {
+  if probe.aim.breaks() { Waiver { rule: probe.rule, path } } else { none }
 }
 
 // The subschemas that don't lead to the focus, each with how much of the path was left. References
@@ -55,9 +52,13 @@ fn leads_to_focus(
   value: Value,
   probe: Probe,
   path: [Text],
+  edit memo: Memo,
   edit dead_ends: DeadEnds,
 ) -> Bool {
-  claim if result and meaning.meets(rules, id, value, promises.waiver_at(probe, path)) {
+  spec waiver = promises.waiver_at(probe, path)
+  proved require memo.is_right(rules, value, waiver)
+  claim memo.is_right(rules, value, waiver)
+  claim if result and meaning.meets(rules, id, value, waiver) {
     promises.leads_to_focus(rules, id, value, probe, path)
   }
 
@@ -70,21 +71,26 @@ fn leads_to_focus(
   match rule.condition {
     :all([target]) if rule.role == :applicator => {
       if dead_ends.has((target, path.size)) { return false }
-      if leads_to_focus(rules, target, value, probe, path, edit dead_ends) { return true }
+      if leads_to_focus(rules, target, value, probe, path, edit memo, edit dead_ends) {
+        return true
+      }
+
       dead_ends.add((target, path.size))
     }
     :all(parts) => for part in parts {
-      if leads_to_focus(rules, part, value, probe, path, edit dead_ends) { return true }
+      if leads_to_focus(rules, part, value, probe, path, edit memo, edit dead_ends) { return true }
     }
     :any(branches) | :one(branches) => for branch in branches {
-      if leads_to_focus(rules, branch, value, probe, path, edit dead_ends)
-          and is_met(rules, branch, value, probe, path) {
+      if leads_to_focus(rules, branch, value, probe, path, edit memo, edit dead_ends)
+          and check.meets(rules, branch, value, waiver_at(probe, path), edit memo) {
         return true
       }
     }
     :inside(selector, inner) if not path.is_empty() => {
-      part = selected_part(value, selector, path[0]) else return false
-      return leads_to_focus(rules, inner, part, probe, path[1..], edit dead_ends)
+      key = selected_key(value, selector, path[0]) else return false
+      part = key.part_of(value) else return false
+      edit inner_memo = memo.parts.get_or_insert(key, Memo {})
+      return leads_to_focus(rules, inner, part, probe, path[1..], edit inner_memo, edit dead_ends)
     }
     else => {}
   }
@@ -92,12 +98,10 @@ fn leads_to_focus(
   false
 }
 
-// Returns the part that a pointer's token names, if the selector selects it.
-fn selected_part(value: Value, selector: Selector, token: Text) -> read Value? {
-  from value
-
+// Returns the key that a pointer's token stands for in a value, if the selector selects it.
+fn selected_key(value: Value, selector: Selector, token: Text) -> Key? {
   key: Key = if value is :array(_) { :index(try token.to_int()) } else { :name(token) }
-  if selector.selects(key) and key.token() == token { key.part_of(value) } else { none }
+  if selector.selects(key) and key.token() == token { key } else { none }
 }
 
 fn shows(rules: Rules, probe: Probe, focus: Value) -> Bool {

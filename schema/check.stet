@@ -22,9 +22,9 @@ pub fn accepts(rules: Rules, id: Id, value: Value, waiver: Waiver? = none) -> Bo
 
 // The verdicts so far on a value and its parts. References let many routes lead to one subschema,
 // and checking it again for each would take exponential time.
-type Memo { verdicts: Map<Id, Bool> = Map(), parts: Map<Key, Memo> = Map() }
+pub data Memo { verdicts: Map<Id, Bool> = Map(), parts: Map<Key, Memo> = Map() }
 
-spec fn Memo.is_right(self, rules: Rules, value: Value, waiver: Waiver?) -> Bool {
+pub spec fn Memo.is_right(self, rules: Rules, value: Value, waiver: Waiver?) -> Bool {
   decreases value.height()
 
   (every id, verdict in @verdicts { verdict == meaning.meets(rules, id, value, waiver) })
@@ -33,15 +33,16 @@ spec fn Memo.is_right(self, rules: Rules, value: Value, waiver: Waiver?) -> Bool
     }
 }
 
-spec fn waiver_for(key: Key, waiver: Waiver?) -> Waiver? {
+pub spec fn waiver_for(key: Key, waiver: Waiver?) -> Waiver? {
   match key {
     :name(name) => meaning.below(waiver, name)
     :index(index) => meaning.below(waiver, signed_decimal(index))
   }
 }
 
+// Like `accepts`, for a caller that asks about one value and one waiver many times.
 // allow(deep-input): the reader limits the chain of rules on one value, and how deep values nest.
-fn meets(rules: Rules, id: Id, value: Value, waiver: Waiver?, edit memo: Memo) -> Bool {
+pub fn meets(rules: Rules, id: Id, value: Value, waiver: Waiver?, edit memo: Memo) -> Bool {
   proved require memo.is_right(rules, value, waiver)
   claim memo.is_right(rules, value, waiver)
   claim result == meaning.meets(rules, id, value, waiver)
