@@ -5,8 +5,12 @@ import random
 import unittest
 from decimal import Decimal
 
-from jsonschema import Draft202012Validator
 from stet_boundary import Reason, Schema
+
+try:
+    from jsonschema import Draft202012Validator
+except ImportError:
+    Draft202012Validator = None
 
 FIELDS = [
     {"type": "integer", "minimum": -(2**63), "maximum": 2**63 - 1},
@@ -93,17 +97,20 @@ def random_type(rng, depth):
 
 
 class Examples(unittest.TestCase):
-    def check(self, source, every=1):
-        text = json.dumps(source)
+    def compare(self, text, report, every):
         schema = load(text)
         validator = Draft202012Validator(schema)
-        report = Schema(text).examples()
-
         for document in [report.smallest] + [each.document for each in report.valid[::every]]:
             self.assertTrue(validator.is_valid(load(document)), f"{document} in {text[:2000]}")
         for example in report.invalid[::every]:
             errors = list(validator.iter_errors(load(example.document)))
             self.assertTrue(are_explained(errors, schema, example), f"{example} in {text[:2000]}")
+
+    def check(self, source, every=1):
+        text = json.dumps(source)
+        report = Schema(text).examples()
+        if Draft202012Validator:
+            self.compare(text, report, every)
         for omission in report.not_isolated + report.not_reached:
             reason = Reason.not_applied if is_under_not(omission) else Reason.impossible
             self.assertEqual(omission.reason, reason, omission)
