@@ -23,8 +23,6 @@ pub proof fn Number.equals_by_value(self, other: Number) {
   claim (self == other) == (@scaled(common) == other.scaled(common))
 
   @digits.equals_by_value(other.digits)
-  if @places < other.places { prove @scaled(common) == 10 * @scaled(common - 1) }
-  if other.places < @places { prove other.scaled(common) == 10 * other.scaled(common - 1) }
 }
 
 pub fn Number.new(whole: Int) -> Number {

@@ -64,7 +64,6 @@ pub fn meets(rules: Rules, id: Id, value: Value, waiver: Waiver?, edit memo: Mem
     :one(branches) => {
       var chosen: Size? = none
       for index, branch in branches {
-        invariant memo.is_right(rules, value, waiver)
         invariant if chosen is some(at) { at < index }
         invariant every at, earlier in branches[..index] {
           meaning.meets(rules, earlier, value, waiver) == (at == chosen)

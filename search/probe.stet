@@ -31,10 +31,6 @@ pub fn all_probes(rules: Rules) -> List<Probe> {
 
   var probes = List<Probe>()
   for id: Id, rule in rules.list {
-    invariant every earlier: Id, _ in rules.list {
-      if Int(earlier) < id { has_all_for(probes, rules, earlier) }
-    }
-
     match rule.role {
       :schema => probes.append(valid_probes(rules, id))
       :constraint => probes.append(invalid_probes(rules, id))
@@ -60,7 +56,6 @@ fn valid_probes(rules: Rules, schema: Id) -> List<Probe> {
   required = required_names(rules, keywords)
   var probes = List<Probe>()
   for index, rule in keywords {
-    invariant every probe in probes { Int(probe.rule) < rules.list.size and not probe.aim.breaks() }
     invariant every probe: Probe {
       if keywords[..index].has(probe.rule)
           and promises.calls_for(rules, schema, probe)
