@@ -69,16 +69,34 @@ since ignoring it would make the labels wrong. Annotations are ignored, and `for
 are exact decimals, so a validator that rounds them to floats may disagree at extreme limits.
 
 ## How sure it is
-**Checked on every call.** The smallest document and each valid example are read back from their
-text and validated. So is each invalid example, which has to fail, and then pass with its label's
-constraint waived at its path. It's proved that no document is returned without passing that check.
-One that didn't pass would be a panic.
+**Proved.** These hold for any schema, as it was read into rules:
+- `accepts` gives the verdict of a plain statement of what each rule means (schema/meaning.stet),
+  with exact arithmetic and despite its memo. Checking a parsed value always ends.
+- Each constraint has an invalid example or is listed in `not_isolated`, and never both.
+- Nothing is left out. Each limit, each of several alternatives and each optional part has a valid
+  example or is in `not_reached`. Each way of breaking a constraint has an invalid example or is in
+  one of the two lists. A report that listed everything would meet these, so the reasons matter, and
+  they're only tested.
 
-**Proved.** Each constraint that was read from the schema has an invalid example or is listed in
-`not_isolated`.
+**Checked on every call.** Each document is read back from its text and audited. It's proved that
+none is returned without passing, and that passing means what follows (report/promises.stet). One
+that didn't pass would be a panic, and it's only tested that none fails.
+- The smallest document and each valid example are valid.
+- An invalid example is invalid, and would be valid with its label's constraint waived at its path.
+- The value at an example's path is held to the labeled keyword, through branches that the document
+  takes and no `not`.
+- That value does what the label's `aim` says. It takes that alternative, has that part, or is of
+  the kind that the limit applies to. Or it breaks the constraint in that way: with a fraction, by
+  matching no branch, or by matching several.
 
-**Only tested.** Reading the schema and the validator itself are compared with a plain model on
-random schemas, and the examples are checked by Python's jsonschema. That the smallest document is
-the smallest, that an example is as near to its limit as it can be, and that nothing is wrongly
-called impossible or said to have no finite example, are tested by trying several hundred small
-documents on each random schema. That every call ends is only tested too.
+**Only tested.** The proofs stop at reading: that a schema's text becomes the right rules, and that
+JSON and pointers are parsed correctly. They also don't cover the following, which are compared with
+a plain model on random schemas, trying several hundred small documents on each:
+- That the smallest document is the smallest, and that an example is as near to its limit as it can
+  be.
+- That each reason is the right one, and that just the types with no finite example are reported.
+  Random recursive types are also compared with a plain count of their sizes.
+- The wording of each label, and that documents keep within `max_size`.
+
+That every call ends is only tested too. test/hosts.sh runs large schemas, and checks examples with
+Python's jsonschema if that's installed.

@@ -1,4 +1,4 @@
-// What a report promises of each document, stated plainly for claims. None of this runs.
+// What a report promises, stated plainly for claims. None of this runs.
 
 import ../document/pointer
 import ../document/value { Value }

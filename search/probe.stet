@@ -41,7 +41,7 @@ pub fn all_probes(rules: Rules) -> List<Probe> {
   probes
 }
 
-pub spec fn has_all_for(probes: [Probe], rules: Rules, id: Id) -> Bool {
+spec fn has_all_for(probes: [Probe], rules: Rules, id: Id) -> Bool {
   every probe: Probe {
     if promises.calls_for(rules, id, probe) { probes.has(probe) }
   }
@@ -81,6 +81,7 @@ fn required_names(rules: Rules, keywords: [Id]) -> Set<Text> {
   names
 }
 
+// Returns the valid examples for one keyword. Its subschema requires the names in `required`.
 fn keyword_probes(
   rules: Rules,
   rule: Id,
