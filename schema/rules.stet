@@ -134,4 +134,13 @@ pub fn Rules.root(self) -> Id { Id.at(@list, 0) }
 
 pub fn Rules.at(self, id: Id) -> read Rule { @list[id] }
 
+// Returns the rule that a subschema stands for, past any that only pass the value on to one other,
+// as a lone `$ref` does. So all the references to a type can share one search for its value.
+pub fn Rules.resolved(self, id: Id) -> Id {
+  decreases @rank(id)
+
+  rule = @at(id)
+  if rule.role != :constraint and rule.condition is :all([only]) { @resolved(only) } else { id }
+}
+
 pub spec fn Rules.rank(self, id: Id) -> Int { @ranks.get(Int(id)) else 0 }

@@ -90,7 +90,7 @@ fn Hunt.follow(
     :inside(selector, inner) if @allowed.has(inner) => {
       var shape = Shape()
       shape.add_all(rules, demands)
-      shape.ask_some(selector, Demand { rule: inner, stance: :leads })
+      shape.ask_some(selector, Demand { rule: rules.resolved(inner), stance: :leads })
       explore(rules, edit table, shape, [], @waived(), edit best)
     }
     else => {}
@@ -111,7 +111,7 @@ fn Hunt.arrive(self, rules: Rules, edit table: Table, demands: [Demand], edit be
     (:alternative(index), :any(branches) | :one(branches)) =>
       shape.add(rules, Demand { rule: branches[index], stance: :holds })
     (:present, :inside(selector, inner)) =>
-      shape.ask_some(selector, Demand { rule: inner, stance: :holds })
+      shape.ask_some(selector, Demand { rule: rules.resolved(inner), stance: :holds })
     (:outside, :one(branches)) => shape.add_all(rules, demand_each(branches, :broken))
     (:outside, _) => {}
     (:fraction, _) => shape.keep(:number)

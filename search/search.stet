@@ -45,8 +45,8 @@ pub fn explore(
   }
 
   if table.is_waiting() { return }
-  _ = all_options(rules, shape.take_choice(missed), option => {
-    explore(rules, edit table, shape, option, waived, edit best)
+  _ = all_options(rules, shape, missed, (rest, option) => {
+    explore(rules, edit table, rest, option, waived, edit best)
     table.is_worth_trying(candidate, best)
   })
 }
@@ -63,23 +63,33 @@ fn is_met(rules: Rules, demand: Demand, found: Found, waived: Id?) -> Bool {
   check.accepts(rules, demand.rule, draft.value.value, waiver) == (demand.stance == :holds)
 }
 
-// Visits the ways to meet a choice, until `visit` returns false. Each is a list of demands that all
-// have to be met. They aren't listed first, since those of a oneOf grow as the square of its size.
-fn all_options(rules: Rules, choice: Demand, visit: fn([Demand]) -> Bool fails GaveUp) -> Bool
-    fails GaveUp {
+// Visits the ways to go on from one of a shape's choices, until `visit` returns false. Each is a
+// shape and the demands to add to it. They aren't listed first, since those of a oneOf grow as the
+// square of its size.
+fn all_options(
+  rules: Rules,
+  take shape: Shape,
+  index: Size,
+  visit: fn(Shape, [Demand]) -> Bool fails GaveUp,
+) -> Bool fails GaveUp {
+  choice = shape.choices[index]
   condition = rules.at(choice.rule).condition
   branches = condition.operands().map(id => choice.on(id))
-  if condition is not :one(_) { return branches.all(branch => visit([branch])) }
 
-  opposites = branches.map(branch => branch.opposite())
-  if choice.stance == :holds {
-    return branches.all(
-      chosen => visit([chosen] + opposites.filter(other => other.rule != chosen.rule))
-    )
+  // A oneOf stays a choice when it takes a branch, since a value seldom matches another as well.
+  if condition is :one(_) and choice.stance == :holds {
+    taken = branches.first_where(branch => shape.has(branch))
+      else return branches.all(branch => visit(shape, [branch]))
+    others = branches.filter(branch => branch != taken)
+    return visit(shape.without_choice(index), others.map(branch => branch.opposite()))
   }
 
+  rest = shape.without_choice(index)
+  if condition is not :one(_) { return branches.all(branch => visit(rest, [branch])) }
+
   // Either no branch holds, or some two do.
-  visit(branches) and all_pairs(opposites, visit)
+  visit(rest, branches)
+    and all_pairs(branches.map(branch => branch.opposite()), pair => visit(rest, pair))
 }
 
 pub fn all_pairs(demands: [Demand], visit: fn([Demand]) -> Bool fails GaveUp) -> Bool fails GaveUp {

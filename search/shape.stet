@@ -61,8 +61,9 @@ pub fn Shape.add(edit self, rules: Rules, demand: Demand) {
       @keep(:object)
       @parts.leave_out(:name(name))
     }
-    :inside(selector, inner) if holds => @parts.ask_every(selector, demand.on(inner))
-    :inside(selector, inner) => @ask_some(selector, demand.on(inner))
+    :inside(selector, inner) if holds =>
+      @parts.ask_every(selector, demand.on(rules.resolved(inner)))
+    :inside(selector, inner) => @ask_some(selector, demand.on(rules.resolved(inner)))
   }
 }
 
@@ -83,7 +84,13 @@ pub fn Shape.aim_at(edit self, bound: Bound) {
 }
 
 // Removes a choice, for the caller to add one of the ways to meet it.
-pub fn Shape.take_choice(edit self, index: Size) -> Demand { @choices.remove(index) }
+pub fn Shape.without_choice(take self, index: Size) -> Shape {
+  var rest = self
+  _ = rest.choices.remove(index)
+  rest
+}
+
+pub fn Shape.has(self, demand: Demand) -> Bool { @demands.has(demand) }
 
 pub fn Shape.keep(edit self, kind: Kind) { @kinds.retain(other => other == kind) }
 

@@ -29,13 +29,14 @@ pub type Table {
   pub readonly is_hurried: Bool = false,
 }
 
-// The state of one search.
+// The state of one search. It tries its entries in sweeps, each from the newest to the oldest.
 type Round {
   steps: Size = 0,
   entries: List<Entry> = [],
   positions: Map<Goal, Size> = Map(),
-  due: Heap<Size> = Heap(),
-  current: Size = 0,  // The entry that's being tried.
+  due: Heap<Size> = Heap(),       // The entries to try in this sweep,
+  deferred: Heap<Size> = Heap(),  // and in the next.
+  current: Size = 0,              // The entry that's being tried.
 }
 
 type Entry { goal: Goal, best: Found? = none, readers: Set<Size> = Set(), is_due: Bool = false }
@@ -114,7 +115,12 @@ fn Round.schedule(edit self, position: Size) {
   if not replace(edit @entries[position].is_due, true) { @due.push(position, is_newer) }
 }
 
+fn Round.defer(edit self, position: Size) {
+  if not replace(edit @entries[position].is_due, true) { @deferred.push(position, is_newer) }
+}
+
 fn Round.next(edit self) -> Goal? {
+  if @due.peek() is none { swap(edit @due, edit @deferred) }
   @current = try @due.pop(is_newer)
   @entries[@current].is_due = false
   @entries[@current].goal
@@ -123,7 +129,12 @@ fn Round.next(edit self) -> Goal? {
 fn Round.improve(edit self, take found: Found) {
   if not found.beats(@entries[@current].best) { return }
   @entries[@current].best = found
-  for reader in @entries[@current].readers.keys() { @schedule(reader) }
+
+  // A reader that this sweep has passed waits for the next. Otherwise, where many goals read each
+  // other, all the newer ones would be tried again each time that an older one got its value.
+  for reader in @entries[@current].readers.keys() {
+    if reader < @current { @schedule(reader) } else { @defer(reader) }
+  }
 }
 
 // Newer goals go first, so that an object is tried again once for all its members and not for each.

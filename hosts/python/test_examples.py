@@ -129,6 +129,14 @@ class Examples(unittest.TestCase):
         branches = [record({"tag": {"const": i}, **fields(4, i)}, ["tag"]) for i in range(100)]
         self.assertEqual(missed(self.check({"oneOf": branches}, every=20)), [])
 
+    def test_a_syntax_tree_with_150_kinds_of_node(self):
+        def node(i, children):
+            return record({"tag": {"const": i}, **children}, ["tag", *children])
+
+        pairs = [node(i, {"left": {"$ref": "#"}, "right": {"$ref": "#"}}) for i in range(149)]
+        report = self.check({"oneOf": pairs + [node(149, {})]}, every=50)
+        self.assertEqual((report.smallest, missed(report)), ('{"tag":149}', []))
+
     def test_200_types_that_refer_to_each_other(self):
         def links(i):
             return {f"to{step}": {"$ref": f"#/$defs/{(i + step) % 200}"} for step in (1, 7, 50)}
