@@ -51,3 +51,13 @@ test "a constraint that the search gives up on is listed as that" {
   expect report.not_isolated.map(omission => "{omission}")
     == ["#/properties/a/minimum breaks minimum 1: the search used up max_steps"]
 }
+
+test "a hurried search doesn't say that a document is too large when a smaller one fits" {
+  schema = Schema(`{"type": "array", "minItems": 2, "items": {"enum": ["aaaaa", "bbbb", "a"]}}`)
+  report = schema.examples(Limits { max_size: 6, max_steps: each(1..60) }) catch e {
+    expect e is :gave_up
+    return
+  }
+
+  expect report.smallest == `["a","a"]`
+}
