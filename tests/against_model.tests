@@ -179,9 +179,7 @@ test "a document is built just if it's within max_size" (seed: u64, room: u8) {
     expect size(parse(example.document)) <= limits.max_size
   }
 
-  too_large = (tight.not_isolated + tight.not_reached)
-    .filter(omission => omission.reason == :too_large)
-    .map(omission => omission.label)
+  too_large = too_large_labels(tight)
   model = Model(source)
   for example in full.valid + full.invalid {
     // A limit is too large if it is for its own subschema, even where the rest keeps further from
@@ -189,6 +187,30 @@ test "a document is built just if it's within max_size" (seed: u64, room: u8) {
     if gap_of(model, example) > if is_breaking(example.label) { 1.0 } else { 0.0 } { continue }
     expect if too_large.has(example.label) { size(parse(example.document)) > limits.max_size }
   }
+}
+
+// The smallest document only just fits, so a search that settles for a larger one is past the
+// limit.
+test "few steps never make something look too large" (seed: u64, room: u8) {
+  set_time_limit(120s)
+  source = random_schema(seed)
+  full = report_on(source) else return
+  schema = Schema(source)
+  max_size = size(parse(full.smallest)) + Int(room) % 3
+  expected = too_large_labels(schema.examples(Limits { max_size }))
+  for max_steps in [20, 30, 45, 70, 100, 150, 220, 330] {
+    hurried = schema.examples(Limits { max_size, max_steps }) catch e {
+      expect e is :gave_up
+      continue
+    }
+
+    expect expected.has_all(too_large_labels(hurried))
+  }
+}
+
+fn too_large_labels(report: Report) -> Set<Label> {
+  omissions = report.not_isolated + report.not_reached
+  Set.of(omissions.filter(each => each.reason == :too_large).map(each => each.label))
 }
 
 // Returns how far an example is from its limit, or 0 if it isn't about one.
