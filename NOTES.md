@@ -24,6 +24,8 @@
 ## Other rules
 - If the search can't show that the smallest document is the smallest within half of `max_steps`,
   rule 5 gives way: it returns a valid one, and the first entry of `not_reached` says so.
+- Running short of steps never makes something `too_large`. If the search can't show that it is,
+  the reason is `gave_up`.
 - The other examples are small, but not always the smallest. Each takes the shortest route to its
   constraint, unless another gets nearer to the limit.
 - Among equally small values, null comes first, then false, a number, a string, an array and an

@@ -25,7 +25,9 @@ pub fn build(rules: Rules, limits: Limits) -> Report fails NoExamples {
   claim if succeeds { promises.leaves_nothing_out(rules, result) }
 
   var table = Table(limits)
-  smallest = search.find_smallest(rules, edit table, rules.root()) catch _ {
+  smallest = table.find_document((edit known) => {
+    search.find_smallest(rules, edit known, rules.root())
+  }) catch _ {
     fail NoExamples.gave_up
   }
 
@@ -189,7 +191,9 @@ fn try_probe(rules: Rules, routes: Routes, edit table: Table, probe: Probe) -> O
   }
 
   owner = routes.owner(probe.rule) else return omitted(label, :not_applied)
-  answer = focus.find_example(rules, routes, edit table, probe, owner) catch _ {
+  answer = table.find_document((edit known) => {
+    focus.find_example(rules, routes, edit known, probe, owner)
+  }) catch _ {
     return omitted(label, :gave_up)
   }
 

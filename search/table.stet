@@ -10,8 +10,8 @@ import ./goal { Found, Goal }
 pub data Limits {
   // The size of the largest document to build, counting its values and its strings' characters.
   max_size: MaxSize = 100_000,
-  // The work that one search may take, and an example takes up to three. Some schemas would take
-  // years, since alternatives can state any problem in logic.
+  // The work that one search may take, and an example takes a few. Some schemas would take years,
+  // since alternatives can state any problem in logic.
   max_steps: Size = 10_000_000,
 }
 
@@ -27,6 +27,7 @@ pub type Table {
   // Finding a value can be easy where showing that none is smaller isn't. Once a search has used
   // half its steps, it and all later ones take the first value that's as near to its limit as any.
   pub readonly is_hurried: Bool = false,
+  may_hurry: Bool = true,
 }
 
 // The state of one search. It tries its entries in sweeps, each from the newest to the oldest.
@@ -42,6 +43,17 @@ type Round {
 type Entry { goal: Goal, best: Found? = none, readers: Set<Size> = Set(), is_due: Bool = false }
 
 pub fn Table.new(limits: Limits) -> Table { Table { limits } }
+
+// Returns what `search` finds. In a hurry it takes parts that aren't the smallest, so if they add
+// up to too much, that shows nothing, and it's run again without hurrying.
+pub fn Table.find_document(edit self, search: fn(edit Table) -> Found? fails GaveUp) -> Found?
+    fails GaveUp {
+  found = try search(edit self)
+  if found.draft is not none or not @is_hurried { return found }
+
+  var patient = Table { limits: @limits, may_hurry: false }
+  search(edit patient)
+}
 
 // Returns the best value for a goal. `attempt` makes a value for a goal from those that `look_up`
 // gives for its parts.
@@ -85,7 +97,7 @@ pub fn Table.is_waiting(self) -> Bool { @round.entries[@round.current].is_due }
 pub fn Table.spend(edit self, steps: Size) fails GaveUp {
   if steps > @limits.max_steps - @round.steps { fail GaveUp {} }
   @round.steps += steps
-  if @round.steps > @limits.max_steps / 2 { @is_hurried = true }
+  if @may_hurry and @round.steps > @limits.max_steps / 2 { @is_hurried = true }
 }
 
 // Whether to go on looking among values that are, at best, as good as the candidate.
