@@ -31,6 +31,10 @@ test "a step outside keeps the other constraints" {
     == [`#/additionalProperties {"extra2":null}`]
 }
 
+test "a step outside goes to the nearest number, whatever its decimal places" {
+  expect invalid(`{"maximum": 1, "enum": [0, 1.1, 1.01]}`)[0] == "#/maximum 1.01"
+}
+
 test "a constraint that others imply is listed, and has no example" {
   source = `{"type": "string", "enum": ["a", "bb"], "minLength": 0, "maxLength": 1}`
   expect invalid(source) == [`#/enum ""`, `#/maxLength "bb"`]

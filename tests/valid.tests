@@ -33,6 +33,15 @@ test "where a limit itself isn't valid, the document is as near as it can be" {
   expect valid(`{"maximum": 9, "enum": [1, 7, 3, 12]}`)[0] == "is nearest to maximum 9: 7"
 }
 
+test "a nearest number is found even if it has more decimal places than the limit" {
+  expect valid(`{"maximum": 100, "allOf": [{"maximum": 99.99}]}`)[0]
+    == "is nearest to maximum 100: 99.99"
+  expect valid(`{"exclusiveMinimum": 0, "enum": [0.001, 0.01, 0.1, 1]}`)[0]
+    == "is nearest to exclusiveMinimum 0: 0.001"
+  expect valid(`{"exclusiveMinimum": 0, "anyOf": [{"type": "null"}, {"multipleOf": 0.01}]}`)[0]
+    == "is nearest to exclusiveMinimum 0: 0.01"
+}
+
 test "each alternative and each optional part has a document" {
   expect valid(`{"type": ["integer", "string"], "enum": [4, "b"]}`) == [
     `takes type "integer": 4`,
