@@ -31,8 +31,9 @@
 - Among equally small values, null comes first, then false, a number, a string, an array and an
   object. A number is the whole one nearest to zero if there is one, a string is a run of a's, and a
   member that the schema doesn't name is `extra`, `extra2` and so on.
-- A number with no step has no nearest neighbor, so it moves by one more decimal place than its
-  limit has: just under `"minimum": 0.25` is 0.249. Numbers are written without an exponent.
+- Where no allowed number is the nearest, the example moves by one more decimal place than the limits
+  that it's up against have: just under `"minimum": 0.25` is 0.249. If the schema forbids that
+  number, it has more places. Numbers are written without an exponent.
 - Each name in `required` is a constraint of its own, as is each schema `false`. The type `integer`
   is broken both by the smallest other value and by a fraction, and a `oneOf` both by no match and
   by several. If just one of the two can be done, the other is in `not_reached`.

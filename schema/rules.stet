@@ -8,7 +8,11 @@ pub type Id = index of Rules.list
 
 // The first rule is the root. A rule ranks above those that it applies to the same value, so the
 // check of a value can't go around in circles.
-pub type Rules { pub readonly list: List<Rule>, pub readonly ranks: List<Size> }
+pub type Rules {
+  pub readonly list: List<Rule>,
+  pub readonly ranks: List<Size>,
+  pub readonly places: Size,  // The most decimal places that any rule's number has.
+}
   where ranks.size == list.size and every index, rule in list {
     every operand in rule.condition.operands() {
       Int(operand) < ranks.size and ranks[Int(operand)] < ranks[index]
@@ -29,7 +33,8 @@ pub fn Rules.new(take list: List<Rule>) -> Rules fails Circular {
 
   var ranks: List<Size> = List.filled(list.size, 0)
   for rank, index in order { ranks[index] = rank }
-  Rules { list, ranks }
+  places = list.filter_map(rule => rule.condition.number()?.places).max() else 0
+  Rules { list, ranks, places }
 }
 
 pub data Rule {
@@ -68,6 +73,14 @@ pub fn Condition.operands(self) -> List<Id> {
     :all(ids) | :any(ids) | :one(ids) => ids
     :negation(inner) => [inner]
     :kind(_) | :equals(_) | :bound(_) | :multiple_of(_) | :required(_) | :inside(_, _) => []
+  }
+}
+
+fn Condition.number(self) -> Number? {
+  match self {
+    :equals(:number(number)) | :multiple_of(number) => number
+    :bound(bound) => bound.limit
+    else => none
   }
 }
 
@@ -137,6 +150,7 @@ pub fn Rules.at(self, id: Id) -> read Rule { @list[id] }
 // Returns the rule that a subschema stands for, past any that only pass the value on to one other,
 // as a lone `$ref` does. So all the references to a type can share one search for its value.
 pub fn Rules.resolved(self, id: Id) -> Id {
+  claim terminates
   decreases @rank(id)
 
   rule = @at(id)

@@ -3,6 +3,7 @@
 // An invalid example has to meet the root leniently, which is with its constraint waived at the
 // focus. It's invalid because it breaks that constraint, and no alternative on the route saves it.
 
+import ../document/number { Number }
 import ../schema/rules { Id, Rules }
 import ./goal { Demand, Found, Goal, Stance }
 import ./probe { Probe }
@@ -20,22 +21,48 @@ pub fn find_example(
   probe: Probe,
   owner: Id,
 ) -> Found? fails GaveUp {
+  // If the rules have two decimal places, all the numbers between 0.01 and 0.02 are alike to them.
+  // So a search with one more place finds the nearest number whenever there is one.
+  finest = try find_nearest(rules, routes, edit table, probe, owner, rules.places + 1)
+  if finest.gap.places <= rules.places { return finest }
+
+  // There's none, as just above an exclusive minimum, so it needn't be as long as the longest
+  // number in the schema. The edge is the gap that it gets ever nearer to.
+  :bound(bound) = rules.at(probe.rule).condition else panic("only a limit has a gap")
+  edge = finest.gap.round_down(Number.unit(rules.places))
+  places = max(bound.limit.places, edge.places) + 1
+  if places > rules.places { return finest }
+
+  plain = try find_nearest(rules, routes, edit table, probe, owner, places)
+  near_enough = Found { ..finest, gap: edge.add(Number.unit(places)) }
+  if plain.is_as_usable_as(near_enough) { plain } else { finest }
+}
+
+// If the focus is a number with no step, it has this many decimal places, or as few more as it can.
+fn find_nearest(
+  rules: Rules,
+  routes: Routes,
+  edit table: Table,
+  probe: Probe,
+  owner: Id,
+  places: Size,
+) -> Found? fails GaveUp {
   // The rest of the schema only adds demands, so no route does better than the subschema alone.
-  alone = Hunt { probe, allowed: Set.of([owner, probe.rule]) }
+  alone = Hunt { probe, places, allowed: Set.of([owner, probe.rule]) }
   ideal = try alone.find(rules, edit table, owner)
   if ideal.draft is none { return ideal }
 
   // Trying every route can take the whole schema, and the shortest is nearly always as good.
-  direct = Hunt { probe, allowed: routes.shortest(probe.rule) }
+  direct = Hunt { ..alone, allowed: routes.shortest(probe.rule) }
   if direct.find(rules, edit table, rules.root()) is some(found) and found.is_as_usable_as(ideal) {
     return found
   }
 
-  Hunt { probe, allowed: routes.all(rules, probe.rule) }.find(rules, edit table, rules.root())
+  Hunt { ..alone, allowed: routes.all(rules, probe.rule) }.find(rules, edit table, rules.root())
 }
 
 // A search for a probe's focus, along routes that only use the allowed rules.
-data Hunt { probe: Probe, allowed: Set<Id> }
+data Hunt { probe: Probe, places: Size, allowed: Set<Id> }
 
 fn Hunt.waived(self) -> Id? {
   if @probe.aim.breaks() { @probe.rule } else { none }
@@ -107,7 +134,7 @@ fn Hunt.arrive(self, rules: Rules, edit table: Table, demands: [Demand], edit be
   }
 
   match (@probe.aim, rules.at(@probe.rule).condition) {
-    (:at_limit | :outside, :bound(bound)) => shape.aim_at(bound)
+    (:at_limit | :outside, :bound(bound)) => shape.aim_at(bound, @places)
     (:alternative(index), :any(branches) | :one(branches)) =>
       shape.add(rules, Demand { rule: branches[index], stance: :holds })
     (:present, :inside(selector, inner)) =>

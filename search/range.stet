@@ -8,6 +8,7 @@ pub type Range {
   lower: Bound? = none,
   upper: Bound? = none,
   pub aim: Number? = none,  // The limit to get near to. Without one, that's zero.
+  pub places: Size = 0,     // How many decimal places to try first, for a number with no step.
 }
 
 // Returns the measures that a kind of value can have. Only a number's can be negative.

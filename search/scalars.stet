@@ -15,7 +15,7 @@ pub fn Numbers.add_step(edit self, step: Number) {
 }
 
 // Returns the number that's nearest to the range's target. Without a step there may be no nearest,
-// so it then uses one more decimal place than the aim has, or as few more as it can.
+// so it then uses the range's count of decimal places, or as few more as it can.
 pub fn Numbers.choose(self, range: Range) -> Number? {
   if range.is_pinched() {
     only = range.clamped_target()
@@ -25,7 +25,7 @@ pub fn Numbers.choose(self, range: Range) -> Number? {
   if @step is some(step) { return @choose_multiple(range, step) }
 
   // This ends, since a range of any width has allowed numbers once the step is fine enough.
-  var places = range.aim.map(aim => aim.places + 1) else 0
+  var places = range.places
   loop {
     if @choose_multiple(range, Number.unit(places)) is some(number) { return number }
     places += 1

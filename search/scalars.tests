@@ -9,6 +9,7 @@ fn quarters(count: Int) -> Number { Number.parse("{count * 25}e-2") else panic("
 fn range_of(limits: [Limit], aim: Number? = none) -> Range {
   var range = Range.of(:number)
   range.aim = aim
+  if aim is some(number) { range.places = number.places + 1 }
   for limit in limits {
     range.narrow(Bound {
       kind: :number,

@@ -78,9 +78,11 @@ pub fn Shape.ask_some(edit self, selector: Selector, demand: Demand) {
 }
 
 // Asks for the value that's nearest to a bound's limit, in place of the smallest.
-pub fn Shape.aim_at(edit self, bound: Bound) {
+pub fn Shape.aim_at(edit self, bound: Bound, places: Size) {
   @keep(bound.kind)
-  @ranges[Int(bound.kind)].aim = bound.limit
+  edit range = @ranges[Int(bound.kind)]
+  range.aim = bound.limit
+  range.places = places
 }
 
 // Removes a choice, for the caller to add one of the ways to meet it.

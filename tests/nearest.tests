@@ -62,8 +62,13 @@ test "no number is nearer to a limit than its example, unless there's no nearest
   source = `{"maxItems": 1, "items": LIMIT, "allOf": [CONDITION]}`
     .replace("LIMIT", random_limit(edit rng))
     .replace("CONDITION", random_condition(edit rng, 2, true))
-  report = Schema(source).examples()
   model = Model(source)
+  report = Schema(source).examples() catch e {
+    expect e is :no_finite_example(_)
+    expect not (rivals() + ["null", "[null]"]).any(rival => model.accepts(parse(rival)))
+    return
+  }
+
   for example in report.valid + report.invalid {
     if not example.label.location.starts_with("#/items/") { continue }
     limit = thousandths(model.at(example.label.location))

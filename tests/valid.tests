@@ -42,6 +42,13 @@ test "a nearest number is found even if it has more decimal places than the limi
     == "is nearest to exclusiveMinimum 0: 0.01"
 }
 
+test "where there's no nearest number, the example is no longer than its own limits call for" {
+  expect valid(`{"exclusiveMinimum": 0, "maximum": 1.0005}`)[0]
+    == "is nearest to exclusiveMinimum 0: 0.1"
+  expect valid(`{"maximum": 3, "exclusiveMaximum": 1.25, "minimum": 0.0005}`)[0]
+    == "is nearest to maximum 3: 1.249"
+}
+
 test "each alternative and each optional part has a document" {
   expect valid(`{"type": ["integer", "string"], "enum": [4, "b"]}`) == [
     `takes type "integer": 4`,
