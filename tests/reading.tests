@@ -172,3 +172,25 @@ test "a subschema that many routes lead to is only checked once" {
   twice = `{"allOf": [{"items": {"$ref": "#"}}, {"items": {"$ref": "#"}}], "type": "array"}`
   expect divides(twice, ["[".repeat(90) + "]".repeat(90)], ["[".repeat(90) + "1" + "]".repeat(90)])
 }
+
+test "a schema in an older dialect is refused where it would be misread" {
+  (source, root) = each(
+    (
+      `{"a": {"$schema": "http://json-schema.org/draft-07/schema#", "$ref": "#/b", "maximum": 3}, "b": {}}`,
+      "#/a",
+    ),
+    (`{"openapi": "3.0.3", "a": {"$ref": "#/b", "maximum": 3}, "b": {}}`, "#/a"),
+    (
+      `{"$schema": "http://json-schema.org/draft-07/schema#", "prefixItems": [{"const": 0}], "items": {"const": 1}}`,
+      "#",
+    ),
+    (`{"$schema": "http://json-schema.org/draft-04/schema#", "const": 3}`, "#"),
+    (
+      `{"$schema": "http://json-schema.org/draft-04/schema#", "items": {"id": "urn:a", "items": {"$ref": "#"}}}`,
+      "#",
+    ),
+    (`{"$schema": "http://json-schema.org/draft-03/schema#", "minimum": 1, "divisibleBy": 5}`, "#"),
+  )
+
+  expect Schema(source, root) fails SchemaError { .. }
+}
