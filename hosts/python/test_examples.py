@@ -1,14 +1,16 @@
 """Checks the built library against someone else's validator, and on large schemas."""
 
+import itertools
 import json
 import random
 import unittest
 from decimal import Decimal
 
-from stet_boundary import Reason, Schema
+from stet_boundary import Reason, Schema, SchemaError
 
 try:
     from jsonschema import Draft202012Validator
+    from jsonschema.validators import validator_for
 except ImportError:
     Draft202012Validator = None
 
@@ -160,3 +162,49 @@ class Examples(unittest.TestCase):
         types = {**{str(i): link(i) for i in range(100)}, "100": {"type": "null"}}
         report = self.check({"$ref": "#/$defs/0", "$defs": types}, every=20)
         self.assertEqual(report.smallest, "[" * 100 + "null" + "]" * 100)
+
+
+DRAFTS = [f"http://json-schema.org/draft-0{n}/schema#" for n in (3, 4, 6, 7)] + [
+    f"https://json-schema.org/draft/{date}/schema" for date in ("2019-09", "2020-12")
+]
+
+# Each of these uses a keyword that some draft has and another hasn't, or reads in its own way.
+DISPUTED = [
+    {"const": 3},
+    {"multipleOf": 5, "minimum": 1},
+    {"divisibleBy": 5, "minimum": 1},
+    {"extends": {"minimum": 10}, "minimum": 1},
+    {"disallow": "null"},
+    {"minProperties": 1},
+    {"anyOf": [{"type": "integer"}]},
+    {"prefixItems": [{"type": "integer"}], "items": {"type": "string"}},
+    {"$ref": "#/definitions/whole", "maximum": 3},
+    *(
+        {
+            keyword: "http://example.com/inner",
+            "definitions": {"whole": {"type": "string"}},
+            "items": {"$ref": "#/definitions/whole"},
+        }
+        for keyword in ("id", "$id")
+    ),
+]
+
+
+@unittest.skipUnless(Draft202012Validator, "it compares with jsonschema")
+class Dialects(unittest.TestCase):
+    def test_a_schema_is_refused_or_read_as_its_own_draft_reads_it(self):
+        shared = {"definitions": {"whole": {"type": "integer"}}}
+        for draft, inner in itertools.product(DRAFTS, FIELDS + DISPUTED):
+            schema = {"$schema": draft, "properties": {"a": inner}, **shared}
+            validator = validator_for(schema)(load(json.dumps(schema)))
+            for text, root in [(schema, "#"), ({"part": schema, **shared}, "#/part")]:
+                with self.subTest(draft=draft, inner=inner, root=root):
+                    try:
+                        report = Schema(json.dumps(text), root).examples()
+                    except SchemaError:
+                        self.assertIn(draft, DRAFTS if "$id" in inner else DRAFTS[:-1])
+                        continue
+                    for document in [report.smallest] + [each.document for each in report.valid]:
+                        self.assertTrue(validator.is_valid(load(document)), document)
+                    for example in report.invalid:
+                        self.assertFalse(validator.is_valid(load(example.document)), example)
