@@ -47,5 +47,9 @@
 - A schema that refers to itself with no member or item in between is refused as circular, since
   the standard gives it no meaning.
 - All of a schema's `$defs` are read, so an unsupported keyword is refused even in an unused one.
-- These are refused because their meaning would be misread: OpenAPI 3.0's `"nullable": true`, a
-  `$ref` below a nested `$id`, and constraints beside a `$ref` if `$schema` names draft 7 or older.
+- These are refused because their meaning would be misread: OpenAPI 3.0's `"nullable": true`, and a
+  `$ref` below a nested `$id` (`id` in draft 4).
+- So is whatever an older dialect reads differently: constraints beside a `$ref` up to draft 7 and
+  OpenAPI 3.0, `prefixItems` up to 2019-09, `const` and the exclusive limits in draft 4, and all of
+  draft 3. A subschema's dialect is the one that's named nearest above it, by `$schema`,
+  `jsonSchemaDialect`, `openapi` or `swagger`. If none is, it's 2020-12.

@@ -4,6 +4,7 @@ import json
 import ../document/number { Number }
 import ../document/pointer
 import ../document/value { Kind, Value, max_nesting }
+import ./dialect { Dialect }
 import ./rules { Bound, Condition, Id, Role, Rule, Rules, Selector, Side }
 
 // Why a schema was refused. The location is a pointer into it, such as #/properties/name/pattern.
@@ -57,7 +58,7 @@ pub fn read(source: Str, root: Str) -> Rules fails SchemaError {
     fail SchemaError { location: "#", problem: :not_json("{e}") }
   }
 
-  var reader = Reader { is_old_draft: is_old_draft(document) }
+  var reader = Reader {}
   _ = reader.follow(document, root, root)
   while reader.references.pop_front() is some((id, reference)) {
     location = reader.rules[Int(id)].location
@@ -73,12 +74,12 @@ pub fn read(source: Str, root: Str) -> Rules fails SchemaError {
     fail SchemaError { location: circle.location, problem: :circular }
   }
 
+  check_dialects(document, rules)
   check_chains(rules)
   rules
 }
 
 type Reader {
-  is_old_draft: Bool,
   rules: List<Rule> = [],
   schemas: Map<Text, Id> = Map(),           // By location.
   references: Deque<(Id, Text)> = Deque(),  // Each `$ref` that hasn't been followed yet.
@@ -109,11 +110,6 @@ fn Reader.schema(edit self, source: Value, location: Str) -> Id fails SchemaErro
       parts.append(@keyword(keyword, argument, keywords, pointer.child(location, keyword)))
     }
     else => fail expected(location, "a schema")
-  }
-
-  // Before 2019, the keywords beside a `$ref` were ignored, so they'd have the wrong meaning here.
-  if @is_old_draft and parts.size > 1 and source is :object(keywords) and keywords.has("$ref") {
-    fail expected(location, "a lone $ref, since its draft ignores the keywords beside one")
   }
 
   @rules[Int(id)].condition = :all(parts)
@@ -307,20 +303,46 @@ fn each_item(
 
 fn fragment_pointer(reference: Str) -> Text? { (try reference.strip_prefix("#")).percent_decode() }
 
-fn is_old_draft(document: Value) -> Bool {
-  document.at(["$schema"]) is some(:string(address)) and address.contains("/draft-0")
+fn tokens_of(location: Str) -> List<Text> {
+  pointer.split(location[1..]) else panic("a location is # and a pointer")
 }
 
 // Below an `$id` of its own, a reference is relative to that subschema and not to the whole text.
 fn is_in_embedded_resource(document: Value, location: Str) -> Bool {
-  tokens = pointer.split(location[1..]) else panic("a location is # and a pointer")
+  tokens = tokens_of(location)
   for end in 1..tokens.size {
-    if document.at(tokens[..end] + ["$id"]) is some(:string(id)) and not id.starts_with("#") {
-      return true
-    }
+    place = tokens[..end]
+    if has_own_id(document, place, "$id") { return true }
+    if has_own_id(document, place, "id") and Dialect.at(document, place) == :draft_4 { return true }
   }
 
   false
+}
+
+fn has_own_id(document: Value, place: [Text], keyword: Text) -> Bool {
+  document.at(place + [keyword]) is some(:string(id)) and not id.starts_with("#")
+}
+
+// Refuses a subschema that means something else in the dialect that it's written in.
+fn check_dialects(document: Value, rules: Rules) fails SchemaError {
+  for rule in rules.list {
+    if rule.role != :schema { continue }
+    tokens = tokens_of(rule.location)
+    some(:object(keywords)) = document.at(tokens) else continue
+    dialect = Dialect.at(document, tokens)
+    if dialect == :before_draft_4 { fail expected(rule.location, "a schema of draft 4 or later") }
+
+    if keywords.keys().first_where(keyword => dialect.differs_on(keyword)) is some(keyword) {
+      fail expected(
+        pointer.child(rule.location, keyword),
+        "in a later draft, since its own reads it differently",
+      )
+    }
+
+    if dialect.ignores_beside_ref and keywords.has("$ref") and rule.condition.operands().size > 1 {
+      fail expected(rule.location, "a lone $ref, since its draft ignores the keywords beside one")
+    }
+  }
 }
 
 // Refuses a schema that would send the check of one value off the stack.

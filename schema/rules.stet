@@ -149,6 +149,7 @@ pub fn Rules.at(self, id: Id) -> read Rule { @list[id] }
 
 // Returns the rule that a subschema stands for, past any that only pass the value on to one other,
 // as a lone `$ref` does. So all the references to a type can share one search for its value.
+// allow(deep-input): the reader limits the chain of rules on one value.
 pub fn Rules.resolved(self, id: Id) -> Id {
   claim terminates
   decreases @rank(id)

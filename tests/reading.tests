@@ -173,6 +173,19 @@ test "a subschema that many routes lead to is only checked once" {
   expect divides(twice, ["[".repeat(90) + "]".repeat(90)], ["[".repeat(90) + "1" + "]".repeat(90)])
 }
 
+test "a schema in an older dialect is read where it means the same" {
+  source = each(
+    `{"$schema": "http://json-schema.org/draft-04/schema#", "id": "urn:a", "items": {"$ref": "#"}}`,
+    `{"$schema": "http://json-schema.org/draft-06/schema#", "items": {"id": "a", "$ref": "#"}, "const": 1}`,
+    `{"$schema": "https://json-schema.org/draft/2019-09/schema", "items": {"$ref": "#", "maxItems": 1}}`,
+    `{"openapi": "3.0.3", "items": {"$ref": "#", "description": "a"}, "exclusiveMinimum": 0}`,
+    `{"openapi": "3.1.0", "items": {"$ref": "#", "maxItems": 1}}`,
+    `{"openapi": "3.0.3", "items": {"$schema": "https://json-schema.org/draft/2020-12/schema", "$ref": "#", "maxItems": 1}}`,
+  )
+
+  expect refusal(source) == "accepted"
+}
+
 test "a schema in an older dialect is refused where it would be misread" {
   (source, root) = each(
     (
@@ -180,6 +193,8 @@ test "a schema in an older dialect is refused where it would be misread" {
       "#/a",
     ),
     (`{"openapi": "3.0.3", "a": {"$ref": "#/b", "maximum": 3}, "b": {}}`, "#/a"),
+    (`{"swagger": "2.0", "a": {"$ref": "#/b", "maximum": 3}, "b": {}}`, "#/a"),
+    (`{"jsonSchemaDialect": "http://json-schema.org/draft-04/schema#", "a": {"const": 3}}`, "#/a"),
     (
       `{"$schema": "http://json-schema.org/draft-07/schema#", "prefixItems": [{"const": 0}], "items": {"const": 1}}`,
       "#",
