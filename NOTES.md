@@ -10,6 +10,14 @@
   has to be one that the document is held to, so those under a `not` are never isolated.
 - **Should `format` be honored?** The standard makes it an annotation, so it's ignored, and a field
   with `"format": "email"` can get `""`. A validator that's set to enforce formats will disagree.
+- **Should the whole call have a limit?** Only each search has one, and each example goes over its
+  whole object or union again. An object with 3,000 properties, an enum of 30,000 values or a union
+  of 1,000 records takes about a minute. So does a union of 70 kinds that share a base by `allOf`
+  and spell the union out again at each child. A limit would bound that, but leave examples out.
+- **Should `max_size` count names and digits?** It counts values and string characters, so 40,000
+  items that each require a 1,000-character name are within it, and make 40 MB of text.
+- **Should a text with no keywords be refused?** A whole OpenAPI description that's given without a
+  `root` is a schema that allows anything, so its report is just `null`, with no warning.
 
 ## Rules that must always hold
 1. An example that's offered as valid is valid.

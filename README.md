@@ -50,7 +50,8 @@ An example has its `document` as JSON text, a `label` whose `location` points in
 the `path` of the value that the label is about. A reason is `impossible`, `not_applied` (in an
 unused definition or under a `not`), `too_large` or `gave_up`. The last two come from
 `examples(Limits { max_size: 100_000, max_steps: 10_000_000 })`, which shows the defaults. They
-limit each document and each search, and not the whole call.
+limit each document and each search, and not the whole call. Its time grows as the square of the
+widest object, enum or union, so 1,000 properties take seconds and 3,000 take about a minute.
 
 ## Schemas that it reads
 JSON Schema 2020-12, with these keywords:
@@ -68,7 +69,13 @@ Any other keyword that restricts documents, such as `pattern`, `uniqueItems` or 
 since ignoring it would make the labels wrong. Annotations are ignored, and `format` is one. Numbers
 are exact decimals, so a validator that rounds them to floats may disagree at extreme limits.
 
+A schema that names an older draft, or is part of an OpenAPI 3.0 or Swagger description, is read
+where that means the same and refused where it doesn't. NOTES.md lists the differences.
+
 ## How sure it is
+What's proved or checked about a report holds if `examples()` returns one. That it does so for a
+schema that has a valid document, and doesn't give up, is only tested.
+
 **Proved.** These hold for any schema, as it was read into rules:
 - `accepts` gives the verdict of a plain statement of what each rule means (schema/meaning.stet),
   with exact arithmetic and despite its memo. Checking a parsed value always ends.
@@ -99,4 +106,4 @@ a plain model on random schemas, trying several hundred small documents on each:
 - The wording of each label, and that documents keep within `max_size`.
 
 That every call ends is only tested too. test/hosts.sh runs large schemas, and checks examples with
-Python's jsonschema if that's installed.
+Python's jsonschema, for each draft, if that's installed.
