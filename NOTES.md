@@ -1,23 +1,10 @@
 # Notes
 
 ## Open questions
-- **Which schema language?** SPEC.md doesn't say. This package reads JSON Schema 2020-12, since
-  that's what other people's validators read. It takes the keywords for lengths, ranges, required
-  fields and alternatives, and refuses a schema with any other keyword that restricts documents.
-- **What does "breaks exactly one constraint" mean inside an alternative?** A document that fails
-  `anyOf` fails something in every branch. Here it means that the document is invalid, and would be
-  valid if that one constraint were waived at the one place that the example names. The constraint
-  has to be one that the document is held to, so those under a `not` are never isolated.
-- **Should `format` be honored?** The standard makes it an annotation, so it's ignored, and a field
-  with `"format": "email"` can get `""`. A validator that's set to enforce formats will disagree.
-- **Should the whole call have a limit?** Only each search has one, and each example goes over its
-  whole object or union again. An object with 3,000 properties, an enum of 30,000 values or a union
-  of 1,000 records takes about a minute. So does a union of 70 kinds that share a base by `allOf`
-  and spell the union out again at each child. A limit would bound that, but leave examples out.
-- **Should `max_size` count names and digits?** It counts values and string characters, so 40,000
-  items that each require a 1,000-character name are within it, and make 40 MB of text.
-- **Should a text with no keywords be refused?** A whole OpenAPI description that's given without a
-  `root` is a schema that allows anything, so its report is just `null`, with no warning.
+- **Should `openapi` outrank a `$schema` beside it?** An OpenAPI 3.0 description may carry
+  `"$schema": "https://spec.openapis.org/oas/3.0/schema/…"` for an editor's sake. That wins, and is
+  taken for 2020-12, so a constraint beside a `$ref` is read there and gets an invalid example that
+  OpenAPI's validators accept. Refusing it would take the report from a schema that has one today.
 
 ## Rules that must always hold
 1. An example that's offered as valid is valid.
@@ -28,8 +15,11 @@
 5. No valid document is smaller than the smallest example.
 6. A boundary example is at its limit, or as near to it as the rest of the schema allows.
 7. Every call ends, even if types refer to themselves.
+8. A root that has an unknown member, and no keyword that restricts documents, never gets a report.
 
 ## Other rules
+- `max_size` counts just values and string characters, and not names or digits. So 40,000 items that
+  each require a 1,000-character name are within it, and make 40 MB of text.
 - If the search can't show that the smallest document is the smallest within half of `max_steps`,
   rule 5 gives way: it returns a valid one, and the first entry of `not_reached` says so.
 - Running short of steps never makes something `too_large`. If the search can't show that it is,
@@ -55,6 +45,11 @@
 - A schema that refers to itself with no member or item in between is refused as circular, since
   the standard gives it no meaning.
 - All of a schema's `$defs` are read, so an unsupported keyword is refused even in an unused one.
+- A root's members are judged by name alone, whatever their values and the dialect. A name is known
+  if any draft from 3 to 2020-12 or OpenAPI's Schema Object defines it, so `id` is known. `then`,
+  `else`, `minContains`, `maxContains`, `uniqueItems` and draft 3's `divisibleBy`, `disallow` and
+  `extends` count as restricting documents, even where they do nothing. `nullable`, `discriminator`
+  and `format` don't.
 - These are refused because their meaning would be misread: OpenAPI 3.0's `"nullable": true`, and a
   `$ref` below a nested `$id` (`id` in draft 4).
 - So is whatever an older dialect reads differently: constraints beside a `$ref` up to draft 7 and
