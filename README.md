@@ -69,6 +69,18 @@ Any other keyword that restricts documents, such as `pattern`, `uniqueItems` or 
 since ignoring it would make the labels wrong. Annotations are ignored, and `format` is one. Numbers
 are exact decimals, so a validator that rounds them to floats may disagree at extreme limits.
 
+A root that isn't a schema, such as a whole OpenAPI description, is refused with the problem
+`not_a_schema`, before anything further in. That's an object of which both of these are true:
+- None of its own members is a keyword that restricts documents, supported or not. `$ref` is such a
+  keyword, and `$defs` and `definitions` aren't.
+- One of its own members has an unknown name: one that neither JSON Schema nor OpenAPI's Schema
+  Object defines, and that doesn't begin with `x-`. The error names the first.
+
+Further in, or beside a keyword that restricts documents, an unknown name is an annotation. `true`,
+`{}` and a root with only known annotations allow anything. The rule goes by names alone, so a wrong
+root that happens to have a keyword's name among its members is read as a schema, such as the
+`properties` of a type that has a field called `items`.
+
 A schema that names an older draft, or is part of an OpenAPI 3.0 or Swagger description, is read
 where that means the same and refused where it doesn't. NOTES.md lists the differences.
 

@@ -32,7 +32,8 @@ pub type NoExamples = report.NoExamples
 pub type Schema { rules: Rules }
 
 // Reads a schema from its JSON text. If the schema is inside a larger text, such as an OpenAPI
-// description, point to it with `root`, as in "#/components/schemas/Pet".
+// description, point to it with `root`, as in "#/components/schemas/Pet". A root that has an
+// unknown member, and no keyword that restricts documents, is refused.
 export fn Schema.new(source: Str, root: Str = "#") -> Schema fails SchemaError {
   Schema { rules: reader.read(source, root) }
 }

@@ -6,6 +6,7 @@ import ../document/pointer
 import ../document/value { Kind, Value, max_nesting }
 import ./dialect { Dialect }
 import ./rules { Bound, Condition, Id, Role, Rule, Rules, Selector, Side }
+import ./vocabulary
 
 // Why a schema was refused. The location is a pointer into it, such as #/properties/name/pattern.
 pub data SchemaError { location: Text, problem: Problem }
@@ -17,6 +18,7 @@ pub type Problem =
   | unknown_reference  // A `$ref` or the root isn't a pointer to something in this schema.
   | circular           // A schema is defined by itself, with no member or item in between.
   | too_deep
+  | not_a_schema(Text)  // The root is some other object. It holds its first unknown member's name.
 
 pub SchemaError is Shown {
   fn text(self) -> Text {
@@ -27,6 +29,9 @@ pub SchemaError is Shown {
       :unknown_reference => "{@location} doesn't point to anything in this schema"
       :circular => "{@location} refers to itself with no member or item in between"
       :too_deep => "{@location} applies a chain of more than {max_nesting} schemas to one value"
+      :not_a_schema(name) => "{@location} isn't a schema, since it has the unknown member "
+        + "{json.quote(name)} and no keyword that restricts documents: "
+        + "`root` should point to a schema"
     }
   }
 }
@@ -58,16 +63,20 @@ pub fn read(source: Str, root: Str) -> Rules fails SchemaError {
     fail SchemaError { location: "#", problem: :not_json("{e}") }
   }
 
+  start = find_target(document, root, root)
+  check_root(start)
+
   var reader = Reader {}
-  _ = reader.follow(document, root, root)
+  _ = reader.schema(start.source, start.location)
   while reader.references.pop_front() is some((id, reference)) {
     location = reader.rules[Int(id)].location
     if is_in_embedded_resource(document, location) {
       fail SchemaError { location, problem: :unsupported }
     }
 
-    target = reader.follow(document, reference, location)
-    reader.rules[Int(id)].condition = :all([target])
+    target = find_target(document, reference, location)
+    target_id = reader.schema(target.source, target.location)
+    reader.rules[Int(id)].condition = :all([target_id])
   }
 
   rules = Rules(reader.rules) catch circle {
@@ -114,15 +123,6 @@ fn Reader.schema(edit self, source: Value, location: Str) -> Id fails SchemaErro
 
   @rules[Int(id)].condition = :all(parts)
   id
-}
-
-// Reads the schema that a reference such as #/$defs/Pet points to.
-fn Reader.follow(edit self, document: Value, reference: Str, location: Str) -> Id
-    fails SchemaError {
-  unknown = SchemaError { location, problem: :unknown_reference }
-  target = fragment_pointer(reference) else fail unknown
-  source = document.at(pointer.split(target) else fail unknown) else fail unknown
-  @schema(source, "#{target}")
 }
 
 fn Reader.branches(edit self, argument: Value, location: Str) -> List<Id> fails SchemaError {
@@ -301,6 +301,16 @@ fn each_item(
   ids
 }
 
+type Target { source: read Value, location: Text }
+
+// Finds what a reference such as #/$defs/Pet points to.
+fn find_target(document: Value, reference: Str, location: Str) -> Target fails SchemaError {
+  unknown = SchemaError { location, problem: :unknown_reference }
+  target = fragment_pointer(reference) else fail unknown
+  source = document.at(pointer.split(target) else fail unknown) else fail unknown
+  Target { source, location: "#{target}" }
+}
+
 fn fragment_pointer(reference: Str) -> Text? { (try reference.strip_prefix("#")).percent_decode() }
 
 fn tokens_of(location: Str) -> List<Text> {
@@ -321,6 +331,17 @@ fn is_in_embedded_resource(document: Value, location: Str) -> Bool {
 
 fn has_own_id(document: Value, place: [Text], keyword: Text) -> Bool {
   document.at(place + [keyword]) is some(:string(id)) and not id.starts_with("#")
+}
+
+// Refuses a root that's some other object, such as a whole OpenAPI description. As a schema it
+// would allow anything, and a validator would pass its empty report without having been tested.
+fn check_root(root: Target) fails SchemaError {
+  :object(members) = root.source else return
+  names = members.keys()
+  if names.any(name => vocabulary.restricts_documents(name)) { return }
+  if names.first_where(name => vocabulary.is_unknown(name)) is some(name) {
+    fail SchemaError { location: root.location, problem: :not_a_schema(name) }
+  }
 }
 
 // Refuses a subschema that means something else in the dialect that it's written in.

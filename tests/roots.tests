@@ -11,6 +11,94 @@ fn api(version: Str = "3.0.0") -> Text {
     + `"Small":{"$ref":"#/components/schemas/Id","maximum":3}}}}`
 }
 
+fn smallest(source: Str, root: Str = "#") -> Text { Schema(source, root).examples().smallest }
+
+test "a root that stops short of a schema is refused, with its first unknown member" {
+  (root, name) = each(
+    ("#", "openapi"),
+    ("#/components/schemas", "Id"),
+    ("#/paths/~1pets/post/requestBody/content/application~1json", "schema"),
+  )
+
+  expect Schema(api(), root) fails SchemaError { location: root, problem: :not_a_schema(name) }
+}
+
+test "the root one step further on is read" {
+  expect smallest(api(), "#/paths/~1pets/post/requestBody/content/application~1json/schema") == "1"
+}
+
+test "the refusal says what's wrong and how to mend it" {
+  message = {
+    _ = Schema(`{"title":"Age","tpye":"integer"}`)
+    "accepted"
+  } catch e {
+    "{e}"
+  }
+
+  expect message
+    == `# isn't a schema, since it has the unknown member "tpye" and no keyword that restricts `
+      + "documents: `root` should point to a schema"
+}
+
+test "an unknown name is found in the order of the text, and by its exact spelling" {
+  (source, name) = each(
+    (`{"title":"a","x-b":1,"z":1,"a":1}`, "z"),
+    (`{"Type":"integer"}`, "Type"),
+    (`{"X-internal":true}`, "X-internal"),
+    (`{"x":1}`, "x"),
+    (`{"max-x-length":1}`, "max-x-length"),
+    (`{"$reff":"#"}`, "$reff"),
+    (`{"":1}`, ""),
+  )
+
+  expect Schema(source) fails SchemaError { location: "#", problem: :not_a_schema(name) }
+}
+
+test "the root is refused before anything further in" {
+  (source, name) = each(
+    (`{"swagger":"2.0","definitions":{"A":{"contains":{}}}}`, "swagger"),
+    (`{"$defs":{"A":{"$ref":"#/nowhere"},"B":1},"note":1}`, "note"),
+    (`{"nullable":true,"note":1}`, "note"),
+    (`{"$schema":"http://json-schema.org/draft-03/schema#","note":1}`, "note"),
+  )
+
+  expect Schema(source) fails SchemaError { location: "#", problem: :not_a_schema(name) }
+}
+
+test "an unknown name is an annotation further in, or beside a keyword that restricts documents" {
+  source = each(
+    `{"tpye":"integer","minimum":1}`,
+    `{"properties":{"a":{"tpye":"integer"}}}`,
+    `{"$defs":{"A":{"tpye":"integer"}}}`,
+    `{"$ref":"#/other","other":{"tpye":"integer"}}`,
+    `{"tpye":"integer","uniqueItems":false}`,
+  )
+
+  expect smallest(source) == "null"
+}
+
+test "the top of the text isn't judged when the root is elsewhere" {
+  expect smallest(`{"a":{"$ref":"#"}}`, "#/a") == "null"
+}
+
+test "a root with no unknown member may allow anything" {
+  source = each(
+    "true",
+    `{}`,
+    `{"$defs":{"A":{"type":"string"}}}`,
+    `{"description":"Anything","example":5,"x-internal":true}`,
+  )
+
+  expect smallest(source) == "null"
+}
+
+test "an unsupported keyword beside an unknown name is refused as unsupported" {
+  expect Schema(`{"contains":{},"note":"a"}`) fails SchemaError {
+    location: "#/contains",
+    problem: :unsupported,
+  }
+}
+
 test "a constraint beside a $ref is refused in every version of OpenAPI 3.0" {
   version = each("3.0.0", "3.0.1", "3.0.2", "3.0.3", "3.0.4")
   expect Schema(api(version), "#/components/schemas/Small") fails SchemaError {
