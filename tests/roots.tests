@@ -92,6 +92,15 @@ test "a root with no unknown member may allow anything" {
   expect smallest(source) == "null"
 }
 
+test "each name that OpenAPI adds is known, and doesn't make its object a schema" {
+  name = each("nullable", "discriminator", "example", "externalDocs", "xml")
+  expect smallest(`{"NAME":false}`.replace("NAME", name)) == "null"
+  expect Schema(`{"NAME":false,"note":1}`.replace("NAME", name)) fails SchemaError {
+    location: "#",
+    problem: :not_a_schema("note"),
+  }
+}
+
 test "an unsupported keyword beside an unknown name is refused as unsupported" {
   expect Schema(`{"contains":{},"note":"a"}`) fails SchemaError {
     location: "#/contains",

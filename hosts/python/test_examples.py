@@ -6,11 +6,12 @@ import random
 import unittest
 from decimal import Decimal
 
-from stet_boundary import Reason, Schema, SchemaError
+from stet_boundary import Problem, Reason, Schema, SchemaError
 
 try:
     from jsonschema import Draft202012Validator
     from jsonschema.validators import validator_for
+    from jsonschema_specifications import REGISTRY
 except ImportError:
     Draft202012Validator = None
 
@@ -208,3 +209,34 @@ class Dialects(unittest.TestCase):
                         self.assertTrue(validator.is_valid(load(document)), document)
                     for example in report.invalid:
                         self.assertFalse(validator.is_valid(load(example.document)), example)
+
+
+def unknown_member(source):
+    """Returns the member for which a root is refused as not a schema, if it is."""
+    try:
+        Schema(json.dumps(source))
+    except SchemaError as error:
+        if isinstance(error.problem, Problem.not_a_schema):
+            return error.problem._0
+    return None
+
+
+class Roots(unittest.TestCase):
+    @unittest.skipUnless(Draft202012Validator, "it compares with jsonschema")
+    def test_each_name_in_a_metaschema_is_known_and_restricts_if_a_validator_applies_it(self):
+        defined = {name for uri in REGISTRY for name in REGISTRY.contents(uri)["properties"]}
+        validators = [validator_for({"$schema": draft}) for draft in DRAFTS]
+        applied = {name for validator in validators for name in validator.VALIDATORS}
+        # jsonschema applies these four as part of `if` and `contains`, and `format` only if asked.
+        restricting = (applied | {"then", "else", "minContains", "maxContains"}) - {"format"}
+        self.assertLess(restricting, defined)
+        for name in sorted(defined):
+            with self.subTest(name=name):
+                self.assertIsNone(unknown_member({name: {}}))
+                expected = None if name in restricting else "note"
+                self.assertEqual(unknown_member({name: {}, "note": 1}), expected)
+
+    def test_a_root_with_200000_members(self):
+        wide = {f"x-{i}": i for i in range(200_000)}
+        self.assertEqual(unknown_member({**wide, "note": 1}), "note")
+        self.assertIsNone(unknown_member({**wide, "note": 1, "type": "null"}))
