@@ -97,6 +97,10 @@ schema that has a valid document, and doesn't give up, is only tested.
   one of the two lists. A report that listed everything would meet these, so the reasons matter, and
   they're only tested.
 
+It's also proved that `Schema` fails for any root that has an unknown member and no keyword that
+restricts documents. Which names those are, what the error says, and that other roots are still read
+are only tested.
+
 **Checked on every call.** Each document is read back from its text and audited. It's proved that
 none is returned without passing, and that passing means what follows (report/promises.stet). One
 that didn't pass would be a panic, and it's only tested that none fails.
@@ -108,9 +112,9 @@ that didn't pass would be a panic, and it's only tested that none fails.
   the kind that the limit applies to. Or it breaks the constraint in that way: with a fraction, by
   matching no branch, or by matching several.
 
-**Only tested.** The proofs stop at reading: that a schema's text becomes the right rules, and that
-JSON and pointers are parsed correctly. They also don't cover the following, which are compared with
-a plain model on random schemas, trying several hundred small documents on each:
+**Only tested.** The proofs leave out the rest of reading: that a schema's text becomes the right
+rules, and that JSON and pointers are parsed correctly. They also don't cover the following, which
+are compared with a plain model on random schemas, trying several hundred small documents on each:
 - That the smallest document is the smallest, and that an example is as near to its limit as it can
   be.
 - That each reason is the right one, and that just the types with no finite example are reported.
@@ -118,4 +122,5 @@ a plain model on random schemas, trying several hundred small documents on each:
 - The wording of each label, and that documents keep within `max_size`.
 
 That every call ends is only tested too. test/hosts.sh runs large schemas, and checks examples with
-Python's jsonschema, for each draft, if that's installed.
+Python's jsonschema, for each draft, if that's installed. It checks the keywords' names against each
+draft's metaschema too.

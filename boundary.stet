@@ -35,6 +35,8 @@ pub type Schema { rules: Rules }
 // description, point to it with `root`, as in "#/components/schemas/Pet". A root that has an
 // unknown member, and no keyword that restricts documents, is refused.
 export fn Schema.new(source: Str, root: Str = "#") -> Schema fails SchemaError {
+  claim if meaning.points_to_other_object(source, root) { fails }
+
   Schema { rules: reader.read(source, root) }
 }
 

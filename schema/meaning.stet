@@ -3,9 +3,11 @@
 
 import big
 import ../document/number { Number }
+import ../document/pointer
 import ../document/value { Kind, Value }
 import ./check { Waiver }
 import ./rules { Bound, Id, Rules, Selector }
+import ./vocabulary
 
 pub spec fn meets(rules: Rules, id: Id, value: Value, waiver: Waiver?) -> Bool {
   decreases (value.height(), 1 + rules.rank(id))
@@ -126,4 +128,20 @@ pub spec fn selects_item(selector: Selector, index: Int) -> Bool {
     :names_except(_) => false
     :indexes_from(first) => index >= first
   }
+}
+
+// Whether a root in a text points to an object that isn't a schema.
+pub spec fn points_to_other_object(source: Str, root: Str) -> Bool {
+  document = Value.parse(source) catch _ { return false }
+  fragment = root.strip_prefix("#") else return false
+  target = fragment.percent_decode() else return false
+  tokens = pointer.split(target) else return false
+  document.at(tokens) is some(value) and is_other_object(value)
+}
+
+// The reader uses the same vocabulary, so it's left to tests to say that its names are right.
+pub spec fn is_other_object(value: Value) -> Bool {
+  :object(members) = value else return false
+  (any name, _ in members { vocabulary.is_unknown(name) })
+    and every name, _ in members { not vocabulary.restricts_documents(name) }
 }

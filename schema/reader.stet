@@ -5,6 +5,7 @@ import ../document/number { Number }
 import ../document/pointer
 import ../document/value { Kind, Value, max_nesting }
 import ./dialect { Dialect }
+import ./meaning
 import ./rules { Bound, Condition, Id, Role, Rule, Rules, Selector, Side }
 import ./vocabulary
 
@@ -59,6 +60,8 @@ const unsupported_keywords: List<Text> = [
 
 // Reads the subschema that `root` points to, and all that it defines or refers to.
 pub fn read(source: Str, root: Str) -> Rules fails SchemaError {
+  claim if meaning.points_to_other_object(source, root) { fails }
+
   document = Value.parse(source) catch e {
     fail SchemaError { location: "#", problem: :not_json("{e}") }
   }
@@ -336,6 +339,8 @@ fn has_own_id(document: Value, place: [Text], keyword: Text) -> Bool {
 // Refuses a root that's some other object, such as a whole OpenAPI description. As a schema it
 // would allow anything, and a validator would pass its empty report without having been tested.
 fn check_root(root: Target) fails SchemaError {
+  claim fails == meaning.is_other_object(root.source)
+
   :object(members) = root.source else return
   names = members.keys()
   if names.any(name => vocabulary.restricts_documents(name)) { return }
