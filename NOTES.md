@@ -1,10 +1,12 @@
 # Notes
 
 ## Open questions
-- **Should `openapi` outrank a `$schema` beside it?** An OpenAPI 3.0 description may carry
-  `"$schema": "https://spec.openapis.org/oas/3.0/schema/…"` for an editor's sake. That wins, and is
-  taken for 2020-12, so a constraint beside a `$ref` is read there and gets an invalid example that
-  OpenAPI's validators accept. Refusing it would take the report from a schema that has one today.
+- **Should `openapi` outrank a `jsonSchemaDialect` beside it too?** The ticket on patterns only named
+  `$schema`, and says that every other schema keeps its report. So a 3.0 description that has just a
+  `jsonSchemaDialect`, which is a field of 3.1, is still read in the dialect that it names.
+- **Should patterns that only ECMA-262's older grammar allows be read?** "Over code points" is taken
+  to mean the `u` flag, under which `[\w-.]` and a bare `{`, `}` or `]` are malformed. Some real
+  schemas have them. They're refused, and a backslash mends each.
 
 ## Rules that must always hold
 1. An example that's offered as valid is valid.
@@ -16,6 +18,9 @@
 6. A boundary example is at its limit, or as near to it as the rest of the schema allows.
 7. Every call ends, even if types refer to themselves.
 8. A root that has an unknown member, and no keyword that restricts documents, never gets a report.
+9. A string meets a pattern exactly when ECMA-262 says that it matches. A pattern is never ignored or
+   approximated.
+10. No pattern hangs a call. A search that's too hard says `gave_up`, and never `impossible`.
 
 ## Other rules
 - `max_size` counts just values and string characters, and not names or digits. So 40,000 items that
@@ -27,8 +32,16 @@
 - The other examples are small, but not always the smallest. Each takes the shortest route to its
   constraint, unless another gets nearer to the limit.
 - Among equally small values, null comes first, then false, a number, a string, an array and an
-  object. A number is the whole one nearest to zero if there is one, a string is a run of a's, and a
-  member that the schema doesn't name is `extra`, `extra2` and so on.
+  object. A number is the whole one nearest to zero if there is one, a string that no pattern has a
+  say in is a run of a's, and a member that the schema doesn't name is `extra`, `extra2` and so on.
+- A pattern has a say in a string if any subschema that's applied to that value has one, even under
+  a `not` or in a branch that isn't taken. Dictionary order then also decides among enum values and
+  branches, and between two documents of one size that first differ in such a string. Once a search
+  has used half of `max_steps`, only a pattern's own examples are sure to keep to that order.
+- A pattern that nothing matches has no longest match, so none is given or listed.
+- Two groups in a pattern may only share a name if they're in different alternatives, as ECMA-262
+  has had it since 2025. An escape for half of a surrogate pair matches nothing, since no document
+  can hold one.
 - Where no allowed number is the nearest, the example moves by one more decimal place than the limits
   that it's up against have: just under `"minimum": 0.25` is 0.249. If the schema forbids that
   number, it has more places. Numbers are written without an exponent.
@@ -55,4 +68,5 @@
 - So is whatever an older dialect reads differently: constraints beside a `$ref` up to draft 7 and
   OpenAPI 3.0, `prefixItems` up to 2019-09, `const` and the exclusive limits in draft 4, and all of
   draft 3. A subschema's dialect is the one that's named nearest above it, by `$schema`,
-  `jsonSchemaDialect`, `openapi` or `swagger`. If none is, it's 2020-12.
+  `jsonSchemaDialect`, `openapi` or `swagger`. If none is, it's 2020-12. An `openapi` of 3.0 or a
+  `swagger` of 2.0 outranks a `$schema` beside it.
