@@ -33,12 +33,16 @@ pub fn Dialect.at(document: Value, tokens: [Text]) -> Dialect {
 }
 
 fn named_by(value: Value) -> Dialect? {
+  is_old_openapi = value.at(["swagger"]) is some(:string("2.0"))
+    or value.at(["openapi"]) is some(:string(version)) and version.starts_with("3.0")
+
+  // In such a description, `$schema` is for an editor's sake, and says nothing about its schemas.
+  if is_old_openapi and value.at(["$schema"]) is not none { return :old_openapi }
+
   if (value.at(["$schema"]) else value.at(["jsonSchemaDialect"])) is some(:string(address)) {
     return with_address(address)
   }
 
-  is_old_openapi = value.at(["swagger"]) is some(:string("2.0"))
-    or value.at(["openapi"]) is some(:string(version)) and version.starts_with("3.0")
   if is_old_openapi { :old_openapi } else { none }
 }
 

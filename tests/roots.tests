@@ -123,3 +123,31 @@ test "a constraint beside a $ref is read in OpenAPI 3.1" {
 
   expect examples.map(example => example.document) == ["4"]
 }
+
+// Returns a description with these members at its top, in which Small has a keyword beside a $ref.
+fn with_members(members: Str) -> Text {
+  `{`
+    + members
+    + `,"components":{"schemas":{"Id":{"type":"integer"},`
+    + `"Small":{"$ref":"#/components/schemas/Id","maximum":3}}}}`
+}
+
+test "OpenAPI 3.0 and Swagger 2.0 outrank a $schema beside them" {
+  version = each(`"openapi":"3.0.3"`, `"swagger":"2.0"`)
+  source =
+    with_members(`"$schema":"https://spec.openapis.org/oas/3.0/schema/2021-09-28",` + version)
+  expect Schema(source, "#/components/schemas/Small") fails SchemaError {
+    location: "#/components/schemas/Small",
+    problem: :expected("a lone $ref, since its draft ignores the keywords beside one"),
+  }
+}
+
+test "OpenAPI 3.1 doesn't outrank a $schema, and 3.0 doesn't outrank a jsonSchemaDialect" {
+  older = with_members(`"openapi":"3.1.0","$schema":"http://json-schema.org/draft-07/schema#"`)
+  expect Schema(older, "#/components/schemas/Small") fails SchemaError { .. }
+
+  newer = with_members(
+    `"openapi":"3.0.3","jsonSchemaDialect":"https://json-schema.org/draft/2020-12/schema"`
+  )
+  expect not Schema(newer, "#/components/schemas/Small").accepts("4")
+}
