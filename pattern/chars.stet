@@ -1,0 +1,33 @@
+// Sets of characters.
+
+// The code points from `first` to `last`.
+pub data Span { first: Int, last: Int }
+
+pub fn Span.only(code: Int) -> Span { Span { first: code, last: code } }
+
+pub const last_code = 0x10_ffff
+pub const surrogates = Span { first: 0xd800, last: 0xdfff }
+
+// The spans are in order and apart. They have no surrogate, since no document can hold one.
+pub type CharSet { pub readonly spans: List<Span> }
+
+pub fn CharSet.of(spans: [Span]) -> CharSet { CharSet.except(gaps_in(spans)) }
+
+pub fn CharSet.except(spans: [Span]) -> CharSet { CharSet { spans: gaps_in(spans + [surrogates]) } }
+
+pub fn CharSet.has(self, char: Char) -> Bool {
+  index = @spans.partition_point(span => span.last < Int(char))
+  index < @spans.size and @spans[index].first <= Int(char)
+}
+
+// Returns the code points that none of the spans has, in order.
+fn gaps_in(spans: [Span]) -> List<Span> {
+  var gaps = List<Span>(), next = 0
+  for span in spans.sorted_by(span => span.first) {
+    if span.first > next { gaps.push(Span { first: next, last: span.first - 1 }) }
+    next = max(next, span.last + 1)
+  }
+
+  if next <= last_code { gaps.push(Span { first: next, last: last_code }) }
+  gaps
+}
