@@ -27,6 +27,9 @@ pub type Pattern {
   pub readonly ranks: List<Size>,
   pub readonly start: StateId?,  // It's none if no string but the empty one could match.
   pub readonly matches_empty: Bool,
+  pub readonly sets: List<CharSet>,  // Each set of characters that its steps tell from the others.
+  // The most characters that a match can take from each state on, if there's a most.
+  pub readonly reaches: List<Size?>,
 }
   where ranks.size == states.size and every id, state in states {
     if state is :fork(targets) {
@@ -34,7 +37,13 @@ pub type Pattern {
     }
   }
 
-pub fn Pattern.new(take states: List<State>, start: StateId?, matches_empty: Bool) -> Pattern {
+// A match has to be possible from each step.
+pub fn Pattern.new(
+  take states: List<State>,
+  start: StateId?,
+  matches_empty: Bool,
+  take sets: List<CharSet>,
+) -> Pattern {
   forks = Graph.of(states, (edit edges, state) => {
     if state is :fork(targets) {
       for target in targets { edges.add(target) }
@@ -44,7 +53,31 @@ pub fn Pattern.new(take states: List<State>, start: StateId?, matches_empty: Boo
   order = forks.reverse_toposort() catch _ { panic("each loop in a pattern has a step") }
   var ranks: List<Size> = List.filled(states.size, 0)
   for rank, id in order { ranks[id] = rank }
-  Pattern { states, ranks, start, matches_empty }
+  reaches = measure_reaches(states, start)
+  Pattern { states, ranks, start, matches_empty, sets, reaches }
+}
+
+// A state is measured after those that it goes on to, so one that's still unmeasured is on a loop.
+fn measure_reaches(states: [State], start: StateId?) -> List<Size?> {
+  var reaches = List<Size?>.filled(states.size, none)
+  paths = Graph.of(states, (edit edges, state) => match state {
+    :step(step) => if step.next is some(next) { edges.add(next) }
+    :fork(targets) => for target in targets { edges.add(target) }
+  })
+
+  for id in paths.postorder([start else return reaches]) {
+    onward = paths.successors(id)
+    if onward.any(next => reaches[next] is none) { continue }
+    furthest = onward.filter_map(next => reaches[next]).max() else 0
+    reaches[id] = if states[id] is :step(_) { furthest + 1 } else { furthest }
+  }
+
+  reaches
+}
+
+// Returns the length of the longest match, or none if there are ever longer ones, or none at all.
+pub fn Pattern.longest(self) -> Size? {
+  if @start is some(start) { @reaches[start] } else if @matches_empty { 0 } else { none }
 }
 
 // Says whether a string matches, and adds the count of states that it visits to `work`.

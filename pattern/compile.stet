@@ -10,7 +10,7 @@ import ./syntax { Counts, Node }
 pub fn compile(node: Node) -> Pattern {
   anything = Frozen.of(CharSet.except([]))
   var builder = Builder { states: [:step(Step { chars: anything, may_end: true, next: matched })] }
-  if node.empty.at_start or node.empty.at_end { return Pattern(builder.states, matched, true) }
+  if node.empty.at_start or node.empty.at_end { return Pattern(builder.states, matched, true, []) }
 
   entry = builder.enter(node, Follow { more: matched, may_end: true })
   var start = entry.at_start
@@ -23,7 +23,18 @@ pub fn compile(node: Node) -> Pattern {
     start = builder.either(start, skip)
   }
 
-  Pattern(builder.states, start, node.empty.alone)
+  var sets = Set<CharSet>()
+  gather_sets(node, edit sets)
+  Pattern(builder.states, start, node.empty.alone, sets.keys())
+}
+
+fn gather_sets(node: Node, edit sets: Set<CharSet>) {
+  match node.form {
+    :blank => {}
+    :one_of(chars) => _ = sets.add(chars)
+    :sequence(parts) | :choice(parts) => for part in parts { gather_sets(part, edit sets) }
+    :repeat(body, _) => gather_sets(body, edit sets)
+  }
 }
 
 // The states at which a part takes its first character, by where in the string that character is.

@@ -85,3 +85,17 @@ test "the work of matching grows only as fast as the string" {
   expect not compile(parser.parse(source)).matches(text.char_list(), edit work)
   expect work <= text.size * source.size
 }
+
+fn longest(source: Str) -> Size? { compile(parser.parse(source)).longest() }
+
+test "a pattern has a longest match just if it has some matches and not endlessly many" {
+  expect longest(`^[0-9]{4}(|-[0-9]{2}){2}$`) == 10 and longest("^$") == 0
+  expect longest(each("^a", "a$", "^a+$", "^a$|b", "^(^b|a)*$", "", "$")) is none
+  expect longest(each("[]", "a^", `^\uD800$`)) is none
+}
+
+test "a loop that no match can go around doesn't count against a longest match" {
+  source =
+    each("^a$b*", "^(a$)+", "^a[]*$", "^(b*[])?a$", "^a$|b+^", "^(^a)*$", `^(a|\uD800+)$`, "c*^a$")
+  expect longest(source) == 1
+}

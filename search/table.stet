@@ -33,6 +33,7 @@ pub type Table {
 // The state of one search. It tries its entries in sweeps, each from the newest to the oldest.
 type Round {
   steps: Size = 0,
+  visits: Size = 0,  // Those that don't yet add up to a step.
   entries: List<Entry> = [],
   positions: Map<Goal, Size> = Map(),
   due: Heap<Size> = Heap(),       // The entries to try in this sweep,
@@ -99,6 +100,15 @@ pub fn Table.spend(edit self, steps: Size) fails GaveUp {
   @round.steps += steps
   if @may_hurry and @round.steps > @limits.max_steps / 2 { @is_hurried = true }
 }
+
+// Counts visits to the states of a pattern, which are much less work than a step.
+pub fn Table.spend_visits(edit self, visits: Size) fails GaveUp {
+  total = @round.visits + visits
+  @round.visits = total % visits_per_step
+  @spend(total / visits_per_step)
+}
+
+const visits_per_step = 32
 
 // Whether to go on looking among values that are, at best, as good as the candidate.
 pub fn Table.is_worth_trying(self, candidate: Found, best: Found?) -> Bool {

@@ -28,9 +28,11 @@ pub fn random_pattern(edit rng: Rng, depth: Int = 2) -> Text {
 }
 
 fn alternatives(edit rng: Rng, depth: Int) -> Text {
-  List.filled_by(1 + rng.below(5) / 3, _ => {
-    List.filled_by((rng.below(8) + 2) / 3, _ => term(edit rng, depth)).join("")
-  }).join("|")
+  List
+    .filled_by(1 + rng.below(5) / 3, _ => {
+      List.filled_by((rng.below(8) + 2) / 3, _ => term(edit rng, depth)).join("")
+    })
+    .join("|")
 }
 
 fn term(edit rng: Rng, depth: Int) -> Text {
