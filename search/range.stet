@@ -71,6 +71,10 @@ pub fn Range.nearest(self, step: Number, is_allowed: fn(Number) -> Bool) -> Numb
 
 pub fn Range.nearest_whole(self) -> Number? { @nearest(Number(1), _ => true) }
 
+pub fn Range.least_whole(self) -> Number? { Range { ..self, aim: @lower?.limit }.nearest_whole() }
+
+pub fn Range.upper_limit(self) -> Number? { @upper?.limit }
+
 fn admits(end: Bound?, number: Number) -> Bool {
   if end is some(bound) { bound.admits(number) } else { true }
 }

@@ -1,0 +1,113 @@
+// Chooses a string that patterns have a say in.
+
+import ../document/number { Number }
+import ../pattern/automaton { Pattern }
+import ../pattern/chars { CharSet }
+import ../pattern/compile { compile }
+import ../pattern/order
+import ../pattern/syntax { Node }
+import ../schema/rules { Bound, Side }
+import ./range { Range }
+import ./scalars { Strings }
+import ./sieve { Sieve, Test }
+import ./table { GaveUp, Table }
+import ./walk { Walk }
+
+// What patterns ask of a string.
+pub data Patterned { tests: List<Test> = [] }
+
+// A string that has been chosen. If it's too large to build, only its length is known.
+pub data Chosen { length: Number, text: Text? }
+
+// Of the strings whose length is nearest to the range's target, returns the first in dictionary
+// order.
+pub fn Patterned.choose(self, strings: Strings, lengths: Range, edit table: Table) -> Chosen?
+    fails GaveUp {
+  wanted = try lengths.nearest_whole()
+  if strings.exact is some(text) {
+    if strings.excluded.has(text) or not @allows(text, edit table) { return none }
+    return Chosen {
+      length: wanted,
+      text: if table.buildable(wanted) is none { none } else { text },
+    }
+  }
+
+  // A walk is much faster than a sieve on a pattern that has many paths, so it takes the largest.
+  var tests = @tests
+  pattern = if tests.find_max_by(test => (test.must_match, test.pattern.states.size)) is some(index)
+      and tests[index].must_match {
+    tests.remove(index).pattern
+  } else {
+    Frozen.of(compile(Node.sequence([])))
+  }
+
+  if not strings.excluded.is_empty() {
+    tests.push(Test { pattern: matching_just(strings.excluded, edit table), must_match: false })
+  }
+
+  alphabet = alphabet_for(pattern.sets + tests.flat_map(test => test.pattern.sets), edit table)
+  least = try lengths.least_whole()
+  walk = Walk {
+    pattern,
+    alphabet,
+    least: as_depth(least),
+    most: as_depth(lengths.upper_limit()),
+    wanted: as_depth(wanted),
+  }
+
+  var sieve = Sieve(tests)
+
+  // Few paths lead to the longest matches, so it's quick to try for one of those first.
+  if pattern.longest() is some(longest) and min(longest, walk.wanted) > walk.least {
+    top = min(longest, walk.wanted)
+    var just_top = lengths
+    for side in Side.all {
+      just_top.narrow(Bound { kind: :string, side, limit: Number(top) })
+    }
+
+    narrow = Walk { ..walk, least: top, most: top, wanted: top }
+    if choose_on(narrow, edit sieve, just_top, edit table) is some(chosen) { return chosen }
+  }
+
+  choose_on(walk, edit sieve, lengths, edit table)
+}
+
+fn choose_on(walk: Walk, edit sieve: Sieve, lengths: Range, edit table: Table) -> Chosen?
+    fails GaveUp {
+  trail = walk.run(edit sieve, edit table)
+  length = try trail.nearest(lengths)
+  count = table.buildable(length) else return Chosen { length, text: none }
+  table.spend_visits(count)
+  Chosen { length, text: trail.spell(count) }
+}
+
+// A walk runs out of steps long before an Int does, so all greater lengths are alike to it.
+fn as_depth(length: Number?) -> Int { length?.to_int() else Int.max_value() }
+
+fn Patterned.allows(self, text: Str, edit table: Table) -> Bool fails GaveUp {
+  chars = text.char_list()
+  @tests.all(test => {
+    var visits: Size = chars.size
+    is_match = test.pattern.matches(chars, edit visits)
+    table.spend_visits(visits)
+    is_match == test.must_match
+  })
+}
+
+fn matching_just(texts: Set<Text>, edit table: Table) -> Frozen<Pattern> fails GaveUp {
+  table.spend(texts.keys().sum(text => 2 * text.size + 1))
+  options = texts.map(text => Node.sequence(text.char_list().map(char => Node.code(Int(char)))))
+  Frozen.of(compile(Node.sequence([Node.start(), Node.choice(options), Node.end()])))
+}
+
+// Characters that no set tells apart do equally well, so only the first of each kind is tried.
+fn alphabet_for(sets: [CharSet], edit table: Table) -> List<Char> fails GaveUp {
+  table.spend(10 + sets.sum(set => set.spans.size))
+  var kinds = Set<List<Bool>>(), alphabet = List<Char>()
+  for char in order.landmarks(sets) {
+    table.spend_visits(sets.size)
+    if kinds.add(sets.map(set => set.has(char))) { alphabet.push(char) }
+  }
+
+  alphabet
+}

@@ -1,0 +1,84 @@
+import random
+import ../pattern/parser { parse }
+import ../tests/plain_patterns { is_match, random_pattern, strings_up_to }
+import ./table { Limits }
+
+fn patterned(wanted: [(Text, Bool)]) -> Patterned {
+  Patterned {
+    tests: wanted.map(((source, must_match)) => Test {
+      pattern: Frozen.of(compile(parse(source))),
+      must_match,
+    }),
+  }
+}
+
+// Returns a range that's aimed at its upper limit, if it has one.
+fn lengths_within(least: Number, most: Number? = none) -> Range {
+  var lengths = Range.of(:string)
+  lengths.narrow(Bound { kind: :string, side: :lower, limit: least })
+  if most is some(limit) { lengths.narrow(Bound { kind: :string, side: :upper, limit }) }
+  lengths.aim = most
+  lengths
+}
+
+fn first(source: Str, lengths: Range, limits: Limits = Limits {}) -> Chosen? {
+  var table = Table(limits)
+  patterned([(source, true)]).choose(Strings {}, lengths, edit table)
+}
+
+test "the string is the one that trying them all finds" (seed: u64) {
+  var rng = random.new(seed), table = Table(Limits {})
+  wanted = List.filled_by(rng.below(4), _ => (random_pattern(edit rng), rng.below(3) > 0))
+  excluded =
+    Set.of(["", "a", "b", "aa", "ab", "aaa"].filter(_ => rng.below(3) == 0).map(text => "{text}"))
+  allowed = strings_up_to(4).filter(text => {
+    not excluded.has(text)
+      and wanted.all(((source, must_match)) => is_match(source, text) == must_match)
+  })
+
+  for least in 0..=4 {
+    for most in least..=4 {
+      for aim in least..=most {
+        var lengths = lengths_within(Number(least), Number(most))
+        lengths.aim = Number(aim)
+        expected = allowed
+          .filter(text => least <= text.size <= most)
+          .min_by(text => ((text.size - aim).abs(), -text.size))
+        expect patterned(wanted).choose(Strings { excluded }, lengths, edit table)?.text == expected
+      }
+    }
+  }
+}
+
+test "characters rank as letters, digits, punctuation, a space and then the rest" {
+  var table = Table(Limits {}), strings = Strings {}, found = ""
+  for _ in 0..98 {
+    text = try patterned([("^[^]$", true)]).choose(strings, Range.of(:string), edit table)?.text
+    strings.excluded.add(text)
+    found += text
+  }
+
+  expect found
+    == "abcdefghijklmnopqrstuvwxyzABCDEFGHIJKLMNOPQRSTUVWXYZ0123456789"
+      + "!\"#$%&'()*+,-./:;<=>?@[\\]^_`\{|}~ \0\u{1}\u{2}"
+  expect first(`[^\0-\uD7FF]`, Range.of(:string))?.text == "\u{e000}"
+}
+
+test "a long string is spelled from the cycle that its layers make" {
+  expect first(`^x(ab|cde)*y$`, lengths_within(Number(99_999)))?.text
+    == "x" + "ab".repeat(49_997) + "cdey"
+  expect first(`^(a{7})+$`, lengths_within(Number(0), Number(1000)))?.text == "a".repeat(994)
+}
+
+test "a length that's too large to build is still known exactly" {
+  huge = try Number.parse("1e30")
+  sevens = `^(a{7})+$`
+  expect first(sevens, lengths_within(huge)) == Chosen { length: huge.add(Number(6)), text: none }
+  expect first(sevens, lengths_within(Number(0), huge))?.length == huge.add(Number(-1))
+  expect first(sevens, lengths_within(huge, huge.add(Number(5)))) is none
+  expect first(`^a{7}$`, lengths_within(huge)) is none
+}
+
+test "a search that runs out of steps gives up" {
+  expect first(`^a{5000}$`, Range.of(:string), Limits { max_steps: 1000 }) fails GaveUp {}
+}

@@ -1,0 +1,157 @@
+// Builds the strings that one pattern matches and that pass a sieve, one length after another.
+//
+// Each length has a layer of prefixes in dictionary order. A prefix keeps only the paths through
+// the pattern on which no earlier one does as well, so a layer stays small, and the first prefix
+// that can be finished makes the first string of its length. Each layer depends only on the one
+// before, so once a layer comes back, every greater length is known too.
+
+import ../pattern/automaton { Pattern, StateId, Step }
+import ./sieve { Sieve, Stage }
+import ./table { GaveUp, Table }
+import ./trail { Level, Link, Trail }
+
+pub data Walk {
+  pattern: Frozen<Pattern>,
+  alphabet: List<Char>,  // The first character of each kind that matters, in order.
+  least: Int,            // No shorter string will do,
+  most: Int,             // and no longer one.
+  wanted: Int,           // The walk ends at the first string that's at least this long.
+}
+
+data Prefix { paths: List<StateId>, stage: Stage }
+
+pub fn Walk.run(self, edit sieve: Sieve, edit table: Table) -> Trail fails GaveUp {
+  stage = sieve.start(edit table) else return Trail {}
+  var trail = Trail { has_empty: @pattern.matches_empty and sieve.passes(stage, edit table) }
+  if trail.has_empty and @wanted == 0 { return trail }
+
+  var visited = Visited {}, layer = List<Prefix>()
+  paths = @spread([@pattern.start else return trail], stage, 0, sieve, edit visited, edit table)
+  layer.push(Prefix { paths, stage })
+
+  // A layer is kept to compare with at each power of two, which finds a cycle of any size.
+  var kept = List<Prefix>(), kept_depth: Size = 0
+  while not layer.is_empty() and trail.levels.size < @most {
+    depth = trail.levels.size
+    length = depth + 1
+
+    // Past the least length, a search for the shortest string needn't go anywhere twice.
+    if length < @least or @wanted > @least {
+      if layer == kept { return Trail { ..trail, cycle_start: kept_depth } }
+      if depth >= 2 * kept_depth {
+        kept = layer
+        kept_depth = depth
+      }
+
+      visited = Visited {}
+    }
+
+    (level, next) = @extend(layer, depth, edit sieve, edit visited, edit table)
+    is_done = level.finish is not none and length >= @wanted
+    trail.levels.push(level)
+    if is_done { break }
+    layer = next
+  }
+
+  trail
+}
+
+// Adds each character to each prefix. Returns how that went, and the next layer.
+fn Walk.extend(
+  self,
+  layer: [Prefix],
+  depth: Size,
+  edit sieve: Sieve,
+  edit visited: Visited,
+  edit table: Table,
+) -> (Level, List<Prefix>) fails GaveUp {
+  var level = Level {}, next = List<Prefix>(), onward = List<StateId>()
+  for parent, prefix in layer {
+    table.spend_visits(prefix.paths.size * @alphabet.size)
+    for char in @alphabet {
+      may_end = @advance(prefix.paths, char, edit onward)
+      if not may_end and onward.is_empty() { continue }
+
+      table.spend_visits(visits_per_lookup)
+      stage = sieve.after(prefix.stage, char, edit table) else continue
+      if level.finish is none and may_end and sieve.passes(stage, edit table) {
+        level.finish = Link { parent, char }
+      }
+
+      paths = @spread(onward, stage, depth + 1, sieve, edit visited, edit table)
+      if paths.is_empty() { continue }
+      table.spend(1)
+      level.links.push(Link { parent, char })
+      next.push(Prefix { paths, stage })
+    }
+  }
+
+  (level, next)
+}
+
+// Sets `onward` to where the paths go with a character. Returns whether the string may end there.
+fn Walk.advance(self, paths: [StateId], char: Char, edit onward: List<StateId>) -> Bool {
+  onward.clear()
+  var may_end = false
+  for path in paths {
+    step = @step(path)
+    if not step.chars.has(char) { continue }
+    if step.may_end { may_end = true }
+    if step.next is some(next) { onward.push(next) }
+  }
+
+  may_end
+}
+
+fn Walk.step(self, id: StateId) -> read Step {
+  :step(step) = @pattern.states[id] else panic("a prefix's paths are past their forks")
+  step
+}
+
+// Follows paths past their forks, and returns those that are worth going on with.
+fn Walk.spread(
+  self,
+  starts: [StateId],
+  stage: Stage,
+  depth: Size,
+  sieve: Sieve,
+  edit visited: Visited,
+  edit table: Table,
+) -> List<StateId> fails GaveUp {
+  var paths = List<StateId>(), pending = copy starts
+  while pending.pop() is some(path) {
+    table.spend_visits(visits_per_lookup)
+    if @falls_short(path, depth) or not visited.add(path, stage, sieve, edit table) { continue }
+    match @pattern.states[path] {
+      :step(_) => paths.push(path)
+      :fork(targets) => pending.extend(targets)
+    }
+  }
+
+  paths.sort()
+  paths
+}
+
+// This makes a layer depend on its depth, so it's only for a pattern whose layers can't come back.
+fn Walk.falls_short(self, id: StateId, depth: Size) -> Bool {
+  @pattern.longest() is not none and @pattern.reaches[id] is some(reach) and depth + reach < @least
+}
+
+// A look in a Map is as much work as this many visits.
+const visits_per_lookup = 8
+
+// The stages at which earlier prefixes came to each state. Only the first few are compared with a
+// new one in full, since comparing them all would take the square of their count.
+data Visited { first: Map<StateId, List<Stage>> = Map(), others: Set<(StateId, Stage)> = Set() }
+
+const stages_compared = 8
+
+// Returns false if an earlier prefix does as well from here.
+fn Visited.add(edit self, path: StateId, stage: Stage, sieve: Sieve, edit table: Table) -> Bool
+    fails GaveUp {
+  edit first = @first.get_or_insert(path, [])
+  if first.any(earlier => sieve.covers(earlier, stage, edit table)) { return false }
+  if first.size == stages_compared { return @others.add((path, stage)) }
+  first.push(stage)
+  true
+}
