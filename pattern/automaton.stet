@@ -80,15 +80,16 @@ pub fn Pattern.longest(self) -> Size? {
   if @start is some(start) { @reaches[start] } else if @matches_empty { 0 } else { none }
 }
 
-// Says whether a string matches, and adds the count of states that it visits to `work`.
-pub fn Pattern.matches(self, text: [Char], edit work: Size) -> Bool {
+// Says whether a string matches, and counts its visits to characters and states.
+pub fn Pattern.matches(self, text: [Char], edit visits: Size) -> Bool {
+  visits += text.size
   if text.is_empty() { return @matches_empty }
 
   var current = StateSet(self), following = StateSet(self), is_match = false
   current.add(@start else return false)
   for char in text {
     @follow_forks(edit current)
-    work += current.members.size
+    visits += current.members.size
     if current.has(matched) { return true }
     if current.members.is_empty() { return false }
 

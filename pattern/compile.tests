@@ -3,8 +3,8 @@ import ../tests/plain_patterns { is_match, random_pattern, strings_up_to }
 import ./parser
 
 fn matches(source: Str, text: Str) -> Bool {
-  var work: Size = 0
-  compile(parser.parse(source)).matches(text.char_list(), edit work)
+  var visits: Size = 0
+  compile(parser.parse(source)).matches(text.char_list(), edit visits)
 }
 
 fn divides(source: Str, matching: [Str], others: [Str]) -> Bool {
@@ -12,11 +12,11 @@ fn divides(source: Str, matching: [Str], others: [Str]) -> Bool {
 }
 
 test "a random pattern matches what the plain matcher says it does" (seed: u64) {
-  var rng = random.new(seed), work: Size = 0
+  var rng = random.new(seed), visits: Size = 0
   source = random_pattern(edit rng, 3)
   pattern = compile(parser.parse(source))
   for text in strings_up_to(3) + ["aaaa", "abab", "aabba", "bbbbbb", "aaaaaaa"] {
-    expect (source, text, pattern.matches(text.char_list(), edit work))
+    expect (source, text, pattern.matches(text.char_list(), edit visits))
       == (source, text, is_match(source, text))
   }
 }
@@ -48,9 +48,9 @@ test "the escapes for classes have just ECMA-262's characters" {
 
   all = List.filled_by(0x1_1000, code => Char.of(u32(code))).filter_map(char => char)
   (inside, outside) = (compile(parser.parse(letter)), compile(parser.parse(capital)))
-  var work: Size = 0
-  expect Text.from_chars(all.filter(char => inside.matches([char], edit work))) == members
-  expect Text.from_chars(all.filter(char => not outside.matches([char], edit work))) == members
+  var visits: Size = 0
+  expect Text.from_chars(all.filter(char => inside.matches([char], edit visits))) == members
+  expect Text.from_chars(all.filter(char => not outside.matches([char], edit visits))) == members
 }
 
 test "an escape stands for its character, in a class too" {
@@ -80,10 +80,10 @@ test "parts that take no characters cost nothing, however often they repeat" {
 
 test "the work of matching grows only as fast as the string" {
   source = each("^(a+)+$", "^(a|a)*$", "^(a*)*b", "(".repeat(100) + "a" + ")+".repeat(100) + "b")
-  var work: Size = 0
+  var visits: Size = 0
   text = "a".repeat(10_000) + "!"
-  expect not compile(parser.parse(source)).matches(text.char_list(), edit work)
-  expect work <= text.size * source.size
+  expect not compile(parser.parse(source)).matches(text.char_list(), edit visits)
+  expect visits <= text.size * source.size
 }
 
 fn longest(source: Str) -> Size? { compile(parser.parse(source)).longest() }

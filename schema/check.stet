@@ -22,7 +22,18 @@ pub fn accepts(rules: Rules, id: Id, value: Value, waiver: Waiver? = none) -> Bo
 
 // The verdicts so far on a value and its parts. References let many routes lead to one subschema,
 // and checking it again for each would take exponential time.
-pub data Memo { verdicts: Map<Id, Bool> = Map(), parts: Map<Key, Memo> = Map() }
+pub data Memo {
+  verdicts: Map<Id, Bool> = Map(),
+  parts: Map<Key, Memo> = Map(),
+  visits: Size = 0,  // The work of matching patterns against the value itself.
+}
+
+// allow(may-not-terminate): it's no deeper than its value.
+pub fn Memo.all_visits(self) -> Size {
+  var visits = @visits
+  for _, part in @parts { visits += part.all_visits() }
+  visits
+}
 
 pub spec fn Memo.is_right(self, rules: Rules, value: Value, waiver: Waiver?) -> Bool {
   decreases value.height()
@@ -81,6 +92,11 @@ pub fn meets(rules: Rules, id: Id, value: Value, waiver: Waiver?, edit memo: Mem
     :equals(expected) => is_same(value, expected)
     :bound(bound) => keeps(value, bound)
     :multiple_of(step) => if value is :number(number) { number.is_multiple_of(step) } else { true }
+    :pattern(pattern) => if value is :string(text) {
+      pattern.matches(text.char_list(), edit memo.visits)
+    } else {
+      true
+    }
     :required(name) => if value is :object(members) { members.has(name) } else { true }
     :inside(selector, inner) => parts_meet(rules, selector, inner, value, waiver, edit memo)
   }

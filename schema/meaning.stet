@@ -5,6 +5,8 @@ import big
 import ../document/number { Number }
 import ../document/pointer
 import ../document/value { Kind, Value }
+import ../pattern/automaton { Pattern, matched }
+import ../pattern/chars { CharSet }
 import ./check { Waiver }
 import ./rules { Bound, Id, Rules, Selector }
 import ./vocabulary
@@ -26,6 +28,11 @@ pub spec fn meets(rules: Rules, id: Id, value: Value, waiver: Waiver?) -> Bool {
     :equals(expected) => is_same(value, expected)
     :bound(bound) => keeps(value, bound)
     :multiple_of(step) => if value is :number(number) { is_multiple(number, step) } else { true }
+    :pattern(pattern) => if value is :string(text) {
+      matches(pattern, text.chars.remaining())
+    } else {
+      true
+    }
     :required(name) => if value is :object(members) { members.has(name) } else { true }
     :inside(selector, inner) => parts_meet(rules, selector, inner, value, waiver)
   }
@@ -112,6 +119,33 @@ spec fn is_within(amount: Int, bound: Bound, limit: Int) -> Bool {
 pub spec fn is_multiple(number: Number, step: Number) -> Bool {
   places = max(number.places, step.places)
   step.scaled(places) > 0 and number.scaled(places) % step.scaled(places) == 0
+}
+
+// A string matches if some path through the pattern's states takes all of its characters.
+pub spec fn matches(pattern: Pattern, text: [Char]) -> Bool {
+  if text.size == 0 { return pattern.matches_empty }
+  pattern.start is some(start) and has_path(pattern, start, text)
+}
+
+pub spec fn has_path(pattern: Pattern, id: Int, text: [Char]) -> Bool {
+  decreases (text.size, pattern.ranks.get(id) else 0)
+
+  if text.size == 0 { return false }
+  if id == matched { return true }
+  state = pattern.states.get(id) else return false
+  match state {
+    :fork(targets) => any target in targets { has_path(pattern, target, text) }
+    :step(step) => is_among(text[0], step.chars)
+      and if text.size == 1 {
+        step.may_end
+      } else {
+        step.next is some(next) and has_path(pattern, next, text[1..])
+      }
+  }
+}
+
+pub spec fn is_among(char: Char, chars: CharSet) -> Bool {
+  any span in chars.spans { span.first <= Int(char) <= span.last }
 }
 
 pub spec fn selects_member(selector: Selector, name: Text) -> Bool {

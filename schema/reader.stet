@@ -4,6 +4,8 @@ import json
 import ../document/number { Number }
 import ../document/pointer
 import ../document/value { Kind, Value, max_nesting }
+import ../pattern/compile { compile }
+import ../pattern/parser
 import ./dialect { Dialect }
 import ./meaning
 import ./rules { Bound, Condition, Id, Role, Rule, Rules, Selector, Side }
@@ -20,6 +22,7 @@ pub type Problem =
   | circular           // A schema is defined by itself, with no member or item in between.
   | too_deep
   | not_a_schema(Text)  // The root is some other object. It holds its first unknown member's name.
+  | bad_pattern(Text)   // It holds which part is at fault, and why.
 
 pub SchemaError is Shown {
   fn text(self) -> Text {
@@ -33,6 +36,7 @@ pub SchemaError is Shown {
       :not_a_schema(name) => "{@location} isn't a schema, since it has the unknown member "
         + "{json.quote(name)} and no keyword that restricts documents: "
         + "`root` should point to a schema"
+      :bad_pattern(fault) => "{@location} can't be read: {fault}"
     }
   }
 }
@@ -53,7 +57,7 @@ table Limit         | kind: Kind | side: Side | is_exclusive: Bool | keyword: St
 // These keywords restrict documents, so ignoring one would give examples with the wrong label. Any
 // other unknown keyword is an annotation, as the standard says.
 const unsupported_keywords: List<Text> = [
-  "pattern", "patternProperties", "propertyNames", "contains", "dependentRequired",
+  "patternProperties", "propertyNames", "contains", "dependentRequired",
   "dependentSchemas", "dependencies", "if", "unevaluatedItems", "unevaluatedProperties",
   "additionalItems", "$dynamicRef", "$recursiveRef",
 ]
@@ -155,6 +159,14 @@ fn Reader.keyword(
       :number(step) = argument else fail expected(location, "a number")
       if step.sign() <= 0 { fail expected(location, "more than 0") }
       [@add(:multiple_of(step), :constraint, location, "multipleOf {step}")]
+    }
+    "pattern" => {
+      :string(source) = argument else fail expected(location, "a string")
+      tree = parser.parse(source) catch e {
+        fail SchemaError { location, problem: :bad_pattern("{e}") }
+      }
+
+      [@add(:pattern(Frozen.of(compile(tree))), :constraint, location, "pattern {argument.json()}")]
     }
     "required" => @required(argument, location)
     "properties" => read_object(argument, location).map((name, member) => {

@@ -3,6 +3,7 @@
 import graph { Graph }
 import ../document/number { Number }
 import ../document/value { Kind, Value }
+import ../pattern/automaton { Pattern }
 
 pub type Id = index of Rules.list
 
@@ -12,6 +13,7 @@ pub type Rules {
   pub readonly list: List<Rule>,
   pub readonly ranks: List<Size>,
   pub readonly places: Size,  // The most decimal places that any rule's number has.
+  patterned: List<Bool>,      // Whether each rule applies a pattern to its own value.
 }
   where ranks.size == list.size and every index, rule in list {
     every operand in rule.condition.operands() {
@@ -34,7 +36,8 @@ pub fn Rules.new(take list: List<Rule>) -> Rules fails Circular {
   var ranks: List<Size> = List.filled(list.size, 0)
   for rank, index in order { ranks[index] = rank }
   places = list.filter_map(rule => rule.condition.number()?.places).max() else 0
-  Rules { list, ranks, places }
+  patterned = operands.ancestors(list.map(rule => rule.condition is :pattern(_)))
+  Rules { list, ranks, places, patterned }
 }
 
 pub data Rule {
@@ -61,6 +64,7 @@ pub type Condition =
   | equals(Scalar)
   | bound(Bound)
   | multiple_of(Number)
+  | pattern(Frozen<Pattern>)
   | required(Text)
   | inside(Selector, Id)
 
@@ -72,7 +76,13 @@ pub fn Condition.operands(self) -> List<Id> {
   match self {
     :all(ids) | :any(ids) | :one(ids) => ids
     :negation(inner) => [inner]
-    :kind(_) | :equals(_) | :bound(_) | :multiple_of(_) | :required(_) | :inside(_, _) => []
+    :kind(_)
+      | :equals(_)
+      | :bound(_)
+      | :multiple_of(_)
+      | :pattern(_)
+      | :required(_)
+      | :inside(_, _) => []
   }
 }
 
@@ -146,6 +156,8 @@ pub fn Selector.selects(self, key: Key) -> Bool {
 pub fn Rules.root(self) -> Id { Id.at(@list, 0) }
 
 pub fn Rules.at(self, id: Id) -> read Rule { @list[id] }
+
+pub fn Rules.applies_pattern(self, id: Id) -> Bool { @patterned[Int(id)] }
 
 // Returns the rule that a subschema stands for, past any that only pass the value on to one other,
 // as a lone `$ref` does. So all the references to a type can share one search for its value.

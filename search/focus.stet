@@ -140,6 +140,7 @@ fn Hunt.arrive(self, rules: Rules, edit table: Table, demands: [Demand], edit be
     (:present, :inside(selector, inner)) =>
       shape.ask_some(selector, Demand { rule: rules.resolved(inner), stance: :holds })
     (:outside, :one(branches)) => shape.add_all(rules, demand_each(branches, :broken))
+    (:outside, :pattern(_)) => shape.aim_at_length(0)
     (:outside, _) => {}
     (:fraction, _) => shape.keep(:number)
     (:overlap, :one(branches)) => {

@@ -87,7 +87,7 @@ fn as_depth(length: Number?) -> Int { length?.to_int() else Int.max_value() }
 fn Patterned.allows(self, text: Str, edit table: Table) -> Bool fails GaveUp {
   chars = text.char_list()
   @tests.all(test => {
-    var visits: Size = chars.size
+    var visits: Size = 0
     is_match = test.pattern.matches(chars, edit visits)
     table.spend_visits(visits)
     is_match == test.must_match

@@ -4,7 +4,7 @@
 // other branch has to fail in one of many ways. So such choices are set aside at first. The best
 // value without them usually meets them anyway, and the search only branches on one that it misses.
 
-import ../schema/check { Waiver }
+import ../schema/check { Memo, Waiver }
 import ../schema/rules { Id, Rules }
 import ./goal { Demand, Found, Goal }
 import ./shape { Shape }
@@ -39,7 +39,9 @@ pub fn explore(
   candidate = shape.best(edit table) else return
   if not table.is_worth_trying(candidate, best) { return }
 
-  missed = shape.choices.find_where(choice => not is_met(rules, choice, candidate, waived)) else {
+  missed = shape.choices.find_where(
+    choice => not is_met(rules, edit table, choice, candidate, waived)
+  ) else {
     best = candidate
     return
   }
@@ -52,7 +54,8 @@ pub fn explore(
 }
 
 // What's too large to build can't be checked, so it has to be made to meet each choice.
-fn is_met(rules: Rules, demand: Demand, found: Found, waived: Id?) -> Bool {
+fn is_met(rules: Rules, edit table: Table, demand: Demand, found: Found, waived: Id?) -> Bool
+    fails GaveUp {
   draft = found.draft else return false
   waiver = if demand.is_lenient and waived is some(rule) {
     Waiver { rule, path: found.path }
@@ -60,7 +63,10 @@ fn is_met(rules: Rules, demand: Demand, found: Found, waived: Id?) -> Bool {
     none
   }
 
-  check.accepts(rules, demand.rule, draft.value.value, waiver) == (demand.stance == :holds)
+  var memo = Memo {}
+  holds = check.meets(rules, demand.rule, draft.value.value, waiver, edit memo)
+  table.spend_visits(memo.all_visits())
+  holds == (demand.stance == :holds)
 }
 
 // Visits the ways to go on from one of a shape's choices, until `visit` returns false. Each is a

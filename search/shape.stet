@@ -1,11 +1,14 @@
 // Gathers what a goal's rules ask of one value, and finds the smallest value that fits.
 
+import ../document/number { Number }
 import ../document/value { Kind, Value }
 import ../schema/rules { Bound, Id, Rules, Selector, Side }
 import ./goal { Demand, Found }
 import ./parts { Parts }
+import ./patterned { Patterned }
 import ./range { Range }
 import ./scalars { Numbers, Strings }
+import ./sieve { Test }
 import ./table { GaveUp, Table }
 
 pub type Shape {
@@ -18,6 +21,7 @@ pub type Shape {
   booleans: List<Bool> = [false, true],
   numbers: Numbers = Numbers {},
   strings: Strings = Strings {},
+  patterned: Patterned? = none,  // It's there once a pattern has a say, even by way of a choice.
   parts: Parts = Parts(),
 }
 
@@ -32,6 +36,8 @@ pub fn Shape.weight(self) -> Size { @demands.size }
 pub fn Shape.add(edit self, rules: Rules, demand: Demand) {
   if @demands.has(demand.opposite()) { @kinds.clear() }
   if @kinds.is_empty() or not @demands.add(demand) { return }
+
+  if @patterned is none and rules.applies_pattern(demand.rule) { @patterned = Patterned {} }
 
   holds = demand.stance == :holds
   if demand.is_lenient and demand.rule == @waived {
@@ -55,6 +61,11 @@ pub fn Shape.add(edit self, rules: Rules, demand: Demand) {
     :multiple_of(step) => {
       @keep(:number)
       @numbers.avoided_steps.push(step)
+    }
+    :pattern(pattern) => {
+      if not holds { @keep(:string) }
+      edit patterned = @patterned else panic("the rule applies a pattern")
+      patterned.tests.push(Test { pattern, must_match: holds })
     }
     :required(name) if holds => @parts.include(:name(name))
     :required(name) => {
@@ -83,6 +94,12 @@ pub fn Shape.aim_at(edit self, bound: Bound, places: Size) {
   edit range = @ranges[Int(bound.kind)]
   range.aim = bound.limit
   range.places = places
+}
+
+// Asks for the string that's nearest to a length, whatever that adds to the rest of the document.
+pub fn Shape.aim_at_length(edit self, length: Size) {
+  @keep(:string)
+  @ranges[Int(Kind.string)].aim = Number(length)
 }
 
 // Removes a choice, for the caller to add one of the ways to meet it.
@@ -134,7 +151,7 @@ pub fn Shape.best(self, edit table: Table) -> Found? fails GaveUp {
         Found.scalar(:boolean(flag)).offer(edit best)
       }
       :number => if @best_number(range) is some(found) { found.offer(edit best) }
-      :string => if @best_string(range, table) is some(found) { found.offer(edit best) }
+      :string => if @best_string(range, edit table) is some(found) { found.offer(edit best) }
       :array | :object => @parts.improve(kind, range, edit table, edit best)
     }
 
@@ -149,7 +166,14 @@ fn Shape.best_number(self, range: Range) -> Found? {
   Found { ..Found.scalar(:number(number)), gap: range.gap(number) }
 }
 
-fn Shape.best_string(self, lengths: Range, table: Table) -> Found? fails GaveUp {
+fn Shape.best_string(self, lengths: Range, edit table: Table) -> Found? fails GaveUp {
+  if @patterned is some(patterned) {
+    chosen = try patterned.choose(@strings, lengths, edit table)
+    gap = lengths.gap(chosen.length)
+    text = chosen.text else return Found { draft: none, gap }
+    return Found { ..Found.scalar(:string(text)), gap }
+  }
+
   length = try @strings.choose_length(lengths)
   gap = lengths.gap(length)
   count = table.buildable(length) else return Found { draft: none, gap }

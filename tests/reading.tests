@@ -54,8 +54,8 @@ test "annotations are ignored" {
 }
 
 test "a keyword that would make the labels wrong is refused" {
-  expect Schema(`{"properties": {"a/b": {"pattern": "x"}}}`) fails SchemaError {
-    location: "#/properties/a~1b/pattern",
+  expect Schema(`{"properties": {"a/b": {"contains": {}}}}`) fails SchemaError {
+    location: "#/properties/a~1b/contains",
     problem: :unsupported,
   }
 
@@ -65,7 +65,6 @@ test "a keyword that would make the labels wrong is refused" {
 
 test "each of the standard's other keywords that restrict documents is refused" {
   keyword = each(
-    "pattern",
     "patternProperties",
     "propertyNames",
     "contains",
@@ -120,7 +119,7 @@ test "references may be recursive, escaped or beside other keywords" {
 }
 
 test "a root reads just the part of a text that it needs" {
-  source = `{"schemas": {"A": {"$ref": "#/schemas/B"}, "B": {"const": 1}, "C": {"pattern": "x"}}}`
+  source = `{"schemas": {"A": {"$ref": "#/schemas/B"}, "B": {"const": 1}, "C": {"contains": {}}}}`
   schema = Schema(source, "#/schemas/A")
   expect schema.accepts("1") and not schema.accepts("2")
   expect Schema(source, "#/schemas/D") fails SchemaError {

@@ -1,0 +1,112 @@
+// Schemas with patterns.
+
+import boundary { Limits, NoExamples, Report, Schema, SchemaError }
+import json
+
+fn with_pattern(pattern: Str) -> Text { `{"pattern":` + json.quote(pattern) + "}" }
+
+// Returns the report on a string that has these keywords.
+fn report_on(keywords: Str) -> Report { Schema(`{"type":"string",` + keywords + "}").examples() }
+
+fn valid(report: Report, location: Str) -> List<Text> {
+  report.valid.filter(each => each.label.location == location).map(each => each.document)
+}
+
+fn invalid(report: Report, location: Str) -> List<Text> {
+  report.invalid.filter(each => each.label.location == location).map(each => each.document)
+}
+
+test "a document is checked against a pattern" {
+  (pattern, document, is_valid) = each(
+    ("[0-9]", `"a1b"`, true),
+    ("[0-9]", "5", true),
+    ("[0-9]", `"ab"`, false),
+    (`^\d$`, `"1\n"`, false),
+    (`^\d$`, `"٣"`, false),
+    ("^.$", `"😀"`, true),
+    ("^.$", `"\ud83d\ude00"`, true),
+    ("^.$", `"\n"`, false),
+    (`^[🇦-🇿]{2}$`, `"🇫🇷"`, true),
+    (`^a\_b$`, `"a_b"`, true),
+  )
+
+  expect Schema(with_pattern(pattern)).accepts(document) == is_valid
+  expect not Schema(with_pattern("^(a+)+$")).accepts(`"` + "a".repeat(10_000) + `!"`)
+}
+
+test "a pattern that can't be read is refused at its location, even in an unused definition" {
+  pattern = each("^(?=.*[0-9])", `(a)\1`, `\p{L}`, "[a-", `a{3,2}`)
+  expect Schema(with_pattern(pattern)) fails SchemaError {
+    location: "#/pattern",
+    problem: :bad_pattern(_),
+  }
+
+  expect Schema(`{"pattern":5}`) fails SchemaError {
+    location: "#/pattern",
+    problem: :expected("a string"),
+  }
+
+  _ = Schema(`{"$defs":{"a":{"pattern":"^(?=.*[0-9])"}}}`) catch e {
+    expect "{e}" == "#/$defs/a/pattern can't be read: `(?=` at character 2 isn't supported"
+    return
+  }
+
+  expect false
+}
+
+test "a length's examples meet the pattern, as near to the limit as it allows" {
+  report = report_on(`"pattern":"^([0-9]{2})+$","minLength":3,"maxLength":7`)
+  expect report.smallest == `"0000"`
+  expect valid(report, "#/minLength") == [`"0000"`] and valid(report, "#/maxLength") == [`"000000"`]
+  expect invalid(report, "#/minLength") == [`"00"`]
+  expect invalid(report, "#/maxLength") == [`"00000000"`]
+  expect invalid(report, "#/pattern")[0] == `"aaa"`
+}
+
+test "a length that a pattern implies isn't isolated, and one that it rules out leaves no example" {
+  report = report_on(`"pattern":"^[a-z]{3}$","minLength":3`)
+  expect report.not_isolated.map(each => (each.label.location, each.reason))
+    == [("#/minLength", :impossible)]
+  expect invalid(report, "#/pattern")[0] == `"aaA"`
+  expect report_on(`"pattern":"^[a-z]{3}$","minLength":4`) fails NoExamples.no_finite_example(["#"])
+}
+
+test "patterns are met and missed under a oneOf" {
+  report = report_on(`"oneOf":[{"pattern":"^a"},{"pattern":"b$"}]`)
+  expect report.smallest == `"a"`
+  expect valid(report, "#/oneOf") == [`"a"`, `"b"`] and invalid(report, "#/oneOf") == [`""`, `"ab"`]
+}
+
+test "several patterns on one string are all met, and one under a not is missed" {
+  report = report_on(`"allOf":[{"pattern":"[A-Z]"},{"pattern":"\\d"}],"not":{"pattern":"^[A-Z]"}`)
+  expect report.smallest == `"0A"` and invalid(report, "#/not") == [`"A0"`]
+  expect invalid(report, "#/allOf/0/pattern")[0] == `"0"`
+  expect report_on(`"pattern":"^a+$","not":{"pattern":"a"}`) fails NoExamples.no_finite_example([
+    "#",
+  ])
+}
+
+test "a pattern lets other types pass, so a value that has to miss it is a string" {
+  expect Schema(with_pattern("[]")).examples().smallest == "null"
+  expect Schema(`{"not":{"pattern":"^a*$"}}`).examples().smallest == `"b"`
+}
+
+test "a length past max_size is too large only if the pattern allows it" {
+  open = report_on(`"pattern":"^[a-z]+$","maxLength":2147483647`)
+  expect open.not_isolated.map(each => each.reason) == [:too_large]
+
+  closed = report_on(`"pattern":"^[a-z]{2}$","maxLength":2147483647`)
+  expect closed.not_isolated.map(each => each.reason) == [:impossible]
+  expect valid(closed, "#/maxLength") == [`"aa"`]
+}
+
+test "a search that's too hard gives up, and doesn't call anything impossible" {
+  hard = `{"pattern":"^[ab]*a[ab]{40}$"}`
+  report = Schema(`{"allOf":[` + hard + "," + hard + "]}").examples(Limits { max_steps: 20_000 })
+  expect report.not_isolated.size >= 2 and report.not_isolated.all(each => each.reason == :gave_up)
+}
+
+test "checking a candidate against a pattern counts against max_steps" {
+  source = `{"type":"string","minLength":3000,"anyOf":[{"pattern":"a{2000}"},false]}`
+  expect Schema(source).examples(Limits { max_steps: 20_000 }) fails NoExamples.gave_up
+}
