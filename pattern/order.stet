@@ -11,6 +11,14 @@ const tiers: List<Span> = [
   Span.only(' '),
 ]
 
+// Returns -1, 0 or 1, as the first string comes before, with or after the second.
+pub fn compare(left: Str, right: Str) -> Int {
+  (a, b) = (ranks(left), ranks(right))
+  if a < b { -1 } else if a == b { 0 } else { 1 }
+}
+
+fn ranks(text: Str) -> List<Int> { text.char_list().map(char => rank(char)) }
+
 fn rank(char: Char) -> Int {
   tier = tiers.find_where(span => span.first <= Int(char) <= span.last) else tiers.size
   tier * (last_code + 1) + Int(char)

@@ -2,6 +2,7 @@
 
 import ../document/number { Number }
 import ../document/value { Value }
+import ../pattern/order
 import ../schema/rules { Id }
 
 pub type Stance =
@@ -47,13 +48,46 @@ pub fn Goal.lead(self) -> Id? {
 
 // A value that has been built. Its size is the count of its values, itself included, and of the
 // characters in its strings.
-pub data Draft { value: Frozen<Value>, size: Size, nesting: Size = 0 }
+pub data Draft {
+  value: Frozen<Value>,
+  size: Size,
+  nesting: Size = 0,
+  patterned: List<Frozen<Text>> = [],  // Those of its strings that a pattern has a say in.
+}
+
+// Whether the two first differ in strings of one length that a pattern has a say in, and this one's
+// comes first. Only one may know of the pattern, if the other was built with a choice set aside.
+fn Draft.precedes(self, other: Draft) -> Bool {
+  if @patterned.is_empty() and other.patterned.is_empty() { return false }
+  some((:string(own), :string(rival))) = first_difference(@value, other.value) else return false
+  own.char_count() == rival.char_count()
+    and (@patterned.any(text => text.value == own)
+      or other.patterned.any(text => text.value == rival))
+    and order.compare(own, rival) < 0
+}
+
+// Returns the first two parts that are at the same place and differ other than in their own parts.
+// allow(may-not-terminate): a value is at most max_nesting deep.
+fn first_difference(left: Value, right: Value) -> (Value, Value)? {
+  (lefts, rights) = match (left, right) {
+    (:array(a), :array(b)) if a.size == b.size => (a, b)
+    (:object(a), :object(b)) if a.keys() == b.keys() => (a.values(), b.values())
+    else => return if left == right { none } else { (left, right) }
+  }
+
+  for index, part in lefts {
+    if first_difference(part, rights[index]) is some(pair) { return pair }
+  }
+
+  none
+}
 
 // A value that meets a goal. If it's too large to build, it's only known to exist.
 pub data Found {
   draft: Draft?,
-  gap: Number = Number(0),  // How far the focus is from the limit that it's aimed at.
-  path: List<Text> = [],    // The way to the focus.
+  gap: Number = Number(0),         // How far the focus is from the limit that it's aimed at.
+  path: List<Text> = [],           // The way to the focus.
+  spelling: Frozen<Text>? = none,  // The focus, if the example is a pattern's.
 }
 
 pub fn Found.scalar(take value: Value) -> Found {
@@ -67,12 +101,23 @@ pub fn Found.size(self) -> Int { @draft?.size else Int.max_value() }
 // Being near the limit matters more than being small.
 pub fn Found.beats(self, rival: Found?) -> Bool {
   other = rival else return true
-  (@gap.compare(other.gap), @size()) < (0, other.size())
+  nearness = @compare_focus(other)
+  if nearness != 0 or @size() != other.size() { return (nearness, @size()) < (0, other.size()) }
+  @draft is some(own) and other.draft is some(draft) and own.precedes(draft)
+}
+
+fn Found.compare_focus(self, other: Found) -> Int {
+  nearness = @gap.compare(other.gap)
+  if nearness == 0 and @spelling is some(own) and other.spelling is some(rival) {
+    return order.compare(own.value, rival.value)
+  }
+
+  nearness
 }
 
 // Whether this is as near to the limit as the other, and was built if the other was.
 pub fn Found.is_as_usable_as(self, other: Found) -> Bool {
-  @gap.compare(other.gap) <= 0 and (@draft is not none or other.draft is none)
+  @compare_focus(other) <= 0 and (@draft is not none or other.draft is none)
 }
 
 pub fn Found.offer(take self, edit best: Found?) {

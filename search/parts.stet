@@ -164,7 +164,7 @@ fn Parts.assemble(self, kind: Kind, counts: Range, edit table: Table) -> Found? 
   (key, part) = lineup.listed.first_where(((listed, _)) => listed == @toward_focus)
     else return Found { draft, gap: counts.gap(count) }
 
-  Found { draft, gap: part.gap, path: [key.token()] + part.path }
+  Found { draft, gap: part.gap, path: [key.token()] + part.path, spelling: part.spelling }
 }
 
 // An object takes on its smallest members first.
@@ -226,8 +226,10 @@ fn Parts.build(self, kind: Kind, lineup: Lineup, count: Size, table: Table) -> D
   if not table.has_room_for(size) or nesting > max_nesting { return none }
 
   values = drafts.map(draft => draft.value)
+  var patterned = List<Frozen<Text>>()
+  for draft in drafts.first_items(listed.size + 1) { patterned.extend(draft.patterned) }
   if kind == :array {
-    return Draft { value: Frozen.of(:array(values)), size, nesting }
+    return Draft { value: Frozen.of(:array(values)), size, nesting, patterned }
   }
 
   var members = Map<Text, Frozen<Value>>()
@@ -235,5 +237,5 @@ fn Parts.build(self, kind: Kind, lineup: Lineup, count: Size, table: Table) -> D
     members[name] = values[index]
   }
 
-  Draft { value: Frozen.of(:object(members)), size, nesting }
+  Draft { value: Frozen.of(:object(members)), size, nesting, patterned }
 }

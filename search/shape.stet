@@ -3,7 +3,7 @@
 import ../document/number { Number }
 import ../document/value { Kind, Value }
 import ../schema/rules { Bound, Id, Rules, Selector, Side }
-import ./goal { Demand, Found }
+import ./goal { Demand, Draft, Found }
 import ./parts { Parts }
 import ./patterned { Patterned }
 import ./range { Range }
@@ -22,6 +22,8 @@ pub type Shape {
   numbers: Numbers = Numbers {},
   strings: Strings = Strings {},
   patterned: Patterned? = none,  // It's there once a pattern has a say, even by way of a choice.
+  // Whether dictionary order matters more than the document's size.
+  is_spelled_first: Bool = false,
   parts: Parts = Parts(),
 }
 
@@ -96,10 +98,11 @@ pub fn Shape.aim_at(edit self, bound: Bound, places: Size) {
   range.places = places
 }
 
-// Asks for the string that's nearest to a length, whatever that adds to the rest of the document.
+// Asks for the first string of those nearest to a length, whatever that adds to the document.
 pub fn Shape.aim_at_length(edit self, length: Size) {
   @keep(:string)
   @ranges[Int(Kind.string)].aim = Number(length)
+  @is_spelled_first = true
 }
 
 // Removes a choice, for the caller to add one of the ways to meet it.
@@ -171,7 +174,9 @@ fn Shape.best_string(self, lengths: Range, edit table: Table) -> Found? fails Ga
     chosen = try patterned.choose(@strings, lengths, edit table)
     gap = lengths.gap(chosen.length)
     text = chosen.text else return Found { draft: none, gap }
-    return Found { ..Found.scalar(:string(text)), gap }
+    spelling = Frozen.of(text)
+    draft = Found.scalar(:string(text)).draft.map(plain => Draft { ..plain, patterned: [spelling] })
+    return Found { draft, gap, spelling: if @is_spelled_first { spelling } else { none } }
   }
 
   length = try @strings.choose_length(lengths)
