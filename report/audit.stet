@@ -109,6 +109,7 @@ fn shows(rules: Rules, probe: Probe, focus: Value) -> Bool {
 
   match (probe.aim, rules.at(probe.rule).condition) {
     (:at_limit, :bound(bound)) => focus.kind() == bound.kind
+    (:shortest | :longest, :pattern(_)) => focus is :string(_)
     (:alternative(index), :any(branches) | :one(branches)) =>
       check.accepts(rules, branches.get(index) else return false, focus)
     (:present, :inside(selector, _)) => has_selected_part(focus, selector)

@@ -215,6 +215,8 @@ fn describe(rules: Rules, probe: Probe) -> Text {
   rule = rules.at(probe.rule)
   match probe.aim {
     :at_limit => "is nearest to {rule.statement}"
+    :shortest => "is the shortest match of {rule.statement}"
+    :longest => "is the longest match of {rule.statement}"
     :outside if rule.condition is :one(_) => "breaks oneOf by matching no branch"
     :outside => "breaks {rule.statement}"
     :fraction => "breaks {rule.statement} with a fraction"

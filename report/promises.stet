@@ -80,6 +80,7 @@ pub spec fn shows(rules: Rules, probe: Probe, focus: Value) -> Bool {
   is_broken = not meets(rules, probe.rule, focus, none)
   match (probe.aim, rule.condition) {
     (:at_limit, :bound(bound)) => has_kind(focus, bound.kind)
+    (:shortest | :longest, :pattern(_)) => has_kind(focus, :string)
     (:alternative(index), :any(branches) | :one(branches)) =>
       branches.get(index) is some(branch) and meets(rules, branch, focus, none)
     (:present, :inside(selector, _)) => has_selected_part(focus, selector)
@@ -155,11 +156,12 @@ pub spec fn is_integer_type(rules: Rules, id: Id) -> Bool {
   }
 }
 
-// A valid example is owed for each limit, each of several alternatives, and each part that its
-// subschema neither requires nor forbids.
+// A valid example is owed for each limit, each end of a pattern's lengths, each of several
+// alternatives, and each part that its subschema neither requires nor forbids.
 pub spec fn is_worth_showing(rules: Rules, keywords: [Id], condition: Condition, aim: Aim) -> Bool {
   match (aim, condition) {
-    (:at_limit, :bound(_)) => true
+    (:at_limit, :bound(_)) | (:shortest, :pattern(_)) => true
+    (:longest, :pattern(pattern)) => pattern.longest() is not none
     (:alternative(index), :any(branches) | :one(branches)) =>
       branches.size > 1 and 0 <= index < branches.size
     (:present, :inside(selector, inner)) => rules.list.get(Int(inner)) is some(schema)

@@ -6,7 +6,7 @@ pub data Report {
   // No valid document has fewer values and characters, unless `not_reached` begins by saying that
   // the search gave up on that. Like every document here, it's JSON text.
   smallest: Text,
-  // Valid documents at each limit, for each alternative, and with each optional part.
+  // Valid documents at each limit, for each pattern and alternative, and with each optional part.
   valid: List<Example> = [],
   // Invalid documents. Each would be valid if the constraint on its label were waived at its path.
   invalid: List<Example> = [],

@@ -140,7 +140,9 @@ fn Hunt.arrive(self, rules: Rules, edit table: Table, demands: [Demand], edit be
     (:present, :inside(selector, inner)) =>
       shape.ask_some(selector, Demand { rule: rules.resolved(inner), stance: :holds })
     (:outside, :one(branches)) => shape.add_all(rules, demand_each(branches, :broken))
-    (:outside, :pattern(_)) => shape.aim_at_length(0)
+    (:shortest | :outside, :pattern(_)) => shape.aim_at_length(0)
+    (:longest, :pattern(pattern)) =>
+      shape.aim_at_length(pattern.longest() else panic("it's only asked of a pattern that has one"))
     (:outside, _) => {}
     (:fraction, _) => shape.keep(:number)
     (:overlap, :one(branches)) => {

@@ -10,10 +10,12 @@ pub type Aim =
   | outside  // Breaks the constraint, and if it's a bound, by as little as the schema allows.
   | fraction  // Breaks the type "integer" with a number.
   | overlap  // Breaks a oneOf by matching several branches, where `outside` matches none.
+  | shortest  // Is the shortest match of a pattern that the schema allows.
+  | longest  // Is the longest.
 
 pub fn Aim.breaks(self) -> Bool {
   match self {
-    :at_limit | :alternative(_) | :present => false
+    :at_limit | :alternative(_) | :present | :shortest | :longest => false
     :outside | :fraction | :overlap => true
   }
 }
@@ -100,6 +102,7 @@ fn keyword_probes(
 
   aims: List<Aim> = match rules.at(rule).condition {
     :bound(_) => [:at_limit]
+    :pattern(pattern) => if pattern.longest() is none { [:shortest] } else { [:shortest, :longest] }
     :any(branches) | :one(branches) if branches.size > 1 =>
       List.filled_by(branches.size, index => Aim.alternative(index))
     :inside(:key(:name(name)), _) if required.has(name) => []

@@ -54,6 +54,33 @@ test "a pattern that can't be read is refused at its location, even in an unused
   expect false
 }
 
+test "a pattern has its shortest match, and its longest if it has one" {
+  report = report_on(`"pattern":"^[A-Z]{2,4}$"`)
+  expect report.smallest == `"AA"`
+  expect report.valid.map(example => "{example}") == [
+    `#/pattern is the shortest match of pattern "^[A-Z]{2,4}$": "AA"`,
+    `#/pattern is the longest match of pattern "^[A-Z]{2,4}$": "AAAA"`,
+  ]
+
+  expect valid(report_on(`"pattern":"^[0-9]{4}(|-[0-9]{2}){2}$"`), "#/pattern")
+    == [`"0000"`, `"0000-00-00"`]
+
+  endless = report_on(`"pattern":"^([0-9]{2})+$","minLength":3,"maxLength":7`)
+  expect valid(endless, "#/pattern") == [`"0000"`]
+  expect endless.not_reached.all(each => each.label.aim != :longest)
+}
+
+test "the shortest and longest matches are those that the rest of the schema allows" {
+  digits = `"pattern":"^\\d{1,9}$",`
+  expect valid(report_on(digits + `"minLength":2,"maxLength":4`), "#/pattern") == [`"00"`, `"0000"`]
+  expect valid(report_on(digits + `"enum":["123","77","x","456","12"]`), "#/pattern")
+    == [`"12"`, `"123"`]
+
+  unmatched = Schema(with_pattern("a^")).examples()
+  expect unmatched.not_reached.map(each => (each.label.aim, each.reason))
+    == [(:shortest, :impossible)]
+}
+
 test "a length's examples meet the pattern, as near to the limit as it allows" {
   report = report_on(`"pattern":"^([0-9]{2})+$","minLength":3,"maxLength":7`)
   expect report.smallest == `"0000"`
