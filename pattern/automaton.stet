@@ -65,6 +65,7 @@ fn measure_reaches(states: [State], start: StateId?) -> List<Size?> {
     :fork(targets) => for target in targets { edges.add(target) }
   })
 
+  // allow(slow-guard): the list that's checked has one item.
   for id in paths.postorder([start else return reaches]) {
     onward = paths.successors(id)
     if onward.any(next => reaches[next] is none) { continue }

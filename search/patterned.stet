@@ -5,6 +5,7 @@ import ../pattern/automaton { Pattern }
 import ../pattern/chars { CharSet }
 import ../pattern/compile { compile }
 import ../pattern/order
+import ../pattern/slip { Slip }
 import ../pattern/syntax { Node }
 import ../schema/rules { Bound, Side }
 import ./range { Range }
@@ -14,7 +15,13 @@ import ./table { GaveUp, Table }
 import ./walk { Walk }
 
 // What patterns ask of a string.
-pub data Patterned { tests: List<Test> = [] }
+pub data Patterned {
+  tests: List<Test> = [],
+  near_miss: NearMiss? = none,  // One of the tests has to rule out that pattern's matches.
+}
+
+// Asks for what a slip makes of some match.
+pub data NearMiss { pattern: Frozen<Pattern>, slip: Slip }
 
 // A string that has been chosen. If it's too large to build, only its length is known.
 pub data Chosen { length: Number, text: Text? }
@@ -32,15 +39,8 @@ pub fn Patterned.choose(self, strings: Strings, lengths: Range, edit table: Tabl
     }
   }
 
-  // A walk is much faster than a sieve on a pattern that has many paths, so it takes the largest.
   var tests = @tests
-  pattern = if tests.find_max_by(test => (test.must_match, test.pattern.states.size)) is some(index)
-      and tests[index].must_match {
-    tests.remove(index).pattern
-  } else {
-    Frozen.of(compile(Node.sequence([])))
-  }
-
+  pattern = @near_miss?.pattern else take_largest(edit tests)
   if not strings.excluded.is_empty() {
     tests.push(Test { pattern: matching_just(strings.excluded, edit table), must_match: false })
   }
@@ -49,6 +49,7 @@ pub fn Patterned.choose(self, strings: Strings, lengths: Range, edit table: Tabl
   least = try lengths.least_whole()
   walk = Walk {
     pattern,
+    slip: @near_miss?.slip,
     alphabet,
     least: as_depth(least),
     most: as_depth(lengths.upper_limit()),
@@ -58,7 +59,7 @@ pub fn Patterned.choose(self, strings: Strings, lengths: Range, edit table: Tabl
   var sieve = Sieve(tests)
 
   // Few paths lead to the longest matches, so it's quick to try for one of those first.
-  if pattern.longest() is some(longest) and min(longest, walk.wanted) > walk.least {
+  if walk.longest() is some(longest) and min(longest, walk.wanted) > walk.least {
     top = min(longest, walk.wanted)
     var just_top = lengths
     for side in Side.all {
@@ -70,6 +71,14 @@ pub fn Patterned.choose(self, strings: Strings, lengths: Range, edit table: Tabl
   }
 
   choose_on(walk, edit sieve, lengths, edit table)
+}
+
+// A walk does much better than a sieve on a pattern with many paths, so it gets the largest that
+// has to match. If none does, it gets one that matches anything.
+fn take_largest(edit tests: List<Test>) -> Frozen<Pattern> {
+  largest = tests.find_max_by(test => (test.must_match, test.pattern.states.size))
+  if largest is some(index) and tests[index].must_match { return tests.remove(index).pattern }
+  Frozen.of(compile(Node.sequence([])))
 }
 
 fn choose_on(walk: Walk, edit sieve: Sieve, lengths: Range, edit table: Table) -> Chosen?
@@ -86,12 +95,19 @@ fn as_depth(length: Number?) -> Int { length?.to_int() else Int.max_value() }
 
 fn Patterned.allows(self, text: Str, edit table: Table) -> Bool fails GaveUp {
   chars = text.char_list()
-  @tests.all(test => {
+  passes = @tests.all(test => {
     var visits: Size = 0
     is_match = test.pattern.matches(chars, edit visits)
     table.spend_visits(visits)
     is_match == test.must_match
   })
+
+  if not passes { return false }
+  near_miss = @near_miss else return true
+  var visits: Size = 0
+  origin = near_miss.slip.origin(near_miss.pattern, chars, edit visits)
+  table.spend_visits(visits)
+  origin is not none
 }
 
 fn matching_just(texts: Set<Text>, edit table: Table) -> Frozen<Pattern> fails GaveUp {

@@ -1,6 +1,6 @@
-import random
+import random { Rng }
 import ../pattern/parser { parse }
-import ../tests/plain_patterns { is_match, random_pattern, strings_up_to }
+import ../tests/plain_patterns { is_match, origins, random_pattern, strings_up_to }
 import ./table { Limits }
 
 fn patterned(wanted: [(Text, Bool)]) -> Patterned {
@@ -27,15 +27,40 @@ fn first(source: Str, lengths: Range, limits: Limits = Limits {}) -> Chosen? {
 }
 
 test "the string is the one that trying them all finds" (seed: u64) {
-  var rng = random.new(seed), table = Table(Limits {})
+  var rng = random.new(seed)
   wanted = List.filled_by(rng.below(4), _ => (random_pattern(edit rng), rng.below(3) > 0))
-  excluded =
-    Set.of(["", "a", "b", "aa", "ab", "aaa"].filter(_ => rng.below(3) == 0).map(text => "{text}"))
-  allowed = strings_up_to(4).filter(text => {
+  excluded = random_exclusions(edit rng)
+  expect_choices(patterned(wanted), excluded, allowed_strings(wanted, excluded))
+}
+
+test "a near miss is the one that trying them all finds" (seed: u64) {
+  var rng = random.new(seed)
+  source = random_pattern(edit rng)
+  slip = Slip.all[rng.below(3)]
+  wanted = [(source, false)]
+    + List.filled_by(rng.below(2), _ => (random_pattern(edit rng), rng.below(2) == 0))
+  excluded = random_exclusions(edit rng)
+  allowed = allowed_strings(wanted, excluded)
+    .filter(text => origins(slip.name, text).any(origin => is_match(source, origin)))
+  near_miss = NearMiss { pattern: Frozen.of(compile(parse(source))), slip }
+  expect_choices(Patterned { ..patterned(wanted), near_miss }, excluded, allowed)
+}
+
+fn random_exclusions(edit rng: Rng) -> Set<Text> {
+  texts: List<Text> = ["", "a", "b", "aa", "ab", "aaa"]
+  Set.of(texts.filter(_ => rng.below(3) == 0))
+}
+
+fn allowed_strings(wanted: [(Text, Bool)], excluded: Set<Text>) -> List<Text> {
+  strings_up_to(4).filter(text => {
     not excluded.has(text)
       and wanted.all(((source, must_match)) => is_match(source, text) == must_match)
   })
+}
 
+// Tries every range of lengths up to 4, with every aim.
+fn expect_choices(asked: Patterned, excluded: Set<Text>, allowed: [Text]) {
+  var table = Table(Limits {})
   for least in 0..=4 {
     for most in least..=4 {
       for aim in least..=most {
@@ -44,7 +69,7 @@ test "the string is the one that trying them all finds" (seed: u64) {
         expected = allowed
           .filter(text => least <= text.size <= most)
           .min_by(text => ((text.size - aim).abs(), -text.size))
-        expect patterned(wanted).choose(Strings { excluded }, lengths, edit table)?.text == expected
+        expect asked.choose(Strings { excluded }, lengths, edit table)?.text == expected
       }
     }
   }

@@ -1,4 +1,4 @@
-// Builds the strings that one pattern matches and that pass a sieve, one length after another.
+// Builds the strings that pass a sieve and that match one pattern, or are a slip away from a match.
 //
 // Each length has a layer of prefixes in dictionary order. A prefix keeps only the paths through
 // the pattern on which no earlier one does as well, so a layer stays small, and the first prefix
@@ -6,34 +6,53 @@
 // before, so once a layer comes back, every greater length is known too.
 
 import ../pattern/automaton { Pattern, StateId, Step }
+import ../pattern/slip { Slip }
 import ./sieve { Sieve, Stage }
 import ./table { GaveUp, Table }
-import ./trail { Level, Link, Trail }
+import ./trail { Finish, Level, Link, Trail }
 
 pub data Walk {
   pattern: Frozen<Pattern>,
+  slip: Slip?,           // With one, the sieve has to rule out the pattern's own matches.
   alphabet: List<Char>,  // The first character of each kind that matters, in order.
   least: Int,            // No shorter string will do,
   most: Int,             // and no longer one.
   wanted: Int,           // The walk ends at the first string that's at least this long.
 }
 
-data Prefix { paths: List<StateId>, stage: Stage }
+data Prefix { paths: List<Path>, stage: Stage }
+
+// Where a prefix has got to in the pattern, and whether that took a changed character.
+data Path { state: StateId, is_changed: Bool = false }
+
+// How many characters are added to a prefix to finish it.
+fn Walk.ending_size(self) -> Size {
+  match @slip {
+    some(:dropped) => 0
+    none | some(:changed) => 1
+    some(:doubled) => 2
+  }
+}
+
+// Returns the length of the longest string that the pattern leads to, if there's a longest.
+pub fn Walk.longest(self) -> Int? { (try @pattern.longest()) + @ending_size() - 1 }
 
 pub fn Walk.run(self, edit sieve: Sieve, edit table: Table) -> Trail fails GaveUp {
-  stage = sieve.start(edit table) else return Trail {}
-  var trail = Trail { has_empty: @pattern.matches_empty and sieve.passes(stage, edit table) }
+  var trail = Trail { ending_size: @ending_size() }
+  stage = sieve.start(edit table) else return trail
+  trail.has_empty = @pattern.matches_empty and sieve.passes(stage, edit table)
   if trail.has_empty and @wanted == 0 { return trail }
 
   var visited = Visited {}, layer = List<Prefix>()
-  paths = @spread([@pattern.start else return trail], stage, 0, sieve, edit visited, edit table)
+  start = Path { state: @pattern.start else return trail }
+  paths = @spread([start], stage, 0, sieve, edit visited, edit table)
   layer.push(Prefix { paths, stage })
 
   // A layer is kept to compare with at each power of two, which finds a cycle of any size.
   var kept = List<Prefix>(), kept_depth: Size = 0
-  while not layer.is_empty() and trail.levels.size < @most {
+  while not layer.is_empty() and trail.levels.size + @ending_size() <= @most {
     depth = trail.levels.size
-    length = depth + 1
+    length = depth + @ending_size()
 
     // Past the least length, a search for the shortest string needn't go anywhere twice.
     if length < @least or @wanted > @least {
@@ -65,8 +84,15 @@ fn Walk.extend(
   edit visited: Visited,
   edit table: Table,
 ) -> (Level, List<Prefix>) fails GaveUp {
-  var level = Level {}, next = List<Prefix>(), onward = List<StateId>()
+  var level = Level {}, next = List<Prefix>(), onward = List<Path>()
   for parent, prefix in layer {
+    if @slip == :dropped
+        and level.finish is none
+        and prefix.paths.any(path => @step(path).may_end)
+        and sieve.passes(prefix.stage, edit table) {
+      level.finish = Finish { parent, ending: [] }
+    }
+
     table.spend_visits(prefix.paths.size * @alphabet.size)
     for char in @alphabet {
       may_end = @advance(prefix.paths, char, edit onward)
@@ -74,8 +100,10 @@ fn Walk.extend(
 
       table.spend_visits(visits_per_lookup)
       stage = sieve.after(prefix.stage, char, edit table) else continue
-      if level.finish is none and may_end and sieve.passes(stage, edit table) {
-        level.finish = Link { parent, char }
+      if level.finish is none
+          and may_end
+          and @ending(char, stage, edit sieve, edit table) is some(ending) {
+        level.finish = Finish { parent, ending }
       }
 
       paths = @spread(onward, stage, depth + 1, sieve, edit visited, edit table)
@@ -89,52 +117,65 @@ fn Walk.extend(
   (level, next)
 }
 
+// Given the last character of a match and the stage after it, returns an ending that passes.
+fn Walk.ending(self, char: Char, stage: Stage, edit sieve: Sieve, edit table: Table) -> List<Char>?
+    fails GaveUp {
+  if @slip == :dropped { return none }
+  last = if @slip == :doubled { try sieve.after(stage, char, edit table) } else { stage }
+  if sieve.passes(last, edit table) { List.filled(@ending_size(), char) } else { none }
+}
+
 // Sets `onward` to where the paths go with a character. Returns whether the string may end there.
-fn Walk.advance(self, paths: [StateId], char: Char, edit onward: List<StateId>) -> Bool {
+fn Walk.advance(self, paths: [Path], char: Char, edit onward: List<Path>) -> Bool {
   onward.clear()
   var may_end = false
   for path in paths {
     step = @step(path)
-    if not step.chars.has(char) { continue }
+    fits = step.chars.has(char)
+    if not fits and (@slip != :changed or path.is_changed) { continue }
     if step.may_end { may_end = true }
-    if step.next is some(next) { onward.push(next) }
+    if step.next is some(next) {
+      onward.push(Path { state: next, is_changed: path.is_changed or not fits })
+    }
   }
 
   may_end
 }
 
-fn Walk.step(self, id: StateId) -> read Step {
-  :step(step) = @pattern.states[id] else panic("a prefix's paths are past their forks")
+fn Walk.step(self, path: Path) -> read Step {
+  :step(step) = @pattern.states[path.state] else panic("a prefix's paths are past their forks")
   step
 }
 
 // Follows paths past their forks, and returns those that are worth going on with.
 fn Walk.spread(
   self,
-  starts: [StateId],
+  starts: [Path],
   stage: Stage,
   depth: Size,
   sieve: Sieve,
   edit visited: Visited,
   edit table: Table,
-) -> List<StateId> fails GaveUp {
-  var paths = List<StateId>(), pending = copy starts
+) -> List<Path> fails GaveUp {
+  var paths = List<Path>(), pending = copy starts
   while pending.pop() is some(path) {
     table.spend_visits(visits_per_lookup)
     if @falls_short(path, depth) or not visited.add(path, stage, sieve, edit table) { continue }
-    match @pattern.states[path] {
+    match @pattern.states[path.state] {
       :step(_) => paths.push(path)
-      :fork(targets) => pending.extend(targets)
+      :fork(targets) => for state in targets { pending.push(Path { ..path, state }) }
     }
   }
 
-  paths.sort()
+  paths.sort_by(path => (path.state, path.is_changed))
   paths
 }
 
 // This makes a layer depend on its depth, so it's only for a pattern whose layers can't come back.
-fn Walk.falls_short(self, id: StateId, depth: Size) -> Bool {
-  @pattern.longest() is not none and @pattern.reaches[id] is some(reach) and depth + reach < @least
+fn Walk.falls_short(self, path: Path, depth: Size) -> Bool {
+  @longest() is not none
+    and @pattern.reaches[path.state] is some(reach)
+    and depth + reach + @ending_size() - 1 < @least
 }
 
 // A look in a Map is as much work as this many visits.
@@ -142,12 +183,12 @@ const visits_per_lookup = 8
 
 // The stages at which earlier prefixes came to each state. Only the first few are compared with a
 // new one in full, since comparing them all would take the square of their count.
-data Visited { first: Map<StateId, List<Stage>> = Map(), others: Set<(StateId, Stage)> = Set() }
+data Visited { first: Map<Path, List<Stage>> = Map(), others: Set<(Path, Stage)> = Set() }
 
 const stages_compared = 8
 
 // Returns false if an earlier prefix does as well from here.
-fn Visited.add(edit self, path: StateId, stage: Stage, sieve: Sieve, edit table: Table) -> Bool
+fn Visited.add(edit self, path: Path, stage: Stage, sieve: Sieve, edit table: Table) -> Bool
     fails GaveUp {
   edit first = @first.get_or_insert(path, [])
   if first.any(earlier => sieve.covers(earlier, stage, edit table)) { return false }

@@ -117,14 +117,16 @@ fn repeat_in(text: Str) -> (Int, Int?, Str) {
   }
 }
 
-// Returns the strings of our letters that become this one when a character is "changed", or the last
-// is "dropped" or "doubled".
+// Returns the strings of our letters that become this one when a character is "changed", or the
+// last is "dropped" or "doubled".
 pub fn origins(slip: Str, text: Str) -> List<Text> {
   match slip {
-    "changed" => List.filled_by(text.size, at => at)
+    "changed" => List
+      .filled_by(text.size, at => at)
       .flat_map(at => letters.map(letter => text[..at] + letter + text[at + 1..]))
       .filter(origin => origin != text)
     "dropped" => letters.map(letter => text + letter)
-    else => letters.filter(letter => text.ends_with(letter + letter)).map(_ => "{text[..text.size - 1]}")
+    else =>
+      letters.filter(letter => text.ends_with(letter + letter)).map(_ => "{text[..text.size - 1]}")
   }
 }
