@@ -5,6 +5,7 @@ pub module
 
 import json
 import ./document/value { Value }
+import ./pattern/slip
 import ./report/builder
 import ./report/promises
 import ./report/report
@@ -23,6 +24,7 @@ pub type Limits = table.Limits
 pub type Report = report.Report
 pub type Example = report.Example
 pub type Aim = probe.Aim
+pub type Slip = slip.Slip
 pub type Omission = report.Omission
 pub type Label = report.Label
 pub type Reason = report.Reason

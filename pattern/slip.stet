@@ -9,8 +9,8 @@ pub table Slip | wording: Str {
 }
 
 // For a string that doesn't match, returns a match that the slip turns into it, if there is one.
-pub fn Slip.origin(self, pattern: Pattern, text: [Char], edit visits: Size) -> List<Char>? {
-  match self {
+pub fn find_origin(slip: Slip, pattern: Pattern, text: [Char], edit visits: Size) -> List<Char>? {
+  match slip {
     :changed => with_one_mended(pattern, text, edit visits)
     :dropped => with_one_more(pattern, text, edit visits)
     :doubled => {

@@ -9,8 +9,8 @@ test "a string has an origin just if undoing the slip in some way makes a match"
   pattern = compile(parse(source))
   for text in strings_up_to(3).filter(text => not is_match(source, text)) {
     for slip in Slip.all {
-      found =
-        slip.origin(pattern, text.char_list(), edit visits).map(chars => Text.from_chars(chars))
+      found = find_origin(slip, pattern, text.char_list(), edit visits)
+        .map(chars => Text.from_chars(chars))
       expect (found is not none) == origins(slip.name, text).any(origin => is_match(source, origin))
 
       // The plain matcher can't tell c from the other characters that the patterns don't name.

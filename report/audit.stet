@@ -3,6 +3,8 @@
 
 import ../document/pointer
 import ../document/value { Value }
+import ../pattern/automaton { Pattern }
+import ../pattern/slip { Slip, find_origin }
 import ../schema/check { Memo, Waiver }
 import ../schema/meaning
 import ../schema/rules { Id, Key, Rules, Selector }
@@ -117,9 +119,47 @@ fn shows(rules: Rules, probe: Probe, focus: Value) -> Bool {
     (:outside, _) => not check.accepts(rules, probe.rule, focus)
     (:fraction, _) =>
       focus is :number(number) and number.places > 0 and not check.accepts(rules, probe.rule, focus)
+    (:near_miss(slip), :pattern(pattern)) => not check.accepts(rules, probe.rule, focus)
+      and focus is :string(text)
+      and is_near_miss(pattern, slip, text.char_list())
     (:overlap, :one(branches)) => not check.accepts(rules, probe.rule, focus)
       and branches.any(branch => check.accepts(rules, branch, focus))
     else => false
+  }
+}
+
+// The match that's proposed is checked here, so a mistake in finding it can't pass.
+fn is_near_miss(pattern: Pattern, slip: Slip, text: [Char]) -> Bool {
+  claim if result { promises.is_near_miss(pattern, slip, text) }
+
+  var visits: Size = 0
+  origin = find_origin(slip, pattern, text, edit visits) else return false
+  is_made_by(slip, origin, text) and pattern.matches(origin, edit visits)
+}
+
+fn is_made_by(slip: Slip, origin: [Char], text: [Char]) -> Bool {
+  claim if result { promises.is_made_by(slip, origin, text) }
+
+  last = origin.last() else return false
+  match slip {
+    :changed => {
+      if text.size != origin.size { return false }
+      var changed: Size? = none
+      for at, char in text {
+        invariant if changed is some(place) { place < at }
+        invariant every earlier in 0..at {
+          (text[earlier] != origin[earlier]) == (earlier == changed)
+        }
+
+        if char == origin[at] { continue }
+        if changed is not none { return false }
+        changed = at
+      }
+
+      changed is not none
+    }
+    :dropped => text + [last] == origin
+    :doubled => text == origin + [last]
   }
 }
 

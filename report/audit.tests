@@ -67,3 +67,17 @@ test "a subschema that many routes lead to is only searched once for the focus" 
   expect passes(source, "#/maximum", :at_limit, "[".repeat(90) + "1" + "]".repeat(90), path)
   expect not passes(source, "#/maximum", :at_limit, "[".repeat(91) + "]".repeat(91), path)
 }
+
+test "the audit tells the ways of breaking a pattern apart" {
+  source = `{"pattern": "^abc$"}`
+  (document, slip) = each((`"axc"`, Slip.changed), (`"ab"`, Slip.dropped), (`"abcc"`, Slip.doubled))
+  for other in Slip.all {
+    expect passes(source, "#/pattern", :near_miss(other), document) == (other == slip)
+    for wrong in [`"abc"`, `"xxc"`, `"a"`, `"abcd"`, `""`, "5"] {
+      expect not passes(source, "#/pattern", :near_miss(other), wrong)
+    }
+  }
+
+  expect passes(source, "#/pattern", :shortest, `"abc"`)
+  expect not passes(source, "#/pattern", :shortest, "5")
+}

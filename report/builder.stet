@@ -220,6 +220,7 @@ fn describe(rules: Rules, probe: Probe) -> Text {
     :outside if rule.condition is :one(_) => "breaks oneOf by matching no branch"
     :outside => "breaks {rule.statement}"
     :fraction => "breaks {rule.statement} with a fraction"
+    :near_miss(slip) => "breaks {rule.statement} with {slip.wording}"
     :overlap => "breaks oneOf by matching several branches"
     :present => "has {rule.statement}"
     :alternative(index) => {

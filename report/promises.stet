@@ -2,8 +2,10 @@
 
 import ../document/pointer
 import ../document/value { Value }
+import ../pattern/automaton { Pattern }
+import ../pattern/slip { Slip }
 import ../schema/check { Waiver }
-import ../schema/meaning { has_kind, meets, selects_item, selects_member }
+import ../schema/meaning { has_kind, matches, meets, selects_item, selects_member }
 import ../schema/rules { Condition, Id, Rules, Selector }
 import ../search/probe { Aim, Probe }
 import ./report { Example, Omission, Report }
@@ -38,7 +40,7 @@ pub spec fn is_true_to(rules: Rules, probe: Probe, document: Str, path: Str) -> 
     and leads_to_focus(rules, rules.root(), value, probe, tokens)
 }
 
-pub spec fn is_breaking(aim: Aim) -> Bool { aim is :outside | :fraction | :overlap }
+pub spec fn is_breaking(aim: Aim) -> Bool { aim is :outside | :fraction | :overlap | :near_miss(_) }
 
 // Whether a chain of rules that are all met leads from this one to the probe's, and holds the value
 // at the path to it. So that rule isn't under a `not`, or in a branch that the document doesn't
@@ -87,9 +89,25 @@ pub spec fn shows(rules: Rules, probe: Probe, focus: Value) -> Bool {
     (:outside, :one(branches)) => every branch in branches { not meets(rules, branch, focus, none) }
     (:outside, _) => is_broken
     (:fraction, _) => is_broken and focus is :number(number) and number.places > 0
+    (:near_miss(slip), :pattern(pattern)) =>
+      is_broken and focus is :string(text) and is_near_miss(pattern, slip, text.chars.remaining())
     (:overlap, :one(branches)) => is_broken
       and any branch in branches { meets(rules, branch, focus, none) }
     else => false
+  }
+}
+
+pub spec fn is_near_miss(pattern: Pattern, slip: Slip, text: [Char]) -> Bool {
+  any origin: List<Char> { matches(pattern, origin) and is_made_by(slip, origin, text) }
+}
+
+pub spec fn is_made_by(slip: Slip, origin: [Char], text: [Char]) -> Bool {
+  origin.size > 0 and match slip {
+    :changed => text.size == origin.size and any changed in 0..text.size {
+      every at in 0..text.size { (text[at] != origin[at]) == (at == changed) }
+    }
+    :dropped => text == origin[..origin.size - 1]
+    :doubled => text == origin + [origin[origin.size - 1]]
   }
 }
 
@@ -141,7 +159,7 @@ pub spec fn calls_for(rules: Rules, id: Id, probe: Probe) -> Bool {
 
 pub spec fn is_way_to_break(rules: Rules, condition: Condition, aim: Aim) -> Bool {
   match (aim, condition) {
-    (:outside, _) => true
+    (:outside, _) | (:near_miss(_), :pattern(_)) => true
     (:overlap, :one(branches)) => branches.size > 1
     (:fraction, :any(types)) => any id in types { is_integer_type(rules, id) }
     else => false

@@ -6,6 +6,7 @@
 import ../document/number { Number }
 import ../schema/rules { Id, Rules }
 import ./goal { Demand, Found, Goal, Stance }
+import ./patterned { NearMiss }
 import ./probe { Probe }
 import ./routes { Routes }
 import ./search { all_pairs, explore }
@@ -143,6 +144,7 @@ fn Hunt.arrive(self, rules: Rules, edit table: Table, demands: [Demand], edit be
     (:shortest | :outside, :pattern(_)) => shape.aim_at_length(0)
     (:longest, :pattern(pattern)) =>
       shape.aim_at_length(pattern.longest() else panic("it's only asked of a pattern that has one"))
+    (:near_miss(slip), :pattern(pattern)) => shape.aim_at_near_miss(NearMiss { pattern, slip })
     (:outside, _) => {}
     (:fraction, _) => shape.keep(:number)
     (:overlap, :one(branches)) => {

@@ -5,7 +5,7 @@ import ../pattern/automaton { Pattern }
 import ../pattern/chars { CharSet }
 import ../pattern/compile { compile }
 import ../pattern/order
-import ../pattern/slip { Slip }
+import ../pattern/slip { Slip, find_origin }
 import ../pattern/syntax { Node }
 import ../schema/rules { Bound, Side }
 import ./range { Range }
@@ -105,7 +105,7 @@ fn Patterned.allows(self, text: Str, edit table: Table) -> Bool fails GaveUp {
   if not passes { return false }
   near_miss = @near_miss else return true
   var visits: Size = 0
-  origin = near_miss.slip.origin(near_miss.pattern, chars, edit visits)
+  origin = find_origin(near_miss.slip, near_miss.pattern, chars, edit visits)
   table.spend_visits(visits)
   origin is not none
 }

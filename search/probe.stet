@@ -1,5 +1,6 @@
 // What an example tries on one rule. The value that it's tried on is the document's *focus*.
 
+import ../pattern/slip { Slip }
 import ../report/promises
 import ../schema/rules { Id, Rules }
 
@@ -12,11 +13,12 @@ pub type Aim =
   | overlap  // Breaks a oneOf by matching several branches, where `outside` matches none.
   | shortest  // Is the shortest match of a pattern that the schema allows.
   | longest  // Is the longest.
+  | near_miss(Slip)  // Breaks a pattern with what this slip makes of one of its matches.
 
 pub fn Aim.breaks(self) -> Bool {
   match self {
     :at_limit | :alternative(_) | :present | :shortest | :longest => false
-    :outside | :fraction | :overlap => true
+    :outside | :fraction | :overlap | :near_miss(_) => true
   }
 }
 
@@ -129,6 +131,7 @@ fn invalid_probes(rules: Rules, rule: Id) -> List<Probe> {
       :fraction,
     ]
     :one(branches) if branches.size > 1 => [:outside, :overlap]
+    :pattern(_) => [:outside, :near_miss(:changed), :near_miss(:dropped), :near_miss(:doubled)]
     else => [:outside]
   }
 

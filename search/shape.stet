@@ -5,7 +5,7 @@ import ../document/value { Kind, Value }
 import ../schema/rules { Bound, Id, Rules, Selector, Side }
 import ./goal { Demand, Draft, Found }
 import ./parts { Parts }
-import ./patterned { Patterned }
+import ./patterned { NearMiss, Patterned }
 import ./range { Range }
 import ./scalars { Numbers, Strings }
 import ./sieve { Test }
@@ -103,6 +103,12 @@ pub fn Shape.aim_at_length(edit self, length: Size) {
   @keep(:string)
   @ranges[Int(Kind.string)].aim = Number(length)
   @is_spelled_first = true
+}
+
+// Asks for the shortest near miss. There has to be a demand already that its pattern is broken.
+pub fn Shape.aim_at_near_miss(edit self, take near_miss: NearMiss) {
+  @aim_at_length(0)
+  if edit @patterned is some(patterned) { patterned.near_miss = near_miss }
 }
 
 // Removes a choice, for the caller to add one of the ways to meet it.

@@ -77,8 +77,62 @@ test "the shortest and longest matches are those that the rest of the schema all
     == [`"12"`, `"123"`]
 
   unmatched = Schema(with_pattern("a^")).examples()
-  expect unmatched.not_reached.map(each => (each.label.aim, each.reason))
-    == [(:shortest, :impossible)]
+  expect unmatched.not_reached.map(each => (each.label.aim, each.reason)) == [
+    (:shortest, :impossible),
+    (:near_miss(:changed), :impossible),
+    (:near_miss(:dropped), :impossible),
+    (:near_miss(:doubled), :impossible),
+  ]
+}
+
+test "a pattern is broken in four ways" {
+  report = report_on(`"pattern":"^[A-Z]{2,4}$"`)
+  expect report.invalid[1..].map(example => "{example}") == [
+    `#/pattern breaks pattern "^[A-Z]{2,4}$": ""`,
+    `#/pattern breaks pattern "^[A-Z]{2,4}$" with a character changed: "aA"`,
+    `#/pattern breaks pattern "^[A-Z]{2,4}$" with its last character dropped: "A"`,
+    `#/pattern breaks pattern "^[A-Z]{2,4}$" with its last character doubled: "AAAAA"`,
+  ]
+
+  expect invalid(report_on(`"pattern":"^[0-9]{4}(|-[0-9]{2}){2}$"`), "#/pattern")
+    == [`""`, `"a000"`, `"000"`, `"00000"`]
+}
+
+test "a pattern that everything matches is listed once for each way" {
+  report = report_on(`"pattern":"a*"`)
+  expect report.not_isolated.map(each => (each.label.location, each.reason))
+    == List.filled(4, ("#/pattern", :impossible))
+}
+
+test "an enum value breaks a pattern in the ways that it can" {
+  report = report_on(`"enum":["red","Green"],"pattern":"^[a-z]+$"`)
+  expect report.smallest == `"red"` and invalid(report, "#/enum") == [`"a"`]
+  expect invalid(report, "#/pattern") == [`"Green"`, `"Green"`]
+  expect report.not_reached.map(each => "{each.label.description}: {each.reason.name}") == [
+    `takes enum "Green": impossible`,
+    `breaks pattern "^[a-z]+$" with its last character dropped: impossible`,
+    `breaks pattern "^[a-z]+$" with its last character doubled: impossible`,
+  ]
+}
+
+fn gave_up(report: Report) -> Bool {
+  (report.not_isolated + report.not_reached).any(each => each.reason == :gave_up)
+}
+
+fn a_run(length: Size) -> Text { json.quote("a".repeat(length)) }
+
+test "ordinary patterns get their whole report" {
+  long = report_on(`"pattern":"^.{1,2000}$"`)
+  expect valid(long, "#/pattern") == [`"a"`, a_run(2000)] and not gave_up(long)
+  expect invalid(long, "#/pattern") == [`""`, `"\n"`, `""`, a_run(2001)]
+
+  uuid = report_on(`"pattern":"^[0-9a-f]{8}(-[0-9a-f]{4}){3}-[0-9a-f]{12}$"`)
+  expect uuid.smallest == `"aaaaaaaa-aaaa-aaaa-aaaa-aaaaaaaaaaaa"` and not gave_up(uuid)
+
+  email = report_on(`"pattern":"^[^@\\s]+@[^@\\s]+\\.[a-z]{2,}$","maxLength":254`)
+  expect email.smallest == `"a@a.aa"` and not gave_up(email)
+  expect valid(email, "#/maxLength") == [json.quote("a".repeat(249) + "@a.aa")]
+  expect invalid(email, "#/maxLength") == [json.quote("a".repeat(250) + "@a.aa")]
 }
 
 test "a length's examples meet the pattern, as near to the limit as it allows" {
@@ -87,14 +141,16 @@ test "a length's examples meet the pattern, as near to the limit as it allows" {
   expect valid(report, "#/minLength") == [`"0000"`] and valid(report, "#/maxLength") == [`"000000"`]
   expect invalid(report, "#/minLength") == [`"00"`]
   expect invalid(report, "#/maxLength") == [`"00000000"`]
-  expect invalid(report, "#/pattern")[0] == `"aaa"`
+  expect invalid(report, "#/pattern") == [`"aaa"`, `"a000"`, `"000"`, `"000"`]
 }
 
 test "a length that a pattern implies isn't isolated, and one that it rules out leaves no example" {
   report = report_on(`"pattern":"^[a-z]{3}$","minLength":3`)
   expect report.not_isolated.map(each => (each.label.location, each.reason))
     == [("#/minLength", :impossible)]
-  expect invalid(report, "#/pattern")[0] == `"aaA"`
+  expect invalid(report, "#/pattern") == [`"aaA"`, `"aaA"`, `"aaaa"`]
+  expect report.not_reached.map(each => (each.label.aim, each.reason))
+    == [(:near_miss(:dropped), :impossible)]
   expect report_on(`"pattern":"^[a-z]{3}$","minLength":4`) fails NoExamples.no_finite_example(["#"])
 }
 
