@@ -69,12 +69,14 @@ fn Draft.precedes(self, other: Draft) -> Bool {
 // Returns the first two parts that are at the same place and differ other than in their own parts.
 // allow(may-not-terminate): a value is at most max_nesting deep.
 fn first_difference(left: Value, right: Value) -> (Value, Value)? {
-  (lefts, rights) = match (left, right) {
-    (:array(a), :array(b)) if a.size == b.size => (a, b)
-    (:object(a), :object(b)) if a.keys() == b.keys() => (a.values(), b.values())
-    else => return if left == right { none } else { (left, right) }
+  match (left, right) {
+    (:array(a), :array(b)) if a.size == b.size => first_difference_in(a, b)
+    (:object(a), :object(b)) if a.keys() == b.keys() => first_difference_in(a.values(), b.values())
+    else => if left == right { none } else { (left, right) }
   }
+}
 
+fn first_difference_in(lefts: [Frozen<Value>], rights: [Frozen<Value>]) -> (Value, Value)? {
   for index, part in lefts {
     if first_difference(part, rights[index]) is some(pair) { return pair }
   }

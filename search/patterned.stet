@@ -58,20 +58,22 @@ pub fn Patterned.choose(self, strings: Strings, lengths: Range, edit table: Tabl
 
   var sieve = Sieve(tests)
 
-  // Few paths lead to the longest matches, so it's quick to try for one of those first.
-  if walk.longest() is some(longest) and min(longest, walk.wanted) > walk.least {
-    top = min(longest, walk.wanted)
-    var just_top = lengths
+  // The best length that there could be usually has a string, and one of the first prefixes has it.
+  best = min(walk.wanted, walk.longest() else walk.wanted)
+  if walk.least <= best and 0 < best < Int.max_value() {
+    var just_best = lengths
     for side in Side.all {
-      just_top.narrow(Bound { kind: :string, side, limit: Number(top) })
+      just_best.narrow(Bound { kind: :string, side, limit: Number(best) })
     }
 
-    narrow = Walk { ..walk, least: top, most: top, wanted: top }
-    if choose_on(narrow, edit sieve, just_top, edit table) is some(chosen) { return chosen }
+    quick = Walk { ..walk, least: best, most: best, wanted: best, width: quick_width }
+    if choose_on(quick, edit sieve, just_best, edit table) is some(chosen) { return chosen }
   }
 
   choose_on(walk, edit sieve, lengths, edit table)
 }
+
+const quick_width = 32
 
 // A walk does much better than a sieve on a pattern with many paths, so it gets the largest that
 // has to match. If none does, it gets one that matches anything.

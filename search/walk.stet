@@ -18,6 +18,9 @@ pub data Walk {
   least: Int,            // No shorter string will do,
   most: Int,             // and no longer one.
   wanted: Int,           // The walk ends at the first string that's at least this long.
+  // If layers are cut to their first few prefixes, a string that's found is still the first of its
+  // length. But finding none shows nothing.
+  width: Size? = none,
 }
 
 data Prefix { paths: List<Path>, stage: Stage }
@@ -106,6 +109,7 @@ fn Walk.extend(
         level.finish = Finish { parent, ending }
       }
 
+      if next.size == @width { continue }
       paths = @spread(onward, stage, depth + 1, sieve, edit visited, edit table)
       if paths.is_empty() { continue }
       table.spend(1)
@@ -181,18 +185,22 @@ fn Walk.falls_short(self, path: Path, depth: Size) -> Bool {
 // A look in a Map is as much work as this many visits.
 const visits_per_lookup = 8
 
-// The stages at which earlier prefixes came to each state. Only the first few are compared with a
+// The stages at which earlier prefixes came to each place. Only the latest few are compared with a
 // new one in full, since comparing them all would take the square of their count.
-data Visited { first: Map<Path, List<Stage>> = Map(), others: Set<(Path, Stage)> = Set() }
+data Visited { stages: Map<Path, List<Stage>> = Map(), older: Set<(Path, Stage)> = Set() }
 
-const stages_compared = 8
+const stages_compared = 16
 
 // Returns false if an earlier prefix does as well from here.
 fn Visited.add(edit self, path: Path, stage: Stage, sieve: Sieve, edit table: Table) -> Bool
     fails GaveUp {
-  edit first = @first.get_or_insert(path, [])
-  if first.any(earlier => sieve.covers(earlier, stage, edit table)) { return false }
-  if first.size == stages_compared { return @others.add((path, stage)) }
-  first.push(stage)
+  edit latest = @stages.get_or_insert(path, [])
+  if latest.any(earlier => sieve.covers(earlier, stage, edit table)) { return false }
+  if latest.size == stages_compared {
+    if @older.has((path, stage)) { return false }
+    @older.add((path, latest.remove(0)))
+  }
+
+  latest.push(stage)
   true
 }

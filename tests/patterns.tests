@@ -193,3 +193,14 @@ test "checking a candidate against a pattern counts against max_steps" {
   source = `{"type":"string","minLength":3000,"anyOf":[{"pattern":"a{2000}"},false]}`
   expect Schema(source).examples(Limits { max_steps: 20_000 }) fails NoExamples.gave_up
 }
+
+test "patterns with long runs that can be split in many ways get their whole report too" {
+  keywords = each(
+    `"pattern":"^.{1,64}@.{1,255}$"`,
+    `"pattern":"^arn:aws:[a-z0-9-]{1,63}:.{0,63}:.{0,63}:.{1,1024}$"`,
+    `"pattern":"^(/[^/]{1,255}){1,32}$","maxLength":2048`,
+    `"pattern":"^([a-z0-9]([a-z0-9-]{0,61}[a-z0-9])?\\.)+[a-z]{2,63}$","maxLength":2147483647`,
+  )
+
+  expect not gave_up(report_on(keywords))
+}
