@@ -12,8 +12,8 @@ pub type Stage = Size
 pub type Sieve {
   tests: List<Test>,
   scratch: List<StateSet>,  // An empty set for each test.
-  stages: List<List<Progress>> = [],
-  known: Map<List<Progress>, Stage> = Map(),
+  stages: List<Frozen<List<Progress>>> = [],
+  known: Map<Frozen<List<Progress>>, Stage> = Map(),
   moves: Map<(Stage, Char), Stage?> = Map(),
 }
 
@@ -60,7 +60,7 @@ fn Sieve.move(edit self, stage: Stage, char: Char, edit table: Table) -> Stage? 
 fn settle(test: Test, edit set: StateSet, is_match: Bool, edit table: Table) -> Progress?
     fails GaveUp {
   test.pattern.follow_forks(edit set)
-  table.spend(1 + set.members.size / 4)
+  table.spend(4 + set.members.size / 4)  // This is for the memory that a stage keeps, too.
   is_matched_for_good = is_match and set.has(matched)
   var steps: List<StateId> = if is_matched_for_good {
     [matched]
@@ -75,9 +75,10 @@ fn settle(test: Test, edit set: StateSet, is_match: Bool, edit table: Table) -> 
 }
 
 fn Sieve.number(edit self, take progress: List<Progress>) -> Stage {
-  if @known.get(progress) is some(stage) { return stage }
-  @known[progress] = @stages.size
-  @stages.push(progress)
+  shared = Frozen.of(progress)
+  if @known.get(shared) is some(stage) { return stage }
+  @known[shared] = @stages.size
+  @stages.push(shared)
   @stages.size - 1
 }
 
