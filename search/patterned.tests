@@ -107,3 +107,19 @@ test "a length that's too large to build is still known exactly" {
 test "a search that runs out of steps gives up" {
   expect first(`^a{5000}$`, Range.of(:string), Limits { max_steps: 1000 }) fails GaveUp {}
 }
+
+test "a pattern's longest match is a match, and if it has none, it has very long ones or none at all" (
+  seed: u64,
+) {
+  var rng = random.new(seed)
+  source = random_pattern(edit rng)
+  lengths = strings_up_to(4).filter(text => is_match(source, text)).map(text => text.size)
+  if compile(parse(source)).longest() is some(longest) {
+    text = try first(source, lengths_within(Number(0), Number(1000)))?.text
+    expect text.size == longest and is_match(source, text) and lengths.all(each => each <= longest)
+  } else if first(source, lengths_within(Number(200))) is some(chosen) {
+    expect is_match(source, try chosen.text)
+  } else {
+    expect lengths == []
+  }
+}

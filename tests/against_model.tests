@@ -5,7 +5,8 @@ import boundary { Example, Label, Limits, NoExamples, Report, Schema }
 import json { Tree }
 import ./expected_labels { applied_subschemas, labels, subschemas }
 import ./model { Model, Site, measure, parse, part, parts, paths, size }
-import ./random_schemas { random_schema, small_documents }
+import ./plain_patterns { is_match, origins, strings_up_to }
+import ./random_schemas { random_schema, random_string_schema, small_documents }
 
 fn report_on(source: Str) -> Report? {
   Schema(source).examples() catch _ { none }
@@ -127,6 +128,44 @@ test "an invalid example breaks just its constraint, and none exists for one tha
   }
 }
 
+test "each example for a string with patterns is the first that trying them all finds" (seed: u64) {
+  set_time_limit(120s)
+  source = random_string_schema(seed)
+  model = Model(source)
+  strings = strings_up_to(3).map(text => Tree.text(text))
+  first_valid = strings.first_where(document => model.accepts(document))
+  report = report_on(source) else {
+    expect first_valid is none
+    return
+  }
+
+  expect if first_valid is some(first) { parse(report.smallest) == first }
+  for example in report.valid + report.invalid {
+    if example.label.location == "#/type" { continue }
+    document = parse(example.document)
+    expect gap_as_example(model, example.label, document) is not none
+
+    // Of equals, the first is taken, so the example only wins if it's better than all of the
+    // others.
+    rivals = (strings + [document]).filter_map(
+      rival => (rival, try gap_as_example(model, example.label, rival))
+    )
+    expect rivals.min_by(((_, gap)) => gap)?.0 == document
+  }
+
+  for omission in report.not_isolated + report.not_reached {
+    expect omission.reason is :impossible | :not_applied
+    expect strings.all(rival => gap_as_example(model, omission.label, rival) is none)
+  }
+}
+
+// Returns how far a document's top is from the label's limit, if it does what the label says.
+fn gap_as_example(model: Model, label: Label, document: Tree) -> F64? {
+  if model.accepts(document) == is_breaking(label) { return none }
+  if is_breaking(label) { return gaps_outside(model, label, document, [""]).min() }
+  gaps_inside(model, label, document, model.met_sites(document)).min()
+}
+
 test "tight limits never make something look impossible" (seed: u64, steps: u8, room: u8) {
   source = random_schema(seed)
   full = report_on(source) else return
@@ -215,7 +254,7 @@ fn too_large_labels(report: Report) -> Set<Label> {
 
 // Returns how far an example is from its limit, or 0 if it isn't about one.
 fn gap_of(model: Model, example: Example) -> F64 {
-  distance(model, example.label.location, part(parse(example.document), example.path)) else 0.0
+  distance(model, example.label, part(parse(example.document), example.path)) else 0.0
 }
 
 // Returns the distance from the limit at each site that shows what a valid example's label says.
@@ -227,7 +266,11 @@ fn gaps_inside(model: Model, label: Label, document: Tree, sites: [Site]) -> Lis
   }
 
   sites.filter(site => site.location == location).filter_map(site => {
-    if label.aim == :at_limit { distance(model, location, part(document, site.path)) } else { 0.0 }
+    if label.aim is some(:at_limit | :shortest | :longest) {
+      distance(model, label, part(document, site.path))
+    } else {
+      0.0
+    }
   })
 }
 
@@ -237,14 +280,21 @@ fn gaps_outside(model: Model, label: Label, document: Tree, places: [Text]) -> L
   places
     .filter(path => is_labeled_way(model, label, part(document, path)))
     .filter(path => model.is_mended_by(document, Site { location: label.location, path }))
-    .map(path => distance(model, label.location, part(document, path)) else 0.0)
+    .map(path => distance(model, label, part(document, path)) else 0.0)
 }
 
-fn is_breaking(label: Label) -> Bool { label.aim is some(:outside | :fraction | :overlap) }
+fn is_breaking(label: Label) -> Bool {
+  label.aim is some(:outside | :fraction | :overlap | :near_miss(_))
+}
 
-// A type or a oneOf can be broken in two ways, which a waiver doesn't tell apart.
+// A type, a oneOf or a pattern can be broken in several ways, which a waiver doesn't tell apart.
 fn is_labeled_way(model: Model, label: Label, value: Tree) -> Bool {
   if label.aim == :fraction { return value is :number(_) }
+  if label.aim is some(:near_miss(slip)) {
+    source = model.at(label.location).as_text() else panic("a pattern is a string")
+    return value is :text(text) and origins(slip.name, text).any(origin => is_match(source, origin))
+  }
+
   if not label.location.ends_with("/oneOf") { return true }
 
   matches = parts(model.at(label.location))
@@ -252,7 +302,14 @@ fn is_labeled_way(model: Model, label: Label, value: Tree) -> Bool {
   if label.aim == :overlap { matches > 1 } else { matches == 0 }
 }
 
-fn distance(model: Model, location: Str, value: Tree) -> F64? {
+// A pattern's examples are as near as they can be to no length, or to a very great one.
+fn distance(model: Model, label: Label, value: Tree) -> F64? {
+  location = label.location
+  if location.ends_with("/pattern") {
+    length = F64((try value.as_text()).char_count())
+    return if label.aim == :longest { 1e6 - length } else { length }
+  }
+
   (try measure(try location.cut_last('/').1, value) - try model.at(location).as_float()).abs()
 }
 

@@ -4,6 +4,7 @@
 import boundary { Aim, Label }
 import json { Tree }
 import ./model { Model, parts }
+import ./plain_patterns { is_match, strings_up_to }
 
 // Returns the location of the subschema at `location`, and of all those that are written inside it.
 pub fn subschemas(model: Model, location: Str = "#") -> List<Text> {
@@ -63,6 +64,13 @@ fn valid_labels(schema: Tree, keyword: Str, argument: Tree, here: Str) -> List<L
   allowed = entries.filter(((_, inner)) => inner != :bool(false)).map(((token, _)) => token)
   required = parts(schema.get("required") else Tree.null).map(((_, name)) => name)
   match keyword {
+    "pattern" => {
+      source = argument.as_text() else panic("a pattern is a string")
+      lengths = strings_up_to(4).filter(text => is_match(source, text)).map(text => text.size)
+      shortest = label(here, :shortest, "is the shortest match of pattern {argument.json()}")
+      longest = label(here, :longest, "is the longest match of pattern {argument.json()}")
+      if lengths.max() is some(0..=2) { [shortest, longest] } else { [shortest] }
+    }
     "type" | "enum" if entries.size > 1 => List.filled_by(entries.size, index => {
       label(here, :alternative(index), "takes {keyword} {entries[index].1.json()}")
     })
@@ -96,6 +104,12 @@ fn invalid_labels(keyword: Str, argument: Tree, here: Str) -> List<Label> {
       label(here, :overlap, "breaks oneOf by matching several branches"),
     ]
     "oneOf" => [unmatched]
+    "pattern" => [
+      plain,
+      label(here, :near_miss(:changed), "{plain.description} with a character changed"),
+      label(here, :near_miss(:dropped), "{plain.description} with its last character dropped"),
+      label(here, :near_miss(:doubled), "{plain.description} with its last character doubled"),
+    ]
     "type" if argument.json().contains("integer") => [
       plain,
       label(here, :fraction, "{plain.description} with a fraction"),

@@ -2,6 +2,7 @@
 // It only needs to handle the schemas of ./random_schemas.
 
 import json { Tree }
+import ./plain_patterns { is_match }
 
 pub type Model { by_location: Map<Text, Tree> }
 
@@ -137,6 +138,7 @@ fn Model.meets_keyword(
       not matches.is_empty()
     }
     "const" => is_same(value, argument)
+    "pattern" => value.as_text().map(text => is_match(argument.as_text() else "", text)) else true
     "multipleOf" =>
       value.as_float().map(n => is_whole(n / (argument.as_float() else 1.0))) else true
     "required" => value is not :object(_) or parts(argument).all(((index, name)) => {

@@ -3,6 +3,7 @@
 import json { Tree }
 import random { Rng }
 import ./model
+import ./plain_patterns { random_pattern }
 
 const types: List<Text> = [
   `"null"`,
@@ -16,6 +17,19 @@ const types: List<Text> = [
 
 const literals: List<Text> = ["null", "false", "0", "1", "0.5", `""`, `"a"`, "[]", "[0]", `{"a":1}`]
 const numbers: List<Text> = ["-1", "0", "0.5", "1", "2"]
+
+// Those of these that have a longest match have none of over two characters.
+const patterns: List<Text> = [
+  "a",
+  "^b",
+  "^a*$",
+  "^[ab]$",
+  `^a{1,2}$`,
+  "^(ab?)?$",
+  "^(aa)+$",
+  "[^a]$",
+  "[]",
+]
 
 // Returns a schema with two definitions. They refer to each other and to the root, but never in a
 // circle that stays on one value.
@@ -73,7 +87,7 @@ fn keywords(edit rng: Rng, depth: Int, targets: [Text]) -> Text {
 }
 
 fn assertion(edit rng: Rng) -> (Text, Text) {
-  match rng.below(12) {
+  match rng.below(14) {
     0 | 1 => ("type", pick(edit rng, types))
     2 => ("type", "[{pick(edit rng, types)}, {pick(edit rng, types)}]")
     3 => ("const", pick(edit rng, literals))
@@ -84,6 +98,7 @@ fn assertion(edit rng: Rng) -> (Text, Text) {
     )
     7 => ("multipleOf", pick(edit rng, ["0.5", "1.5", "2"]))
     8 => ("required", pick(edit rng, [`["a"]`, `["b"]`, `["a", "b"]`]))
+    12 | 13 => ("pattern", json.quote(pick(edit rng, patterns)))
     else => (
       pick(edit rng, ["min", "max"]) + pick(edit rng, ["Length", "Items", "Properties"]),
       "{rng.below(3)}",
@@ -110,6 +125,35 @@ fn applicator(edit rng: Rng, depth: Int, targets: [Text]) -> (Text, Text) {
   }
 }
 
+// Returns a schema for a string that a pattern has a say in.
+pub fn random_string_schema(seed: u64) -> Text {
+  var rng = random.new(seed)
+  loop {
+    source = `{"type": "string", ` + string_keywords(edit rng, 2) + "}"
+    if source.contains("pattern") { return source }
+  }
+}
+
+fn string_keywords(edit rng: Rng, depth: Int) -> Text {
+  texts: List<Text> = [`""`, `"a"`, `"b"`, `"aa"`, `"ab"`, `"ba"`, `"bb"`, `"abb"`]
+  var chosen = Map<Text, Text>()
+  for _ in 0..1 + rng.below(1 + depth) {
+    match rng.below(if depth > 0 { 11 } else { 7 }) {
+      0..=3 => chosen["pattern"] = json.quote(random_pattern(edit rng, 1))
+      4 | 5 => chosen[pick(edit rng, ["minLength", "maxLength"])] = "{rng.below(4)}"
+      6 => chosen["enum"] =
+        "[" + List.filled_by(1 + rng.below(4), _ => pick(edit rng, texts)).join(", ") + "]"
+      7 => chosen["not"] = `{` + string_keywords(edit rng, depth - 1) + "}"
+      else => {
+        branches = List.filled_by(2, _ => `{` + string_keywords(edit rng, depth - 1) + "}")
+        chosen[pick(edit rng, ["allOf", "anyOf", "oneOf"])] = "[" + branches.join(", ") + "]"
+      }
+    }
+  }
+
+  chosen.map((keyword, argument) => "{json.quote(keyword)}: {argument}").join(", ")
+}
+
 fn pick(edit rng: Rng, choices: [Text]) -> Text { choices[rng.below(choices.size)] }
 
 // Returns documents of up to three values, made of the scalars and names that the schemas use.
@@ -125,6 +169,7 @@ pub fn small_documents() -> List<Tree> {
     "3",
     `"b"`,
     `"aa"`,
+    `"ab"`,
     `"aaa"`,
     "[0,0,0]",
     `{"a":0,"b":0,"c":0}`,
