@@ -3,6 +3,8 @@
 import itertools
 import json
 import random
+import re
+import time
 import unittest
 from decimal import Decimal
 
@@ -24,6 +26,17 @@ FIELDS = [
     {"anyOf": [{"type": "string", "maxLength": 2}, {"type": "integer", "not": {"const": 0}}]},
     {"type": "object", "additionalProperties": {"type": "integer"}, "maxProperties": 2},
     {"type": "array", "prefixItems": [{"const": "x"}, {"minimum": 0.5}], "items": False},
+]
+
+# Python's `re` reads these as ECMA-262 does, on the strings that their examples have.
+PATTERNS = [
+    r"^[0-9a-f]{8}(-[0-9a-f]{4}){3}-[0-9a-f]{12}$",
+    r"^[^@\s]+@[^@\s]+\.[a-z]{2,}$",
+    r"^((25[0-5]|2[0-4]\d|1?\d?\d)\.){3}(25[0-5]|2[0-4]\d|1?\d?\d)$",
+    r"^([a-z0-9]([a-z0-9-]{0,61}[a-z0-9])?\.)+[a-z]{2,63}$",
+    r"^(?:[A-Za-z0-9+/]{4})*(?:[A-Za-z0-9+/]{2}==|[A-Za-z0-9+/]{3}=)?$",
+    r"^(0|[1-9]\d*)(\.(0|[1-9]\d*)){2}(-[\w.]+?)?$",
+    r"\d{4}-(0[1-9]|1[0-2])",
 ]
 
 
@@ -156,6 +169,24 @@ class Examples(unittest.TestCase):
         limits = {"maxLength": 99_998, "maxItems": 99_998, "maxProperties": 99_998}
         self.assertEqual(len(self.check(limits).invalid), 3)
 
+    def test_an_object_with_200_patterns(self):
+        def code(i):
+            return {"type": "string", "pattern": PATTERNS[i % len(PATTERNS)], "maxLength": 36 + i}
+
+        codes = {f"f{i}": code(i) for i in range(200)}
+        self.check(record(codes, list(codes)[::2]), every=3)
+
+    def test_the_largest_pattern_and_the_longest_match(self):
+        report = self.check({"type": "string", "pattern": "^[a-z]{1,10000}$"})
+        self.assertEqual(json.loads(report.valid[-1].document), "a" * 10_000)
+        report = self.check({"type": "string", "pattern": "^(ab|c)+$", "maxLength": 99_998})
+        self.assertEqual(json.loads(report.invalid[-1].document), "ab" * 49_999 + "c")
+
+    def test_a_pattern_beside_an_enum_of_5000_values(self):
+        values = [f"v{i}" for i in range(5000)]
+        report = self.check({"enum": values, "pattern": r"^v\d{1,3}$"}, every=100)
+        self.assertEqual(len(report.valid), 1002)
+
     def test_the_deepest_document(self):
         def link(i):
             return {"type": "array", "minItems": 1, "items": {"$ref": f"#/$defs/{i + 1}"}}
@@ -163,6 +194,69 @@ class Examples(unittest.TestCase):
         types = {**{str(i): link(i) for i in range(100)}, "100": {"type": "null"}}
         report = self.check({"$ref": "#/$defs/0", "$defs": types}, every=20)
         self.assertEqual(report.smallest, "[" * 100 + "null" + "]" * 100)
+
+
+# Pieces of a pattern as ECMA-262 writes them, and as Python's `re` does with its ASCII flag.
+SPACES = r"\s\xa0\u1680\u2000-\u200a\u2028\u2029\u202f\u205f\u3000\ufeff"
+ATOMS = [
+    *((atom, atom) for atom in r"a a b é 😀 \d \D \w \W \n \. \x61 [a-z] [^a\d] [-.] [é-😀]".split()),
+    (".", r"[^\n\r\u2028\u2029]"),
+    (r"\s", f"[{SPACES}]"),
+    (r"\S", f"[^{SPACES}]"),
+    (r"\u{1F600}", "😀"),
+    (r"\uD83D\uDE00", "😀"),
+    ("[^]", r"[\s\S]"),
+    ("[]", r"[^\s\S]"),
+]
+REPEATS = ["", "", "", "*", "+", "?", "*?", "+?", "??", "{0}", "{2}", "{2,}", "{0,2}", "{1,3}?"]
+
+
+def random_pattern(rng, depth):
+    def joined(pairs, separator):
+        return tuple(separator.join(pair[side] for pair in pairs) for side in (0, 1))
+
+    def term():
+        kind = rng.randrange(10)
+        if kind < 2:
+            return rng.choice([("^", r"\A"), ("$", r"\Z")])
+        atom, opening, repeat = rng.choice(ATOMS), rng.choice(["(", "(?:"]), rng.choice(REPEATS)
+        if kind < 5 and depth:
+            atom = [f"{opening}{inner})" for inner in random_pattern(rng, depth - 1)]
+        return [side + repeat for side in atom]
+
+    options = [[term() for _ in range(rng.randrange(4))] for _ in range(rng.choice([1, 1, 2, 3]))]
+    return joined([joined(terms, "") for terms in options], "|")
+
+
+class Patterns(unittest.TestCase):
+    def test_a_string_matches_just_if_it_does_for_python(self):
+        for seed in range(3000):
+            rng = random.Random(seed)
+            ours, theirs = random_pattern(rng, 2)
+            if seed % 3:
+                ours, theirs = f"^({ours})$", rf"\A({theirs})\Z"
+            schema = Schema(json.dumps({"pattern": ours}))
+            report = schema.examples()
+            texts = [json.loads(each.document) for each in report.valid + report.invalid]
+            letters = "aaab1_.- é😀\n\r\xa0\u2028٣"
+            texts += ["".join(rng.choices(letters, k=rng.randrange(6))) for _ in range(30)]
+            # A longer string could keep a matcher that backtracks busy for hours.
+            for text in (text for text in texts if len(text) <= 12):
+                is_match = bool(re.search(theirs, text, re.ASCII))
+                self.assertEqual(schema.accepts(json.dumps(text)), is_match, (ours, text))
+
+    def test_a_string_that_makes_others_backtrack(self):
+        schema, start = Schema('{"pattern": "^(a+)+$"}'), time.process_time()
+        self.assertFalse(schema.accepts(json.dumps("a" * 10_000 + "!")))
+        self.assertLess(time.process_time() - start, 1)
+        self.assertFalse(schema.accepts(json.dumps("a" * 5_000_000 + "!")))
+
+    def test_a_search_that_is_too_hard_gives_up(self):
+        source = {"type": "string", "pattern": "^[ab]*a[ab]{30}$"}
+        report = Schema(json.dumps(source)).examples()
+        self.assertEqual(report.smallest, json.dumps("a" * 31))
+        reasons = {each.reason for each in report.not_isolated + report.not_reached}
+        self.assertEqual(reasons, {Reason.gave_up})
 
 
 DRAFTS = [f"http://json-schema.org/draft-0{n}/schema#" for n in (3, 4, 6, 7)] + [
@@ -195,7 +289,7 @@ DISPUTED = [
 class Dialects(unittest.TestCase):
     def test_a_schema_is_refused_or_read_as_its_own_draft_reads_it(self):
         shared = {"definitions": {"whole": {"type": "integer"}}}
-        for draft, inner in itertools.product(DRAFTS, FIELDS + DISPUTED):
+        for draft, inner in itertools.product(DRAFTS, [*FIELDS, *DISPUTED, {"pattern": "^a+$"}]):
             schema = {"$schema": draft, "properties": {"a": inner}, **shared}
             validator = validator_for(schema)(load(json.dumps(schema)))
             for text, root in [(schema, "#"), ({"part": schema, **shared}, "#/part")]:
