@@ -2,6 +2,7 @@
 // so it takes at most the string's length times the count of states.
 
 import graph { Graph }
+import ../schema/meaning
 import ./chars { CharSet }
 
 // The position of a state in its pattern's list.
@@ -83,18 +84,28 @@ pub fn Pattern.longest(self) -> Size? {
 
 // Says whether a string matches, and counts its visits to characters and states.
 pub fn Pattern.matches(self, text: [Char], edit visits: Size) -> Bool {
+  claim result == meaning.matches(self, text)
+  claim terminates
+
   visits += text.size
   if text.is_empty() { return @matches_empty }
 
   var current = StateSet(self), following = StateSet(self), is_match = false
   current.add(@start else return false)
-  for char in text {
+  for at, char in text {
+    invariant following.members == []
+    invariant meaning.matches(self, text)
+      == if at < text.size { @leads(current.members, text[at..]) } else { is_match }
+
     @follow_forks(edit current)
     visits += current.members.size
     if current.has(matched) { return true }
     if current.members.is_empty() { return false }
 
     is_match = @advance(current.members, char, edit following)
+    proof @takes_a_step(current.members, text[at..])
+    proof @goes_on(current.members, text[at..], following.members)
+    prove text[at..][1..] == text[at + 1..]
     swap(edit current, edit following)
     following.clear()
   }
@@ -102,10 +113,84 @@ pub fn Pattern.matches(self, text: [Char], edit visits: Size) -> Bool {
   is_match
 }
 
+// Whether a path from one of these states takes all of the text.
+pub spec fn Pattern.leads(self, ids: [StateId], text: [Char]) -> Bool {
+  any id in ids { meaning.has_path(self, id, text) }
+}
+
+pub spec fn Pattern.is_closed(self, ids: [StateId], forks: [StateId]) -> Bool {
+  every id in forks {
+    if @states.get(id) is some(:fork(targets)) {
+      every target in targets { ids.has(target) }
+    }
+  }
+}
+
+// Once the forks have been followed, only the steps need to be looked at.
+proof fn Pattern.takes_a_step(self, ids: [StateId], text: [Char]) {
+  require @is_closed(ids, ids) and not ids.has(matched)
+  claim if @leads(ids, text) {
+    any id in ids {
+      @states.get(id) is some(:step(_)) and meaning.has_path(self, id, text)
+    }
+  }
+
+  prove every id in ids {
+    if meaning.has_path(self, id, text) {
+      any step in ids {
+        @states.get(step) is some(:step(_)) and meaning.has_path(self, step, text)
+      }
+    }
+  } by {
+    @reaches_a_step(ids, id, text)
+  }
+}
+
+// A path from a step goes on from where that step leads.
+proof fn Pattern.goes_on(self, ids: [StateId], text: [Char], following: [StateId]) {
+  require text.size > 0 and not ids.has(matched)
+  require every next: StateId {
+    following.has(next) == any id in ids { @taken(id, text[0]) is some(step) and step.next == next }
+  }
+
+  claim if text.size > 1 {
+    @leads(following, text[1..]) == any id in ids {
+      @states.get(id) is some(:step(_)) and meaning.has_path(self, id, text)
+    }
+  }
+}
+
+proof fn Pattern.reaches_a_step(self, ids: [StateId], id: StateId, text: [Char]) {
+  require @is_closed(ids, ids) and not ids.has(matched) and ids.has(id)
+  claim if meaning.has_path(self, id, text) {
+    any step in ids {
+      @states.get(step) is some(:step(_)) and meaning.has_path(self, step, text)
+    }
+  }
+
+  decreases @ranks.get(id) else 0
+
+  if @states.get(id) is some(:fork(targets))
+      and targets.first_where(target => meaning.has_path(self, target, text)) is some(next) {
+    @reaches_a_step(ids, next, text)
+  }
+}
+
 // Adds all the states that the set's forks lead to.
 pub fn Pattern.follow_forks(self, edit set: StateSet) {
+  claim @is_closed(set.members, set.members)
+  claim every text: List<Char> { @leads(set.members, text) == @leads((old set).members, text) }
+  claim terminates
+
   var index = 0
   while index < set.members.size {
+    invariant 0 <= index <= set.members.size and @is_closed(set.members, set.members[..index])
+    invariant every text: List<Char> {
+      @leads(set.members, text) == @leads((old set).members, text)
+    }
+
+    decreases set.absent_count() + set.members.size - index
+
     if @states[set.members[index]] is :fork(targets) {
       for target in targets { set.add(target) }
     }
@@ -117,6 +202,13 @@ pub fn Pattern.follow_forks(self, edit set: StateSet) {
 // Takes each step that has the character, and adds where it goes on to. Returns whether the string
 // may end there.
 pub fn Pattern.advance(self, ids: [StateId], char: Char, edit following: StateSet) -> Bool {
+  claim result == any id in ids { @taken(id, char) is some(step) and step.may_end }
+  claim every next: StateId {
+    following.members.has(next)
+      == ((old following).members.has(next)
+        or any id in ids { @taken(id, char) is some(step) and step.next == next })
+  }
+
   var may_end = false
   for id in ids {
     if @states[id] is :step(step) and step.chars.has(char) {
@@ -128,22 +220,45 @@ pub fn Pattern.advance(self, ids: [StateId], char: Char, edit following: StateSe
   may_end
 }
 
+pub spec fn Pattern.taken(self, id: StateId, char: Char) -> Step? {
+  if @states.get(id) is some(:step(step)) and meaning.is_among(char, step.chars) {
+    step
+  } else {
+    none
+  }
+}
+
 // Some of a pattern's states. It's several times as fast as a Set.
 pub type StateSet { pub readonly members: List<StateId> = [], is_member: List<Bool> }
+  claim every id in @members { id < @is_member.size and @is_member[id] }
+  claim every id, is_member in @is_member {
+    if is_member { @members.has(id) }
+  }
 
 pub fn StateSet.new(pattern: Pattern) -> StateSet {
   StateSet { is_member: List.filled(pattern.states.size, false) }
 }
 
-pub fn StateSet.has(self, id: StateId) -> Bool { @is_member[id] }
+pub spec fn StateSet.absent_count(self) -> Int { @is_member.count(is_member => not is_member) }
+
+pub fn StateSet.has(self, id: StateId) -> Bool {
+  claim result == @members.has(id)
+
+  @is_member[id]
+}
 
 pub fn StateSet.add(edit self, id: StateId) {
+  claim @members == if (old @members).has(id) { old @members } else { old @members + [id] }
+  claim @absent_count() + @members.size == (old self).absent_count() + (old @members).size
+
   if @is_member[id] { return }
   @is_member[id] = true
   @members.push(id)
 }
 
 pub fn StateSet.clear(edit self) {
+  claim @members == []
+
   for id in @members { @is_member[id] = false }
   @members.clear()
 }
