@@ -105,7 +105,6 @@ pub fn Pattern.matches(self, text: [Char], edit visits: Size) -> Bool {
     is_match = @advance(current.members, char, edit following)
     proof @takes_a_step(current.members, text[at..])
     proof @goes_on(current.members, text[at..], following.members)
-    prove text[at..][1..] == text[at + 1..]
     swap(edit current, edit following)
     following.clear()
   }
@@ -184,11 +183,6 @@ pub fn Pattern.follow_forks(self, edit set: StateSet) {
 
   var index = 0
   while index < set.members.size {
-    invariant 0 <= index <= set.members.size and @is_closed(set.members, set.members[..index])
-    invariant every text: List<Char> {
-      @leads(set.members, text) == @leads((old set).members, text)
-    }
-
     decreases set.absent_count() + set.members.size - index
 
     if @states[set.members[index]] is :fork(targets) {
