@@ -217,9 +217,9 @@ fn Parts.look_up(self, key: Key, edit table: Table) -> Found? fails GaveUp {
 // Builds a value from the lineup's first parts, unless it would be too large.
 fn Parts.build(self, kind: Kind, lineup: Lineup, count: Size, table: Table) -> Draft? {
   listed = lineup.listed.first_items(count)
-  var drafts = List<Draft>()
+  var drafts = List<read Draft>()
   for (_, part) in listed { drafts.push(try part.draft) }
-  if count > listed.size { drafts.grow_to(count, try lineup.filler?.draft) }
+  for _ in listed.size..count { drafts.push(try (try lineup.filler).draft) }
 
   size = 1 + drafts.sum(draft => draft.size)
   nesting = 1 + (drafts.map(draft => draft.nesting).max() else 0)
