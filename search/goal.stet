@@ -89,7 +89,7 @@ pub data Found {
   draft: Draft?,
   gap: Number = Number(0),         // How far the focus is from the limit that it's aimed at.
   path: List<Text> = [],           // The way to the focus.
-  spelling: Frozen<Text>? = none,  // The focus, if the example is a pattern's.
+  spelling: Frozen<Text>? = none,  // The focus, if this is a pattern's example and was built.
 }
 
 pub fn Found.scalar(take value: Value) -> Found {

@@ -164,7 +164,8 @@ fn Parts.assemble(self, kind: Kind, counts: Range, edit table: Table) -> Found? 
   (key, part) = lineup.listed.first_where(((listed, _)) => listed == @toward_focus)
     else return Found { draft, gap: counts.gap(count) }
 
-  Found { draft, gap: part.gap, path: [key.token()] + part.path, spelling: part.spelling }
+  spelling = if draft is none { none } else { part.spelling }
+  Found { draft, gap: part.gap, path: [key.token()] + part.path, spelling }
 }
 
 // An object takes on its smallest members first.

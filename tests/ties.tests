@@ -51,3 +51,11 @@ test "a hurried search doesn't settle for a later string as a pattern's example"
 
   expect found.keys() == [`"A"`]
 }
+
+test "a string that comes first isn't worth a document that's too large" {
+  source = `{"properties":{"near":{"$ref":"#/$defs/a","not":{"const":"b"}},`
+    + `"far":{"minItems":1e9,"items":{"$ref":"#/$defs/a"}}},"$defs":{"a":{"pattern":"^a*$"}}}`
+  examples =
+    Schema(source).examples().invalid.filter(each => each.label.location == "#/$defs/a/pattern")
+  expect examples.map(each => each.document) == List.filled(2, `{"near":"c"}`)
+}
