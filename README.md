@@ -40,7 +40,7 @@ Python can call the same functions from the wheel that
 | In a `Report` | |
 |-|-|
 | `smallest` | A valid document with the fewest values and string characters. |
-| `valid` | Examples at each limit, for each alternative, type and enum value, and with each optional part. |
+| `valid` | Examples at each limit, for each pattern, alternative, type and enum value, and with each optional part. |
 | `invalid` | Examples that would be valid if the labeled constraint were waived at one place. |
 | `not_isolated` | The constraints that have no invalid example, each with a reason. |
 | `not_reached` | Anything else that was tried and has no example, each with a reason. |
@@ -60,14 +60,14 @@ JSON Schema 2020-12, with these keywords:
 |-|-|
 | Any value | `type`, `enum`, `const`, and the schemas `true` and `false` |
 | Numbers | `minimum`, `maximum`, `exclusiveMinimum`, `exclusiveMaximum`, `multipleOf` |
-| Strings | `minLength`, `maxLength` |
+| Strings | `minLength`, `maxLength`, `pattern` |
 | Arrays | `items`, `prefixItems`, `minItems`, `maxItems` |
 | Objects | `properties`, `required`, `additionalProperties`, `minProperties`, `maxProperties` |
 | Combining | `anyOf`, `oneOf`, `allOf`, `not`, `$defs`, `definitions`, and `$ref` to a pointer in the same text |
 
-Any other keyword that restricts documents, such as `pattern`, `uniqueItems` or `if`, is refused,
-since ignoring it would make the labels wrong. Annotations are ignored, and `format` is one. Numbers
-are exact decimals, so a validator that rounds them to floats may disagree at extreme limits.
+Any other keyword that restricts documents, such as `patternProperties`, `uniqueItems` or `if`, is
+refused, since ignoring it would make the labels wrong. Annotations are ignored, and `format` is one.
+Numbers are exact decimals, so a validator that rounds them to floats may disagree at extreme limits.
 
 A root that isn't a schema, such as a whole OpenAPI description, is refused with the problem
 `not_a_schema`, before anything further in. That's an object of which both of these are true:
@@ -84,18 +84,59 @@ root that happens to have a keyword's name among its members is read as a schema
 A schema that names an older draft, or is part of an OpenAPI 3.0 or Swagger description, is read
 where that means the same and refused where it doesn't. NOTES.md lists the differences.
 
+## Patterns
+A `pattern` is an ECMA-262 regular expression over code points, as with JavaScript's `u` flag, in
+every dialect. It's case-sensitive, may match anywhere in the string, and lets other types pass.
+
+| It may use | |
+|-|-|
+| Characters | Plain ones, `.`, and classes with ranges and negation |
+| Escapes | `\d`, `\w`, `\s` and their capitals, `\t`, `\n`, `\r`, `\f`, `\v`, `\0`, `\xHH`, `\uHHHH`, `\u{…}`, and a backslash before any ASCII punctuation |
+| Structure | Plain, non-capturing and named groups, `\|`, and `^` and `$` anywhere |
+| Repeats | `*`, `+`, `?`, `{n}`, `{n,}`, `{n,m}` and their lazy forms |
+
+Anything else, such as lookaround, a backreference, `\b` or `\p{…}`, is refused with the problem
+`bad_pattern`, which says which part is at fault. So is a malformed pattern, which includes `[\w-.]`
+and a bare `{`, `}` or `]`. Groups may nest 100 deep, and a pattern may have 10,000 characters and
+classes once its repeats are written out.
+
+**A validator with another kind of regular expression may disagree about line ends and characters
+outside ASCII.** Here `$` doesn't match before a final newline, `.` takes any one code point but
+`\n`, `\r`, U+2028 and U+2029, `\d` and `\w` are ASCII only, and `\s` has Unicode's spaces.
+
+| The label | The string | For `^[A-Z]{2,4}$` |
+|-|-|-|
+| `is the shortest match of pattern "…"` | The shortest that the schema allows. | `"AA"` |
+| `is the longest match of pattern "…"` | The longest, if the pattern alone has a longest match. | `"AAAA"` |
+| `breaks pattern "…"` | Any that doesn't match. | `""` |
+| `… with a character changed` | A match with exactly one character replaced. | `"aA"` |
+| `… with its last character dropped` | A match without its last character. | `"A"` |
+| `… with its last character doubled` | A match with its last character written twice. | `"AAAAA"` |
+
+Each invalid one is the shortest such string that breaks nothing else, and the match that it comes
+from need only meet the pattern. Where a pattern has a say in a string, ties go to the first in
+dictionary order: `a`–`z`, `A`–`Z`, `0`–`9`, the rest of `!`–`~`, space, and then by code point.
+
+Matching never backtracks, so its time grows at most as the string's length times the pattern's
+written-out size. An unanchored `.{0,9999}x` takes some 15 seconds on 100,000 characters, and
+`max_steps` counts such a check but doesn't interrupt it. A search that's too hard says `gave_up`,
+after a few seconds and a few hundred MB. That can happen where long repeats overlap, as in
+`^.{1,2000}@.{1,2000}$`.
+
 ## How sure it is
 What's proved or checked about a report holds if `examples()` returns one. That it does so for a
 schema that has a valid document, and doesn't give up, is only tested.
 
 **Proved.** These hold for any schema, as it was read into rules:
 - `accepts` gives the verdict of a plain statement of what each rule means (schema/meaning.stet),
-  with exact arithmetic and despite its memo. Checking a parsed value always ends.
+  with exact arithmetic and despite its memo. Checking a parsed value always ends. A pattern is read
+  into an automaton, and its rule is met just if some path through that takes the whole string.
 - Each constraint has an invalid example or is listed in `not_isolated`, and never both.
-- Nothing is left out. Each limit, each of several alternatives and each optional part has a valid
-  example or is in `not_reached`. Each way of breaking a constraint has an invalid example or is in
-  one of the two lists. A report that listed everything would meet these, so the reasons matter, and
-  they're only tested.
+- Nothing is left out. Each limit, each pattern's shortest and longest match, each of several
+  alternatives and each optional part has a valid example or is in `not_reached`. Each way of
+  breaking a constraint has an invalid example or is in one of the two lists. A report that listed
+  everything would meet these, so the reasons matter, and they're only tested. So is which patterns
+  have a longest match.
 
 It's also proved that `Schema` fails for any root that has an unknown member and no keyword that
 restricts documents. Which names those are, what the error says, and that other roots are still read
@@ -109,17 +150,22 @@ that didn't pass would be a panic, and it's only tested that none fails.
 - The value at an example's path is held to the labeled keyword, through branches that the document
   takes and no `not`.
 - That value does what the label's `aim` says. It takes that alternative, has that part, or is of
-  the kind that the limit applies to. Or it breaks the constraint in that way: with a fraction, by
-  matching no branch, or by matching several.
+  the kind that the limit or the pattern applies to. Or it breaks the constraint in that way: with a
+  fraction, by matching no branch or several, or as a match with a character changed, dropped or
+  doubled.
 
 **Only tested.** The proofs leave out the rest of reading: that a schema's text becomes the right
 rules, and that JSON and pointers are parsed correctly. They also don't cover the following, which
 are compared with a plain model on random schemas, trying several hundred small documents on each:
 - That the smallest document is the smallest, and that an example is as near to its limit as it can
-  be.
+  be. For a pattern, that a string is the shortest or the longest, and the first in dictionary order.
 - That each reason is the right one, and that just the types with no finite example are reported.
   Random recursive types are also compared with a plain count of their sizes.
 - The wording of each label, and that documents keep within `max_size`.
+
+That a pattern's automaton matches what ECMA-262 says it does is only tested: on random patterns
+against a plain matcher and Python's `re`, and on cases written by hand. It hasn't been compared with
+a JavaScript engine.
 
 That every call ends is only tested too. test/hosts.sh runs large schemas, and checks examples with
 Python's jsonschema, for each draft, if that's installed. It checks the keywords' names against each
