@@ -30,7 +30,7 @@
 - Running short of steps never makes something `too_large`. If the search can't show that it is,
   the reason is `gave_up`.
 - The other examples are small, but not always the smallest. Each takes the shortest route to its
-  constraint, unless another gets nearer to the limit.
+  constraint, unless another gets nearer to the limit or gives a pattern's example a better string.
 - Among equally small values, null comes first, then false, a number, a string, an array and an
   object. A number is the whole one nearest to zero if there is one, a string that no pattern has a
   say in is a run of a's, and a member that the schema doesn't name is `extra`, `extra2` and so on.
