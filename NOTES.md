@@ -1,12 +1,13 @@
 # Notes
 
 ## Open questions
-- **Should `openapi` outrank a `jsonSchemaDialect` beside it too?** The ticket on patterns only named
-  `$schema`, and says that every other schema keeps its report. So a 3.0 description that has just a
-  `jsonSchemaDialect`, which is a field of 3.1, is still read in the dialect that it names.
-- **Should patterns that only ECMA-262's older grammar allows be read?** "Over code points" is taken
-  to mean the `u` flag, under which `[\w-.]` and a bare `{`, `}` or `]` are malformed. Some real
-  schemas have them. They're refused, and a backslash mends each.
+- **Should a string that breaks a pattern stay the shortest, if it has a format?** The ticket on
+  patterns asked for the shortest, and the one on formats prefers a sample in every string. No label
+  or rule below calls that string the shortest, so the sample wins if it breaks the pattern in the
+  labeled way. The shortest and longest match keep their lengths.
+- **Should `takes branch 1 of anyOf` prefer that branch's own format?** A document is read as taking
+  every branch that it meets. So where an `anyOf` has a `date` and an `email` that differ in nothing
+  else, the string has both formats, and each branch's example is the date.
 
 ## Rules that must always hold
 1. An example that's offered as valid is valid.
@@ -21,6 +22,9 @@
 9. A string meets a pattern exactly when ECMA-262 says that it matches. A pattern is never ignored or
    approximated.
 10. No pattern hangs a call. A search that's too hard says `gave_up`, and never `impossible`.
+11. `format` is an annotation. It never changes whether a document is accepted, and no label names it.
+12. A format's sample only ever replaces a string that has that format, in a valid or an invalid
+    example. It gives way to all the rules above, and to `max_size`.
 
 ## Other rules
 - `max_size` counts just values and string characters, and not names or digits. So 40,000 items that
@@ -38,6 +42,14 @@
   a `not` or in a branch that isn't taken. Dictionary order then also decides among enum values and
   branches, and between two documents of one size that first differ in such a string. Once a search
   has used half of `max_steps`, only a pattern's own examples are sure to keep to that order.
+- Those ties are settled before samples are put in, so a sample outranks dictionary order. The search
+  doesn't look for a branch or a route that would have room for one.
+- Strings take their samples one at a time, from the start of the document, so it's the last that go
+  without if `max_size` runs out. Two that could only change together both stay as they are.
+- If a sample moves the document to another branch, the formats there get their turn too. A string
+  keeps a sample even if it has left the branch that named it, and never takes the same one twice.
+- An example that breaks a `oneOf` by matching several branches has the formats of all of those. A
+  `format` under a `not` doesn't count, and one beside a `$ref` does, in every dialect.
 - A pattern that nothing matches has no longest match, so none is given or listed.
 - Two groups in a pattern may only share a name if they're in different alternatives, as ECMA-262
   has had it since 2025. An escape for half of a surrogate pair matches nothing, since no document
@@ -69,4 +81,4 @@
   OpenAPI 3.0, `prefixItems` up to 2019-09, `const` and the exclusive limits in draft 4, and all of
   draft 3. A subschema's dialect is the one that's named nearest above it, by `$schema`,
   `jsonSchemaDialect`, `openapi` or `swagger`. If none is, it's 2020-12. An `openapi` of 3.0 or a
-  `swagger` of 2.0 outranks a `$schema` beside it.
+  `swagger` of 2.0 outranks a `$schema` beside it, but not a `jsonSchemaDialect` alone.
