@@ -7,6 +7,7 @@ import ../document/value { Kind, Value, max_nesting }
 import ../pattern/compile { compile }
 import ../pattern/parser
 import ./dialect { Dialect }
+import ./format { Format }
 import ./meaning
 import ./rules { Bound, Condition, Id, Role, Rule, Rules, Selector, Side }
 import ./vocabulary
@@ -122,8 +123,11 @@ fn Reader.schema(edit self, source: Value, location: Str) -> Id fails SchemaErro
   match source {
     :boolean(true) => {}
     :boolean(false) => parts.push(@add(:any([]), :constraint, location, "the schema false"))
-    :object(keywords) => for keyword, argument in keywords {
-      parts.append(@keyword(keyword, argument, keywords, pointer.child(location, keyword)))
+    :object(keywords) => {
+      @rules[Int(id)].format = read_format(keywords)
+      for keyword, argument in keywords {
+        parts.append(@keyword(keyword, argument, keywords, pointer.child(location, keyword)))
+      }
     }
     else => fail expected(location, "a schema")
   }
@@ -297,6 +301,11 @@ fn read_bound(keyword: Limit, argument: Value, location: Str) -> Bound fails Sch
   }
 
   Bound { kind: keyword.kind, side: keyword.side, limit, is_exclusive: keyword.is_exclusive }
+}
+
+fn read_format(keywords: Keywords) -> Format? {
+  some(:string(word)) = keywords.get("format") else return none
+  Format.all.first_where(format => format.word == word)
 }
 
 fn read_object(argument: Value, location: Str) -> Keywords fails SchemaError {

@@ -4,6 +4,7 @@ import graph { Graph }
 import ../document/number { Number }
 import ../document/value { Kind, Value }
 import ../pattern/automaton { Pattern }
+import ./format { Format }
 
 pub type Id = index of Rules.list
 
@@ -12,8 +13,9 @@ pub type Id = index of Rules.list
 pub type Rules {
   pub readonly list: List<Rule>,
   pub readonly ranks: List<Size>,
-  pub readonly places: Size,  // The most decimal places that any rule's number has.
-  patterned: List<Bool>,      // Whether each rule applies a pattern to its own value.
+  pub readonly places: Size,           // The most decimal places that any rule's number has.
+  pub readonly formats: List<Format>,  // Each one that some subschema names.
+  patterned: List<Bool>,               // Whether each rule applies a pattern to its own value.
 }
   where ranks.size == list.size and every index, rule in list {
     every operand in rule.condition.operands() {
@@ -37,14 +39,16 @@ pub fn Rules.new(take list: List<Rule>) -> Rules fails Circular {
   for rank, index in order { ranks[index] = rank }
   places = list.filter_map(rule => rule.condition.number()?.places).max() else 0
   patterned = operands.ancestors(list.map(rule => rule.condition is :pattern(_)))
-  Rules { list, ranks, places, patterned }
+  formats = Set.of(list.filter_map(rule => rule.format)).keys()
+  Rules { list, ranks, places, formats, patterned }
 }
 
 pub data Rule {
   condition: Condition,
   role: Role,
-  location: Text,        // A pointer into the schema, such as #/properties/age/maximum.
-  statement: Text = "",  // How a label words the rule, such as "maximum 120".
+  location: Text,          // A pointer into the schema, such as #/properties/age/maximum.
+  statement: Text = "",    // How a label words the rule, such as "maximum 120".
+  format: Format? = none,  // The one that a subschema names. It has no say in what meets the rule.
 }
 
 pub type Role =
