@@ -106,7 +106,8 @@ fn selected_key(value: Value, selector: Selector, token: Text) -> Key? {
   if selector.selects(key) and key.token() == token { key } else { none }
 }
 
-fn shows(rules: Rules, probe: Probe, focus: Value) -> Bool {
+// Whether the focus does what the probe asks.
+pub fn shows(rules: Rules, probe: Probe, focus: Value) -> Bool {
   claim if result { promises.shows(rules, probe, focus) }
 
   match (probe.aim, rules.at(probe.rule).condition) {

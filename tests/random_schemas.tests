@@ -188,3 +188,83 @@ pub fn small_documents() -> List<Tree> {
   )
   (leaves + others + once + twice + pairs).map(source => model.parse(source))
 }
+
+// Returns a schema whose documents are mostly made of strings. It has formats, and limits, values
+// and patterns that tell their samples apart, so that a sample often changes some branch's verdict.
+pub fn random_schema_with_formats(seed: u64) -> Text {
+  var rng = random.new(seed)
+  depth = rng.below(3)
+  texts = text_keywords(edit rng, 1)
+  root = holder(edit rng, depth, rng.below(2) == 0)
+  `{` + root + `, "$defs": {"text": {` + texts + "}}}"
+}
+
+// Asks for strings that are `depth` levels down, in arrays or in objects.
+fn holder(edit rng: Rng, depth: Int, is_array: Bool) -> Text {
+  if depth == 0 {
+    return `"type": "string", "allOf": [` + about_parts(edit rng, 0, false, 2) + "]"
+  }
+
+  inner = holder(edit rng, depth - 1, is_array)
+  demand = if is_array {
+    `"type": "array", "minItems": 2, "items": `
+  } else {
+    `"type": "object", "required": ["a", "b"], "additionalProperties": `
+  }
+
+  demand + `{` + inner + `}, "allOf": [` + about_parts(edit rng, depth, is_array, 2) + "]"
+}
+
+// Returns a subschema about the strings that are `depth` levels down.
+fn about_parts(edit rng: Rng, depth: Int, is_array: Bool, nesting: Int) -> Text {
+  if nesting > 0 and rng.below(2) == 0 {
+    branches = List.filled_by(2, _ => about_parts(edit rng, depth, is_array, nesting - 1))
+    keyword = pick(edit rng, ["allOf", "anyOf", "anyOf", "oneOf", "oneOf", "not"])
+    argument = if keyword == "not" { branches[0] } else { "[{branches.join(", ")}]" }
+    return "\{{json.quote(keyword)}: {argument}}"
+  }
+
+  if depth == 0 {
+    return if rng.below(4) == 0 {
+      `{"$ref": "#/$defs/text"}`
+    } else {
+      `{` + text_keywords(edit rng, 0) + "}"
+    }
+  }
+
+  var form = pick(
+    edit rng,
+    if is_array {
+      [`{"items": X}`, `{"prefixItems": [X, Y]}`, `{"prefixItems": [X], "items": Y}`]
+    } else {
+      [
+        `{"additionalProperties": X}`,
+        `{"properties": {"a": X, "b": Y}}`,
+        `{"properties": {"b": Y}}`,
+      ]
+    },
+  )
+
+  for name in ["X", "Y"] {
+    form = form.replace(name, about_parts(edit rng, depth - 1, is_array, 0))
+  }
+
+  form
+}
+
+fn text_keywords(edit rng: Rng, least: Int) -> Text {
+  formats: List<Text> = [`"date"`, `"time"`, `"email"`, `"ipv4"`, `"other"`]
+  texts: List<Text> = [`""`, `"a"`, `"2000-01-01"`, `"192.0.2.1"`]
+  var chosen = Map<Text, Text>()
+  if rng.below(3) > 0 { chosen["format"] = pick(edit rng, formats) }
+  for _ in 0..least + rng.below(2) {
+    match rng.below(6) {
+      0 | 1 => chosen["minLength"] = pick(edit rng, ["1", "9", "10", "11"])
+      2 | 3 => chosen["maxLength"] = pick(edit rng, ["0", "8", "9", "10", "13"])
+      4 => chosen["enum"] = "[{pick(edit rng, texts)}, {pick(edit rng, texts)}]"
+      else => chosen["pattern"] = json.quote(pick(edit rng, ["^a", "0", "^a*$", "^[^@]*$", "0$"]))
+    }
+  }
+
+  chosen.map((keyword, argument) => "{json.quote(keyword)}: {argument}").join(", ")
+}

@@ -1,0 +1,44 @@
+import json
+import random
+import ../document/pointer
+import ../schema/reader
+import ../search/focus
+import ../search/probe { all_probes }
+import ../search/routes { Routes }
+import ../search/table { Limits, Table }
+import ../tests/random_schemas { random_schema_with_formats }
+
+// Returns each probe that has an example, with its document and the path to its focus.
+fn examples(rules: Rules) -> List<(Probe, Frozen<Value>, List<Text>)> {
+  routes = Routes(rules)
+  var table = Table(Limits {})
+  all_probes(rules).filter_map(probe => {
+    found = try focus.find_example(rules, routes, edit table, probe, try routes.owner(probe.rule))
+    (probe, (try found.draft).value, found.path)
+  })
+}
+
+test "a sample is taken just if the audit would pass the document with it" (seed: u64) {
+  rules = reader.read(random_schema_with_formats(seed), "#")
+  var rng = random.new(seed)
+  for (probe, document, path) in examples(rules) {
+    var revision = Revision(rules, probe, document, path)
+    expect revision.value(0).json() == document.json()
+    strings = List
+      .filled_by(revision.places.size, place => Size(place))
+      .filter(place => revision.value(place) is :string(_))
+
+    for _ in 0..4 * strings.size {
+      place = try rng.choice(strings)
+      format = rng.choice(rules.formats) else return
+      var forced = copy revision
+      forced.places[place].value = Frozen.of(:string(format.sample))
+      before = revision.value(0).json()
+      after = forced.value(0).json()
+
+      is_true = audit.is_true_to(rules, probe, after, pointer.join(path))
+      expect revision.try_sample(rules, place, format) == is_true
+      expect revision.value(0).json() == if is_true { after } else { before }
+    }
+  }
+}
