@@ -10,6 +10,7 @@ import ../search/table { Limits, Table }
 import ./audit
 import ./promises
 import ./report { Example, Label, NoExamples, Omission, Reason, Report }
+import ./samples
 
 pub fn build(rules: Rules, limits: Limits) -> Report fails NoExamples {
   claim if succeeds { promises.is_valid(rules, result.smallest) }
@@ -199,7 +200,7 @@ fn try_probe(rules: Rules, routes: Routes, edit table: Table, probe: Probe) -> O
 
   found = answer else return omitted(label, :impossible)
   draft = found.draft else return omitted(label, :too_large)
-  document = draft.value.json()
+  document = samples.put_in(rules, table, probe, draft, found.path).json()
   path = pointer.join(found.path)
   if audit.is_true_to(rules, probe, document, path) {
     return :built(Example { label, document, path })

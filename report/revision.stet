@@ -106,6 +106,40 @@ pub fn Revision.try_sample(edit self, rules: Rules, place: Size, format: Format)
   true
 }
 
+// Returns the formats of each string that has any, in the order of their places and then the
+// table's.
+pub fn Revision.formats(edit self, rules: Rules) -> List<(Size, Format)> {
+  var held = Set<(Id, Size)>()
+  @find_held(rules, rules.root(), 0, edit held)
+  strings = held.keys().filter(((_, place)) => @places[place].value is :string(_))
+  var formats = strings.filter_map(((schema, place)) => (place, try rules.at(schema).format))
+  formats.sort_by(((place, format)) => (place, Int(format)))
+  formats.dedup()
+  formats
+}
+
+// Adds the subschemas that a value and its parts are held to by way of this rule, with their
+// places.
+// allow(may-not-terminate): the reader limits the chain of rules on one value, and how deep values
+// nest.
+fn Revision.find_held(edit self, rules: Rules, id: Id, place: Size, edit held: Set<(Id, Size)>) {
+  rule = rules.at(id)
+  if rule.role == :schema and not held.add((id, place)) { return }
+
+  match rule.condition {
+    :all(ids) => for next in ids { @find_held(rules, next, place, edit held) }
+    :any(branches) | :one(branches) => for branch in branches {
+      if rules.at(branch).role != :schema { continue }
+      is_taken = @keeps(rules, branch, place)
+      if @circuit.is_on(is_taken) { @find_held(rules, branch, place, edit held) }
+    }
+    :inside(selector, inner) => for part in @selected(place, selector) {
+      @find_held(rules, inner, part, edit held)
+    }
+    else => {}
+  }
+}
+
 // Whether a value meets a rule, apart from what the example breaks.
 fn Revision.keeps(edit self, rules: Rules, rule: Id, place: Size) -> Wire {
   is_waived = @probe.aim.breaks() and (place == @focus or @places[place].lead is not none)

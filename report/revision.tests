@@ -1,4 +1,3 @@
-import json
 import random
 import ../document/pointer
 import ../schema/reader
