@@ -252,6 +252,19 @@ fn too_large_labels(report: Report) -> Set<Label> {
   Set.of(omissions.filter(each => each.reason == :too_large).map(each => each.label))
 }
 
+// Returns how far an example is from its limit, if it does what its label says at its path.
+pub fn gap_if_true(model: Model, example: Example) -> F64? {
+  label = example.label
+  document = parse(example.document)
+  if model.accepts(document) == is_breaking(label) { return none }
+  if is_breaking(label) {
+    return gaps_outside(model, label, document, [example.path]).min()
+  }
+
+  sites = model.met_sites(document).filter(site => focus(label, site) == example.path)
+  gaps_inside(model, label, document, sites).min()
+}
+
 // Returns how far an example is from its limit, or 0 if it isn't about one.
 fn gap_of(model: Model, example: Example) -> F64 {
   distance(model, example.label, part(parse(example.document), example.path)) else 0.0
@@ -283,7 +296,7 @@ fn gaps_outside(model: Model, label: Label, document: Tree, places: [Text]) -> L
     .map(path => distance(model, label, part(document, path)) else 0.0)
 }
 
-fn is_breaking(label: Label) -> Bool {
+pub fn is_breaking(label: Label) -> Bool {
   label.aim is some(:outside | :fraction | :overlap | :near_miss(_))
 }
 

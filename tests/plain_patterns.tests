@@ -120,13 +120,14 @@ fn repeat_in(text: Str) -> (Int, Int?, Str) {
 // Returns the strings of our letters that become this one when a character is "changed", or the
 // last is "dropped" or "doubled".
 pub fn origins(slip: Str, text: Str) -> List<Text> {
+  known = letters + ["0"]  // The schemas with formats have patterns that ask for a 0.
   match slip {
     "changed" => List
       .filled_by(text.size, at => at)
-      .flat_map(at => letters.map(letter => text[..at] + letter + text[at + 1..]))
+      .flat_map(at => known.map(letter => text[..at] + letter + text[at + 1..]))
       .filter(origin => origin != text)
-    "dropped" => letters.map(letter => text + letter)
+    "dropped" => known.map(letter => text + letter)
     else =>
-      letters.filter(letter => text.ends_with(letter + letter)).map(_ => "{text[..text.size - 1]}")
+      known.filter(letter => text.ends_with(letter + letter)).map(_ => "{text[..text.size - 1]}")
   }
 }
