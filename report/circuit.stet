@@ -28,14 +28,13 @@ pub fn Circuit.all(edit self, inputs: [Wire]) -> Wire { @between(inputs, inputs.
 
 pub fn Circuit.any(edit self, inputs: [Wire]) -> Wire { @between(inputs, 1, inputs.size) }
 
-pub fn Circuit.none_of(edit self, inputs: [Wire]) -> Wire { @between(inputs, 0, 0) }
-
 // Returns a wire that's on whenever from `least` to `most` of the inputs are.
 pub fn Circuit.between(edit self, inputs: [Wire], least: Int, most: Int) -> Wire {
   always = inputs.count(input => input == :fixed(true))
   ever = inputs.count(input => input != :fixed(false))
   if always > most or ever < least { return :fixed(false) }
   if always >= least and ever <= most { return :fixed(true) }
+  if inputs is [only] and least == 1 { return only }
 
   index = @add(least, most, inputs.count(input => @is_on(input)))
   for input in inputs {

@@ -32,8 +32,10 @@ data Question { rule: Id, place: Size, sense: Sense }
 type Sense =
   | meets
   | meets_waived  // It does with the probe's rule waived at the focus, which is at or below it.
-  | leads         // The focus is reached through this rule, and does what the probe asks.
-  | shows         // This is the focus, and it does what the probe asks.
+  | breaks
+  | leads            // The focus is reached through this rule, and does what the probe asks.
+  | leads_and_keeps  // And the value meets the rule, apart from what the example breaks.
+  | shows            // This is the focus, and it does what the probe asks.
 
 // The document has to be true to the probe at the path.
 pub fn Revision.new(rules: Rules, probe: Probe, document: Frozen<Value>, path: [Text]) -> Revision {
@@ -52,14 +54,10 @@ pub fn Revision.new(rules: Rules, probe: Probe, document: Frozen<Value>, path: [
     revision.focus = part
   }
 
-  root = rules.root()
-  var needs: List<Wire> = [revision.keeps(rules, root, 0), revision.ask(rules, root, 0, :leads)]
-  if probe.aim.breaks() {
-    is_valid = revision.ask(rules, root, 0, :meets)
-    needs.push(revision.circuit.none_of([is_valid]))
-  }
-
-  revision.is_true = revision.circuit.all(needs)
+  var needs = ask_each([rules.root()], 0, :leads_and_keeps)
+  if probe.aim.breaks() { needs += ask_each([rules.root()], 0, :breaks) }
+  wires = needs.map(need => revision.wire(rules, need))
+  revision.is_true = revision.circuit.all(wires)
   revision
 }
 
@@ -106,66 +104,99 @@ pub fn Revision.try_sample(edit self, rules: Rules, place: Size, format: Format)
   true
 }
 
-// Returns the formats of each string that has any, in the order of their places and then the
-// table's.
+// Returns the formats of each string that has any, by place and then in the table's order.
 pub fn Revision.formats(edit self, rules: Rules) -> List<(Size, Format)> {
-  var held = Set<(Id, Size)>()
-  @find_held(rules, rules.root(), 0, edit held)
-  strings = held.keys().filter(((_, place)) => @places[place].value is :string(_))
-  var formats = strings.filter_map(((schema, place)) => (place, try rules.at(schema).format))
+  var formats = List<(Size, Format)>(), seen = Set<(Id, Size)>()
+  var held: List<(Id, Size)> = [(rules.root(), 0)]
+  while held.pop() is some((id, place)) {
+    rule = rules.at(id)
+    if rule.role == :schema and not seen.add((id, place)) { continue }
+    if rule.format is some(format) and @places[place].value is :string(_) {
+      formats.push((place, format))
+    }
+
+    match rule.condition {
+      :all(ids) => for next in ids { held.push((next, place)) }
+      :any(branches) | :one(branches) => for branch in branches {
+        if rules.at(branch).role != :schema { continue }
+        is_taken = @wire(rules, @keeps(branch, place))
+        if @circuit.is_on(is_taken) { held.push((branch, place)) }
+      }
+      :inside(selector, inner) => for part in @selected(place, selector) {
+        held.push((inner, part))
+      }
+      else => {}
+    }
+  }
+
   formats.sort_by(((place, format)) => (place, Int(format)))
   formats.dedup()
   formats
 }
 
-// Adds the subschemas that a value and its parts are held to by way of this rule, with their
-// places.
-// allow(may-not-terminate): the reader limits the chain of rules on one value, and how deep values
-// nest.
-fn Revision.find_held(edit self, rules: Rules, id: Id, place: Size, edit held: Set<(Id, Size)>) {
-  rule = rules.at(id)
-  if rule.role == :schema and not held.add((id, place)) { return }
-
-  match rule.condition {
-    :all(ids) => for next in ids { @find_held(rules, next, place, edit held) }
-    :any(branches) | :one(branches) => for branch in branches {
-      if rules.at(branch).role != :schema { continue }
-      is_taken = @keeps(rules, branch, place)
-      if @circuit.is_on(is_taken) { @find_held(rules, branch, place, edit held) }
-    }
-    :inside(selector, inner) => for part in @selected(place, selector) {
-      @find_held(rules, inner, part, edit held)
-    }
-    else => {}
-  }
-}
-
-// Whether a value meets a rule, apart from what the example breaks.
-fn Revision.keeps(edit self, rules: Rules, rule: Id, place: Size) -> Wire {
+// Asks whether a value meets a rule, apart from what the example breaks.
+fn Revision.keeps(self, rule: Id, place: Size) -> Question {
   is_waived = @probe.aim.breaks() and (place == @focus or @places[place].lead is not none)
-  @ask(rules, rule, place, if is_waived { :meets_waived } else { :meets })
+  Question { rule, place, sense: if is_waived { :meets_waived } else { :meets } }
 }
 
-// References let exponentially many routes meet at a subschema, so those answers are kept.
-// allow(may-not-terminate): the reader limits the chain of rules on one value, and how deep values
-// nest.
-fn Revision.ask(edit self, rules: Rules, rule: Id, place: Size, sense: Sense) -> Wire {
-  question = Question { rule, place, sense }
-  is_kept = rules.at(rule).role == :schema
-  if is_kept and @wires.get(question) is some(known) { return known }
+// How an answer follows from others, and the wires that they have so far.
+data Formula { logic: Logic, inputs: List<Question> = [], wires: List<Wire> = [] }
 
-  wire = if sense == :leads {
-    @wire_leads(rules, rule, place)
-  } else if @places[place].value is :string(_) {
-    @wire_string(rules, question)
-  } else if sense == :shows {
-    @wire_shows(rules)
-  } else {
-    @wire_meets(rules, question)
+type Logic = all | any | one | none_of
+
+fn Formula.just(wire: Wire) -> Formula { Formula { logic: :all, wires: [wire] } }
+
+// Returns the next input that needs a wire, unless the last one settled the answer for good.
+fn Formula.next(self) -> Question? {
+  if (@logic, @wires.last()) is (:all, some(:fixed(false))) | (:any, some(:fixed(true))) {
+    return none
   }
 
-  if is_kept { @wires[question] = wire }
-  wire
+  @inputs.get(@wires.size)
+}
+
+// Returns the wire that answers a question. It keeps its own stack, since the longest chains of
+// rules in the deepest document would overflow a host's.
+fn Revision.wire(edit self, rules: Rules, first: Question) -> Wire {
+  var pending: List<(Question, Formula)> = [(first, @formula(rules, first))]
+  loop {
+    top = pending.size - 1
+    if pending[top].1.next() is some(input) {
+      pending.push((input, @formula(rules, input)))
+      continue
+    }
+
+    (question, formula) = pending.remove(top)
+    wire = match formula.logic {
+      :all => @circuit.all(formula.wires)
+      :any => @circuit.any(formula.wires)
+      :one => @circuit.between(formula.wires, 1, 1)
+      :none_of => @circuit.between(formula.wires, 0, 0)
+    }
+
+    // References let exponentially many routes meet at a subschema.
+    if rules.at(question.rule).role == :schema { @wires[question] = wire }
+    if top == 0 { return wire }
+    pending[top - 1].1.wires.push(wire)
+  }
+}
+
+fn Revision.formula(edit self, rules: Rules, question: Question) -> Formula {
+  if @wires.get(question) is some(known) { return Formula.just(known) }
+
+  Question { rule, place, sense } = question
+  match sense {
+    :leads => @leads_formula(rules, question)
+    :leads_and_keeps => Formula {
+      logic: :all,
+      inputs: [Question { ..question, sense: :leads }, @keeps(rule, place)],
+    }
+    :breaks => Formula { logic: :none_of, inputs: [Question { ..question, sense: :meets }] }
+    _ if @places[place].value is :string(_) => Formula.just(@wire_string(rules, question))
+    :shows => @shows_formula(rules)
+    :meets | :meets_waived => @meets_formula(rules, question)
+  }
 }
 
 fn Revision.wire_string(edit self, rules: Rules, question: Question) -> Wire {
@@ -181,80 +212,67 @@ fn Revision.wire_string(edit self, rules: Rules, question: Question) -> Wire {
 
 // Answers a question that doesn't depend on any part of the value.
 fn Revision.judge(self, rules: Rules, question: Question, value: Value) -> Bool {
-  match question.sense {
-    :meets => check.accepts(rules, question.rule, value)
-    :meets_waived =>
-      check.accepts(rules, question.rule, value, Waiver { rule: @probe.rule, path: [] })
-    :shows => audit.shows(rules, @probe, value)
-    :leads => panic("a lead is always wired from other answers")
-  }
+  if question.sense == :shows { return audit.shows(rules, @probe, value) }
+  is_waived = question.sense == :meets_waived and question.place == @focus
+  waiver = if is_waived { Waiver { rule: @probe.rule, path: [] } } else { none }
+  check.accepts(rules, question.rule, value, waiver)
 }
 
-fn Revision.wire_meets(edit self, rules: Rules, question: Question) -> Wire {
+fn Revision.meets_formula(self, rules: Rules, question: Question) -> Formula {
   Question { rule, place, sense } = question
-  if sense == :meets_waived and rule == @probe.rule and place == @focus { return :fixed(true) }
-
-  var inputs = List<Wire>()
-  condition = rules.at(rule).condition
-  match condition {
-    :all(ids) | :any(ids) | :one(ids) => for id in ids {
-      input = @ask(rules, id, place, sense)
-      if (condition, input) is (:all(_), :fixed(false)) | (:any(_), :fixed(true)) { return input }
-      inputs.push(input)
-    }
-    :negation(inner) => inputs.push(@ask(rules, inner, place, sense))
-    :inside(selector, inner) => for part in @selected(place, selector) {
-      inputs.push(
-        @ask(rules, inner, part, if part == @places[place].lead { sense } else { :meets })
-      )
-    }
-    else => return :fixed(@judge(rules, question, @places[place].value))
+  if sense == :meets_waived and rule == @probe.rule and place == @focus {
+    return Formula.just(:fixed(true))
   }
 
-  match condition {
-    :any(_) => @circuit.any(inputs)
-    :one(_) => @circuit.between(inputs, 1, 1)
-    :negation(_) => @circuit.none_of(inputs)
-    else => @circuit.all(inputs)
+  match rules.at(rule).condition {
+    :all(ids) => Formula { logic: :all, inputs: ask_each(ids, place, sense) }
+    :any(ids) => Formula { logic: :any, inputs: ask_each(ids, place, sense) }
+    :one(ids) => Formula { logic: :one, inputs: ask_each(ids, place, sense) }
+    :negation(inner) => Formula { logic: :none_of, inputs: ask_each([inner], place, sense) }
+    :inside(selector, inner) => Formula {
+      logic: :all,
+      inputs: @selected(place, selector).map(part => if sense == :meets_waived {
+        @keeps(inner, part)
+      } else {
+        Question { rule: inner, place: part, sense }
+      }),
+    }
+    else => Formula.just(:fixed(@judge(rules, question, @places[place].value)))
   }
 }
 
-// It's taken as given that the value keeps this rule, so only a branch on the way has to be
-// checked.
-fn Revision.wire_leads(edit self, rules: Rules, rule: Id, place: Size) -> Wire {
-  if rule == @probe.rule and place == @focus { return @ask(rules, rule, place, :shows) }
-
-  var ways = List<Wire>()
-  match rules.at(rule).condition {
-    :all(ids) => for id in ids { ways.push(@ask(rules, id, place, :leads)) }
-    :any(branches) | :one(branches) => for branch in branches {
-      way = @ask(rules, branch, place, :leads)
-      if way == :fixed(false) { continue }
-      is_taken = @keeps(rules, branch, place)
-      ways.push(@circuit.all([way, is_taken]))
-    }
-    :inside(selector, inner) => if @places[place].lead is some(part)
-        and @selected(place, selector).has(part) {
-      return @ask(rules, inner, part, :leads)
-    }
-    else => {}
+// It's taken as given that the value keeps the rule, so only a branch on the way has to be checked.
+fn Revision.leads_formula(self, rules: Rules, question: Question) -> Formula {
+  Question { rule, place, .. } = question
+  ways: List<Question> = match rules.at(rule).condition {
+    _ if rule == @probe.rule and place == @focus => ask_each([rule], place, :shows)
+    :all(ids) => ask_each(ids, place, :leads)
+    :any(branches) | :one(branches) => ask_each(branches, place, :leads_and_keeps)
+    :inside(selector, inner)
+      if @places[place].lead is some(part) and @selected(place, selector).has(part) =>
+        ask_each([inner], part, :leads)
+    else => []
   }
 
-  @circuit.any(ways)
+  Formula { logic: :any, inputs: ways }
 }
 
 // A focus that isn't a string keeps its kind and its parts, so only its branches can change. That
 // it still breaks its constraint follows from the document's being valid with just that waived.
-fn Revision.wire_shows(edit self, rules: Rules) -> Wire {
+fn Revision.shows_formula(self, rules: Rules) -> Formula {
   match (@probe.aim, rules.at(@probe.rule).condition) {
-    (:alternative(index), :any(branches) | :one(branches)) =>
-      @ask(rules, branches[index], @focus, :meets)
-    (:outside | :overlap, :one(branches)) => {
-      matches = branches.map(branch => @ask(rules, branch, @focus, :meets))
-      if @probe.aim == :overlap { @circuit.any(matches) } else { @circuit.none_of(matches) }
+    (:alternative(index), :any(ids) | :one(ids)) => Formula {
+      logic: :all,
+      inputs: ask_each([ids[index]], @focus, :meets),
     }
-    else => :fixed(true)
+    (:outside, :one(ids)) => Formula { logic: :none_of, inputs: ask_each(ids, @focus, :meets) }
+    (:overlap, :one(ids)) => Formula { logic: :any, inputs: ask_each(ids, @focus, :meets) }
+    else => Formula.just(:fixed(true))
   }
+}
+
+fn ask_each(ids: [Id], place: Size, sense: Sense) -> List<Question> {
+  ids.map(rule => Question { rule, place, sense })
 }
 
 // Returns the places of the parts of a value that a selector selects.

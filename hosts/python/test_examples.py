@@ -39,6 +39,8 @@ PATTERNS = [
     r"\d{4}-(0[1-9]|1[0-2])",
 ]
 
+FORMATS = ["date-time", "date", "time", "email", "hostname", "uri", "uuid", "ipv4"]
+
 
 def load(text):
     return json.loads(text, parse_float=Decimal)
@@ -91,6 +93,14 @@ def missed(report):
 
 def record(fields, required=(), **more):
     return {"type": "object", "properties": fields, "required": list(required), **more}
+
+
+def formatted(name, **more):
+    return {"type": "string", "format": name, **more}
+
+
+def array(count, item, **more):
+    return {"type": "array", "minItems": count, "items": item, **more}
 
 
 def fields(count, start=0):
@@ -194,6 +204,55 @@ class Examples(unittest.TestCase):
         types = {**{str(i): link(i) for i in range(100)}, "100": {"type": "null"}}
         report = self.check({"$ref": "#/$defs/0", "$defs": types}, every=20)
         self.assertEqual(report.smallest, "[" * 100 + "null" + "]" * 100)
+
+    @unittest.skipUnless(Draft202012Validator, "it compares with jsonschema")
+    def test_a_validator_that_checks_formats_agrees_with_the_labels(self):
+        stamps = {name: formatted(name) for name in FORMATS}
+        text = json.dumps(record({**stamps, **fields(8)}, FORMATS))
+        schema, report = load(text), Schema(text).examples()
+        validator = Draft202012Validator(schema, format_checker=Draft202012Validator.FORMAT_CHECKER)
+        for example in report.valid:
+            self.assertTrue(validator.is_valid(load(example.document)), example)
+        for example in report.invalid:
+            errors = list(validator.iter_errors(load(example.document)))
+            self.assertTrue(are_explained(errors, schema, example), example)
+
+    def samples_at_min_items(self, source):
+        start = time.process_time()
+        report = Schema(json.dumps(source)).examples()
+        self.assertLess(time.process_time() - start, 5)
+        nearest = next(each for each in report.valid if each.label.location == "#/minItems")
+        return nearest.document.count("2000-01-01")
+
+    def test_long_arrays_of_strings_whose_samples_fit_or_do_not(self):
+        date = formatted("date")
+        self.assertEqual(self.samples_at_min_items(array(5000, date)), 5000)
+        self.assertEqual(self.samples_at_min_items(array(50_000, date)), 4999)
+        self.assertEqual(self.samples_at_min_items(array(99_989, date)), 1)
+        self.assertEqual(self.samples_at_min_items(array(50_000, {**date, "maxLength": 5})), 0)
+        overlap = [record({"a": date}, ["a"]), record({"a": {"minLength": 1}}, ["a"])]
+        self.assertEqual(self.samples_at_min_items(array(5000, {"oneOf": overlap})), 0)
+        one_empty = {"not": {"items": {"minLength": 1}}}
+        self.assertEqual(self.samples_at_min_items(array(9000, date, **one_empty)), 8999)
+
+    def test_an_object_with_500_formats(self):
+        wide = {f"f{i}": formatted(FORMATS[i % 8], maxLength=10 + i % 30) for i in range(500)}
+        self.assertEqual(missed(self.check(record(wide, list(wide)), every=50)), [])
+
+    def test_a_format_that_exponentially_many_routes_lead_to(self):
+        types = {str(i): {"allOf": [{"$ref": f"#/$defs/{i + 1}"}] * 2} for i in range(45)}
+        types["45"] = record({"a": formatted("date", maxLength=12)}, ["a"])
+        source = array(1, {"$ref": "#/$defs/0"}, **{"$defs": types})
+        self.assertEqual(self.samples_at_min_items(source), 1)
+
+    def test_a_format_below_the_longest_chains_in_the_deepest_document(self):
+        def link(i):
+            following = {"$ref": f"#/$defs/{i + 1}"}
+            return array(1, following) if i % 99 == 98 else following
+
+        types = {**{str(i): link(i) for i in range(9900)}, "9900": formatted("date", maxLength=12)}
+        report = Schema(json.dumps({"$ref": "#/$defs/0", "$defs": types})).examples()
+        self.assertEqual(report.valid[0].document, "[" * 100 + '"2000-01-01"' + "]" * 100)
 
 
 # Pieces of a pattern as ECMA-262 writes them, and as Python's `re` does with its ASCII flag.
