@@ -23,7 +23,7 @@
    approximated.
 10. No pattern hangs a call. A search that's too hard says `gave_up`, and never `impossible`.
 11. `format` is an annotation. It never changes whether a document is accepted, and no label names it.
-12. A format's sample only ever replaces a string that has that format, in a valid or an invalid
+12. A format's sample only ever replaces a string that had that format, in a valid or an invalid
     example. It gives way to all the rules above, and to `max_size`.
 
 ## Other rules

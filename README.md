@@ -66,8 +66,9 @@ JSON Schema 2020-12, with these keywords:
 | Combining | `anyOf`, `oneOf`, `allOf`, `not`, `$defs`, `definitions`, and `$ref` to a pointer in the same text |
 
 Any other keyword that restricts documents, such as `patternProperties`, `uniqueItems` or `if`, is
-refused, since ignoring it would make the labels wrong. Annotations are ignored, and `format` is one.
-Numbers are exact decimals, so a validator that rounds them to floats may disagree at extreme limits.
+refused, since ignoring it would make the labels wrong. Annotations never change what's valid, and
+`format` is one, though some formats have [samples](#formats). Numbers are exact decimals, so a
+validator that rounds them to floats may disagree at extreme limits.
 
 A root that isn't a schema, such as a whole OpenAPI description, is refused with the problem
 `not_a_schema`, before anything further in. That's an object of which both of these are true:
@@ -116,12 +117,45 @@ outside ASCII.** Here `$` doesn't match before a final newline, `.` takes any on
 Each invalid one is the shortest such string that breaks nothing else, and the match that it comes
 from need only meet the pattern. Where a pattern has a say in a string, ties go to the first in
 dictionary order: `a`–`z`, `A`–`Z`, `0`–`9`, the rest of `!`–`~`, space, and then by code point.
+A [format's sample](#formats) outranks that order, and in an invalid example needn't be the shortest.
 
 Matching never backtracks, so its time grows at most as the string's length times the pattern's
 written-out size. An unanchored `.{0,9999}x` takes some 15 seconds on 100,000 characters, and
 `max_steps` counts such a check but doesn't interrupt it. A search that's too hard says `gave_up`,
 after a few seconds and a few hundred MB. That can happen where long repeats overlap, as in
 `^.{1,2000}@.{1,2000}$`.
+
+## Formats
+In the `valid` and `invalid` examples, each string that has one of these formats is its sample
+wherever that fits, whether or not the label is about that string.
+
+| Format | Sample |
+|-|-|
+| `date-time` | `2000-01-01T00:00:00Z` |
+| `date` | `2000-01-01` |
+| `time` | `00:00:00Z` |
+| `email` | `a@example.com` |
+| `hostname` | `example.com` |
+| `uri` | `https://example.com/` |
+| `uuid` | `00000000-0000-4000-8000-000000000000` |
+| `ipv4` | `192.0.2.1` |
+
+A string has a format if a subschema that it's held to names one: directly, through `$ref` or
+`allOf`, or in a branch that the document takes. An invalid example takes the branches that it would
+with its constraint waived. Of several formats, the earliest in the table that fits is used. Names
+are case-sensitive, and any other is ignored. `smallest` has no samples, values of other types stay
+as they are, and no label names a format.
+
+A sample doesn't fit, and the string stays as it would be with no format, if it would:
+- Make the example untrue to its label, as by breaking a `maxLength`, an `enum` or a `oneOf`, or by
+  mending the constraint that's meant to be broken.
+- Change the length of a string that's at or just past a limit, or is a pattern's shortest or longest
+  match. So an `email` that's nearest to `"minLength": 1` is still `"a"`.
+- Take the document past `max_size`.
+
+**So a validator that checks formats may still reject those examples, and `smallest`.** Putting the
+samples in doesn't count against `max_steps`. It about doubles the time for a large schema, and makes
+it up to ten times as long for thousands of items that are each a wide union.
 
 ## How sure it is
 What's proved or checked about a report holds if `examples()` returns one. That it does so for a
@@ -163,10 +197,15 @@ are compared with a plain model on random schemas, trying several hundred small 
   Random recursive types are also compared with a plain count of their sizes.
 - The wording of each label, and that documents keep within `max_size`.
 
+Examples are audited with their samples in, so a sample can't make one untrue to its label. The rest
+about formats is only tested, by hand and against the plain model: that each sample that fits is
+used, that it leaves an example as near to its limit and within `max_size`, and that a `format`
+changes nothing else in a report or in what's accepted.
+
 That a pattern's automaton matches what ECMA-262 says it does is only tested: on random patterns
 against a plain matcher and Python's `re`, and on cases written by hand. It hasn't been compared with
 a JavaScript engine.
 
 That every call ends is only tested too. test/hosts.sh runs large schemas, and checks examples with
 Python's jsonschema, for each draft, if that's installed. It checks the keywords' names against each
-draft's metaschema too.
+draft's metaschema too, and the samples with those of its format checkers that are installed.
