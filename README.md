@@ -154,8 +154,8 @@ A sample doesn't fit, and the string stays as it would be with no format, if it 
 - Take the document past `max_size`.
 
 **So a validator that checks formats may still reject those examples, and `smallest`.** Putting the
-samples in doesn't count against `max_steps`. It about doubles the time for a large schema, and makes
-it up to ten times as long for thousands of items that are each a wide union.
+samples in doesn't count against `max_steps`. It about doubles the time for a large schema, and
+3,000 items that are each a union of 20 records take 10 seconds, where they'd take 1 with no format.
 
 ## How sure it is
 What's proved or checked about a report holds if `examples()` returns one. That it does so for a

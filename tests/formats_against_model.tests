@@ -29,7 +29,7 @@ test "formats change nothing but the text of strings, and never make an example 
   room: u8,
 ) {
   set_time_limit(120s)
-  source = random_schema_with_formats(seed)
+  source = random_schema_with_formats(seed, each(false, true))
   limits = limits_for(room)
   (schema, plain_schema) = (Schema(source), Schema(without_formats(source)))
   for document in small_documents().map(tree => json.encode(tree)) {
@@ -49,7 +49,7 @@ test "formats change nothing but the text of strings, and never make an example 
 
 test "each string has the sample that trying them one at a time gives it" (seed: u64, room: u8) {
   set_time_limit(120s)
-  source = random_schema_with_formats(seed)
+  source = random_schema_with_formats(seed, each(false, true))
   limits = limits_for(room)
   model = Model(source)
   plain = examples_in(report_on(without_formats(source), limits))

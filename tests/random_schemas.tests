@@ -189,9 +189,17 @@ pub fn small_documents() -> List<Tree> {
   (leaves + others + once + twice + pairs).map(source => model.parse(source))
 }
 
+// Returns a schema of any kind with formats added, or one that's all about them.
+pub fn random_schema_with_formats(seed: u64, is_general: Bool) -> Text {
+  if not is_general { return random_schema_of_texts(seed) }
+  random_schema(seed)
+    .replace(`"type": `, `"format": "date", "type": `)
+    .replace(`"number"`, `"string"`)
+}
+
 // Returns a schema whose documents are mostly made of strings. It has formats, and limits, values
 // and patterns that tell their samples apart, so that a sample often changes some branch's verdict.
-pub fn random_schema_with_formats(seed: u64) -> Text {
+fn random_schema_of_texts(seed: u64) -> Text {
   var rng = random.new(seed)
   depth = rng.below(3)
   texts = text_keywords(edit rng, 1)
