@@ -158,39 +158,41 @@ samples in doesn't count against `max_steps`. It about doubles the time for a la
 3,000 items that are each a union of 20 records take 10 seconds, where they'd take 1 with no format.
 
 ## How sure it is
-What's proved or checked about a report holds if `examples()` returns one. That it does so for a
-schema that has a valid document, and doesn't give up, is only tested.
+The rules below rest on two things that are only tested:
+- **Reading.** The proofs start from the schema as it was read. They don't show that its keywords and
+  patterns were read rightly for its dialect, or that JSON and pointers are parsed correctly.
+- **Getting a report.** What's said of a report holds if `examples()` returns one. It isn't proved
+  that it does so for each schema that has a valid document, and doesn't give up or panic.
 
-**Proved.** These hold for any schema, as it was read into rules:
-- `accepts` gives the verdict of a plain statement of what each rule means (schema/meaning.stet),
-  with exact arithmetic and despite its memo. Checking a parsed value always ends. A pattern is read
-  into an automaton, and its rule is met just if some path through that takes the whole string.
+**Proved.**
+- For a document that can be parsed, `accepts` gives the right verdict, with exact arithmetic, and
+  its check always ends. schema/meaning.stet states what's right for each kind of constraint.
 - Each constraint has an invalid example or is listed in `not_isolated`, and never both.
-- Nothing is left out. Each limit, each pattern's shortest and longest match, each of several
-  alternatives and each optional part has a valid example or is in `not_reached`. Each way of
-  breaking a constraint has an invalid example or is in one of the two lists. A report that listed
-  everything would meet these, so the reasons matter, and they're only tested. So is which patterns
-  have a longest match.
+- Nothing is left out in silence. Each limit, each pattern's shortest and longest match, each of
+  several alternatives and each optional part has a valid example or is in `not_reached`. Each way of
+  breaking a constraint has an invalid example, or is in `not_isolated` or `not_reached`. Which
+  patterns have a longest match is only tested.
+- `Schema` refuses any root that has an unknown member and no keyword that restricts documents.
+  Which names those are, what the error says, and that other roots are still read are only tested.
 
-It's also proved that `Schema` fails for any root that has an unknown member and no keyword that
-restricts documents. Which names those are, what the error says, and that other roots are still read
-are only tested.
+It isn't proved that an example is found wherever one exists, so `impossible` isn't a proof that
+there's none.
 
-**Checked on every call.** Each document is read back from its text and audited. It's proved that
-none is returned without passing, and that passing means what follows (report/promises.stet). One
-that didn't pass would be a panic, and it's only tested that none fails.
+**Checked on every call.** Each document is read back from its text and audited, and one that failed
+would be a panic. It's proved that none is returned without passing, and that passing means this
+(report/promises.stet):
 - The smallest document and each valid example are valid.
 - An invalid example is invalid, and would be valid with its label's constraint waived at its path.
-- The value at an example's path is held to the labeled keyword, through branches that the document
-  takes and no `not`.
-- That value does what the label's `aim` says. It takes that alternative, has that part, or is of
-  the kind that the limit or the pattern applies to. Or it breaks the constraint in that way: with a
-  fraction, by matching no branch or several, or as a match with a character changed, dropped or
-  doubled.
+- The labeled keyword applies to the value at the example's path, and not just under a `not` or in a
+  branch that the document doesn't take. An invalid example takes the branches that it would with its
+  constraint waived.
+- That value does what the label's `aim` says. It takes that alternative, or has that part. Or it
+  breaks the constraint in that way: with a fraction, by matching no branch or several, or as a match
+  with a character changed, dropped or doubled. For "nearest", "shortest" and "longest", the audit
+  checks that the value is of the right kind, such as a string, but not how near, short or long it is.
 
-**Only tested.** The proofs leave out the rest of reading: that a schema's text becomes the right
-rules, and that JSON and pointers are parsed correctly. They also don't cover the following, which
-are compared with a plain model on random schemas, trying several hundred small documents on each:
+**Only tested.** These are compared with a plain model on random schemas, trying several hundred
+small documents on each:
 - That the smallest document is the smallest, and that an example is as near to its limit as it can
   be. For a pattern, that a string is the shortest or the longest, and the first in dictionary order.
 - That each reason is the right one, and that just the types with no finite example are reported.
@@ -202,9 +204,8 @@ about formats is only tested, by hand and against the plain model: that each sam
 used, that it leaves an example as near to its limit and within `max_size`, and that a `format`
 changes nothing else in a report or in what's accepted.
 
-That a pattern's automaton matches what ECMA-262 says it does is only tested: on random patterns
-against a plain matcher and Python's `re`, and on cases written by hand. It hasn't been compared with
-a JavaScript engine.
+That a pattern is read as ECMA-262 means it is tested on random patterns, against a plain matcher and
+Python's `re`, and on cases written by hand. It hasn't been compared with a JavaScript engine.
 
 That every call ends is only tested too. test/hosts.sh runs large schemas, and checks examples with
 Python's jsonschema, for each draft, if that's installed. It checks the keywords' names against each
