@@ -72,3 +72,91 @@ Each of these follows README.md or NOTES.md, but could hurt a user.
   `"$ref": "#/components/schemas"` allows anything.
 - **An unquoted `swagger: 2.0`, converted from YAML, is read as 2020-12,** since it's a number. A
   `maxLength` beside a `$ref` then gets an invalid example, where `"2.0"` has the schema refused.
+
+## 2027-01-07, at 0685833
+The code is the same as in the review above, so its bugs stand and aren't repeated here.
+
+### What was tried
+Through the demo and the Python wheel, and README.md's example from a new Stet project:
+- cfn-lint's 2,203 CloudFormation schemas, with the unsupported keywords and patterns taken out.
+  Python's jsonschema agreed on the validity of every example that it was given (up to a second's
+  worth for each schema), once its patterns were put in ECMA-262's terms.
+- 9,658 string types from botocore, counting anchored copies of their patterns. The 8,884 that got a
+  report were compared with Python's `regex`, on their examples and on small changes to those.
+- 6,891 random mixes of up to three patterns with length limits, against a separately written
+  automaton that knows the first string of each length up to 70. It checked the shortest, longest
+  and nearest strings, the three slips, dictionary order and `impossible`.
+- OpenAPI 3.0's own keywords against openapi-schema-validator, odd pointers and numerals, nested
+  `$id`s, threads with small stacks, and some twenty shapes of union, enum and object at growing sizes.
+
+The first three found no wrong answer, and nothing panicked. Patterns still haven't been compared
+with a JavaScript engine.
+
+### Bugs, worst first
+**1. In OpenAPI 3.0, a required `readOnly` or `writeOnly` property gets an invalid example that's
+valid.** The root is `#/components/schemas/User`.
+
+```json
+{"openapi":"3.0.3","components":{"schemas":{"User":{"type":"object","required":["id","password"],
+  "properties":{"id":{"type":"string","readOnly":true},"password":{"type":"string","writeOnly":true}}}}}}
+```
+- Right: a refused schema, as for `"nullable": true`, or no such examples. In 3.0, `required` holds
+  for a `readOnly` property only in a response, and for a `writeOnly` one only in a request.
+  README.md says that a 3.0 schema is "read where that means the same and refused where it doesn't",
+  and NOTES.md doesn't list this difference.
+- Seen: `{"password":""}` is offered as breaking `required "id"`, though it's the ordinary request
+  that creates a user, and `{"id":""}` as breaking `required "password"`. openapi-schema-validator's
+  `OAS30Validator` accepts both, so a correct validator would fail these tests. Its validators for
+  requests and for responses each accept one of them, and both reject the smallest document,
+  `{"id":"","password":""}`.
+
+**2. A union of 180 records with no required member takes two minutes and loses half of its invalid
+examples, where one of 170 takes under 3 seconds.**
+
+```python
+{"anyOf": [{"type": "object", "properties": {f"a{i}": {"type": "string"}}} for i in range(180)]}
+```
+- Right: about 3 s, since README.md says that the time grows as the square of the widest union. Each
+  member's `type` is broken by the document in which all 180 are null.
+- Seen, with the demo: 2.6 s for 170 branches, 119 s for 180 and 148 s for 200. From 180 on, every
+  member's `type` is in `not_isolated` as `gave_up`. With ten times the `max_steps`, 200 branches take
+  only 4.6 s from Python, and nothing is missing.
+- With `oneOf` and 200 branches there's no report at all: "the search for a valid document used up
+  max_steps". The document in which all the members but one are null is valid.
+
+**3. One long array in the records of a small union turns seconds into over a minute.** The schemas
+are under 3 KB, their documents are within `max_size`, and no search gives up.
+
+```python
+# A: eight records, each with a list of at most n items.
+{"anyOf": [{"type": "object", "properties": {
+  f"a{i}": {"type": "string"}, f"b{i}": {"type": "string"},
+  f"c{i}": {"type": "array", "items": {"type": "integer"}, "maxItems": n}}} for i in range(8)]}
+
+# B: eight records and their base type, each with a vector of n numbers.
+base = {"id": {"type": "string"},
+        "vector": {"type": "array", "items": {"type": "number"}, "minItems": n, "maxItems": n}}
+owns = [{f"{c}{i}": {"type": "string"} for c in "abc"} for i in range(8)] + [{}]
+{"anyOf": [{"type": "object", "properties": base | own, "required": list(base)} for own in owns]}
+```
+- Right: a few seconds, since there are as many examples whatever n is. With a required tag in each
+  record, a union like A takes 0.2 s at 10,000. README.md doesn't say that an array's limit
+  multiplies the time.
+- Seen, with the demo: A takes 1.2 s if n is 10, 13 s at 10,000 and 70 s at 50,000. B takes 4.9 s if
+  n is 3, and 86 s at 1,536.
+
+### For the owner to decide
+Each of these follows README.md or NOTES.md, but could hurt a user.
+- **A `discriminator` is ignored, so a validator that uses it can reject every valid example.** For
+  a `oneOf` of `Cat` and `Dog` that's told apart by a string `petType`, the first branch is taken by
+  `{"petType":"","bark":null}`. `OAS30Validator` rejects that and all the other valid examples.
+- **A pattern is often broken by a final newline, which Python's jsonschema accepts.** For
+  `{"type":"string","pattern":"^.+$","minLength":8}`, both of the pattern's invalid examples are
+  `"aaaaaaa\n"`. `"aaaaaa\na"` is as short, and both kinds of validator reject it. Dozens of the
+  CloudFormation schemas have such an example, and the report doesn't mark them.
+- **Real patterns can use up `max_steps` on an easy example.** 39 of botocore's types had a
+  `gave_up`. With `"pattern":"[a-zA-Z0-9=/+_.-]{4,10000}"` and a `maxLength` of 10,000, neither
+  example at that limit is found, though a run of a's would do. It also happens to anchored ARNs that
+  end in `[\S]{1,2048}` and have a `maxLength` of 2,048.
+- **A location isn't always a usable `root` or `$ref`.** Those are percent-decoded, and a location
+  isn't encoded. A property called `100%` is at `#/properties/100%`, which "doesn't point to anything".
