@@ -25,6 +25,8 @@
 11. `format` is an annotation. It never changes whether a document is accepted, and no label names it.
 12. A format's sample only ever replaces a string that had that format, in a valid or an invalid
     example. It gives way to all the rules above, and to `max_size`.
+13. No example is offered as invalid only because it lacks a property that OpenAPI 3.0 lets a request
+    or a response leave out.
 
 ## Other rules
 - `max_size` counts just values and string characters, and not names or digits. So 40,000 items that
@@ -82,3 +84,7 @@
   draft 3. A subschema's dialect is the one that's named nearest above it, by `$schema`,
   `jsonSchemaDialect`, `openapi` or `swagger`. If none is, it's 2020-12. An `openapi` of 3.0 or a
   `swagger` of 2.0 outranks a `$schema` beside it, but not a `jsonSchemaDialect` alone.
+- A required property that's `readOnly` or `writeOnly` is refused even in an unused definition or
+  under a `not`, if both parts are there and both are in OpenAPI 3.0. A mark counts beside a `$ref`,
+  but not on `additionalProperties`. A `not` keeps the parts apart, unless the `required` is under
+  two that cancel out. If several lists have such an entry, the error is at the one that's read first.

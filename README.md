@@ -85,6 +85,12 @@ root that happens to have a keyword's name among its members is read as a schema
 A schema that names an older draft, or is part of an OpenAPI 3.0 or Swagger description, is read
 where that means the same and refused where it doesn't. NOTES.md lists the differences.
 
+**In OpenAPI 3.0, a required property can't be `readOnly` or `writeOnly`.** It would be required only
+in a response or only in a request, and a schema doesn't say which a document is. So a schema is
+refused if it holds one object both to a name in `required` and to a property of that name with such
+a mark, whether those are side by side or joined through `$ref`, `allOf` or a branch. Two branches of
+one union aren't joined. The error is at that entry of `required`, and names the mark.
+
 ## Patterns
 A `pattern` is an ECMA-262 regular expression over code points, as with JavaScript's `u` flag, in
 every dialect. It's case-sensitive, may match anywhere in the string, and lets other types pass.

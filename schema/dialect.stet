@@ -8,7 +8,8 @@ pub table Dialect | ignores_beside_ref: Bool {
   draft_4         | true
   draft_6_or_7    | true
   draft_2019      | false
-  old_openapi     | true  // Swagger 2.0 and OpenAPI 3.0.
+  swagger_2       | true
+  openapi_3_0     | true
   current         | false
 }
 
@@ -18,8 +19,8 @@ pub fn Dialect.differs_on(self, keyword: Str) -> Bool {
     :before_draft_4 => true
     :draft_4 => keyword is "prefixItems" | "const" | "exclusiveMinimum" | "exclusiveMaximum"
     :draft_6_or_7 | :draft_2019 => keyword == "prefixItems"
-    // It allows no unknown keyword, so one of 2020-12's can only have been meant that way.
-    :old_openapi | :current => false
+    // They allow no unknown keyword, so one of 2020-12's can only have been meant that way.
+    :swagger_2 | :openapi_3_0 | :current => false
   }
 }
 
@@ -33,17 +34,20 @@ pub fn Dialect.at(document: Value, tokens: [Text]) -> Dialect {
 }
 
 fn named_by(value: Value) -> Dialect? {
-  is_old_openapi = value.at(["swagger"]) is some(:string("2.0"))
-    or value.at(["openapi"]) is some(:string(version)) and version.starts_with("3.0")
+  old_openapi: Dialect? = match (value.at(["openapi"]), value.at(["swagger"])) {
+    (some(:string(version)), _) if version.starts_with("3.0") => :openapi_3_0
+    (_, some(:string("2.0"))) => :swagger_2
+    else => none
+  }
 
   // In such a description, `$schema` is for an editor's sake, and says nothing about its schemas.
-  if is_old_openapi and value.at(["$schema"]) is not none { return :old_openapi }
+  if old_openapi is not none and value.at(["$schema"]) is not none { return old_openapi }
 
   if (value.at(["$schema"]) else value.at(["jsonSchemaDialect"])) is some(:string(address)) {
     return with_address(address)
   }
 
-  if is_old_openapi { :old_openapi } else { none }
+  old_openapi
 }
 
 fn with_address(address: Str) -> Dialect {

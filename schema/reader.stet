@@ -9,7 +9,8 @@ import ../pattern/parser
 import ./dialect { Dialect }
 import ./format { Format }
 import ./meaning
-import ./rules { Bound, Condition, Id, Role, Rule, Rules, Selector, Side }
+import ./one_way
+import ./rules { Bound, Condition, Id, Mark, Role, Rule, Rules, Selector, Side }
 import ./vocabulary
 
 // Why a schema was refused. The location is a pointer into it, such as #/properties/name/pattern.
@@ -93,6 +94,7 @@ pub fn read(source: Str, root: Str) -> Rules fails SchemaError {
 
   check_dialects(document, rules)
   check_chains(rules)
+  check_marks(document, rules)
   rules
 }
 
@@ -125,6 +127,7 @@ fn Reader.schema(edit self, source: Value, location: Str) -> Id fails SchemaErro
     :boolean(false) => parts.push(@add(:any([]), :constraint, location, "the schema false"))
     :object(keywords) => {
       @rules[Int(id)].format = read_format(keywords)
+      @rules[Int(id)].mark = read_mark(keywords)
       for keyword, argument in keywords {
         parts.append(@keyword(keyword, argument, keywords, pointer.child(location, keyword)))
       }
@@ -308,6 +311,10 @@ fn read_format(keywords: Keywords) -> Format? {
   Format.all.first_where(format => format.word == word)
 }
 
+fn read_mark(keywords: Keywords) -> Mark? {
+  Mark.all.first_where(mark => keywords.get(mark.keyword) is some(:boolean(true)))
+}
+
 fn read_object(argument: Value, location: Str) -> Keywords fails SchemaError {
   :object(members) = argument else fail expected(location, "an object")
   members
@@ -390,6 +397,21 @@ fn check_dialects(document: Value, rules: Rules) fails SchemaError {
       fail expected(rule.location, "a lone $ref, since its draft ignores the keywords beside one")
     }
   }
+}
+
+// Refuses a schema whose meaning depends on whether a document is a request or a response.
+fn check_marks(document: Value, rules: Rules) fails SchemaError {
+  clash = one_way.find_clash(rules, location => {
+    Dialect.at(document, tokens_of(location)) == :openapi_3_0
+  }) else return
+
+  mark = clash.property.mark
+  cause = pointer.child(rules.at(clash.property.marked_schema).location, mark.keyword)
+  fail expected(
+    rules.at(clash.entry).location,
+    "the name of a property that's always required, but with {cause}, OpenAPI 3.0 only requires "
+      + "this one in {mark.message}",
+  )
 }
 
 // Refuses a schema that would send the check of one value off the stack.

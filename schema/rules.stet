@@ -49,6 +49,13 @@ pub data Rule {
   location: Text,          // A pointer into the schema, such as #/properties/age/maximum.
   statement: Text = "",    // How a label words the rule, such as "maximum 120".
   format: Format? = none,  // The one that a subschema names. It has no say in what meets the rule.
+  mark: Mark? = none,      // Nor has this.
+}
+
+// A keyword that's true in a subschema, and that keeps a property to one kind of message.
+pub table Mark | keyword: Str | message: Str {
+  read_only    | "readOnly"   | "a response"
+  write_only   | "writeOnly"  | "a request"
 }
 
 pub type Role =
@@ -88,6 +95,11 @@ pub fn Condition.operands(self) -> List<Id> {
       | :required(_)
       | :inside(_, _) => []
   }
+}
+
+// Returns the rules that a condition applies, to the same value or to a part of it.
+pub fn Condition.applied(self) -> List<Id> {
+  if self is :inside(_, inner) { [inner] } else { @operands() }
 }
 
 fn Condition.number(self) -> Number? {

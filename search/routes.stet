@@ -49,9 +49,5 @@ pub fn Routes.all(self, rules: Rules, rule: Id) -> Set<Id> {
 
 // No route goes through `not`, since the rules below one say what a document mustn't be.
 fn successors(condition: Condition) -> List<Id> {
-  match condition {
-    :negation(_) => []
-    :inside(_, inner) => [inner]
-    else => condition.operands()
-  }
+  if condition is :negation(_) { [] } else { condition.applied() }
 }

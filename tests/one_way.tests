@@ -47,3 +47,50 @@ test "the parts may be joined through $ref and allOf, if they're about one objec
   expect examples(source, "Base").has(`has property "id": {"id":""}`)
   expect examples(source, "Order").has(`breaks required "id": {}`)
 }
+
+test "the message says which mark to edit" {
+  _ = Schema(description(user), "{schemas}/User") catch e {
+    expect "{e}"
+      == "{schemas}/User/required/0 should be the name of a property that's always required, but "
+        + "with {schemas}/User/properties/id/readOnly, OpenAPI 3.0 only requires this one in a "
+        + "response"
+    return
+  }
+
+  expect false
+}
+
+// In these, NEEDS requires an id, HAS has one that's readOnly, and EITHER is a union of the two.
+fn refusal_of(schema: Str) -> Text {
+  source = description(`"A":` + schema + `,"Either":{"oneOf":[NEEDS,HAS]},"Any":{}`)
+    .replace("EITHER", `{"$ref":"#/components/schemas/Either"}`)
+    .replace("NEEDS", `{"required":["id"]}`)
+    .replace("HAS", `{"properties":{"id":{"readOnly":true}}}`)
+  refusal(source, "A").trim_suffix("/required/0 readOnly")
+}
+
+test refusal_of {
+  `{"required":["id"],"oneOf":[{},HAS]}`                         => "/A"
+  `{"allOf":[{"anyOf":[{},NEEDS]},{"oneOf":[{},HAS]}]}`          => "/A/allOf/0/anyOf/1"
+  `{"allOf":[{"items":NEEDS},{"items":HAS}]}`                    => "/A/allOf/0/items"
+  `{"properties":{"a":NEEDS},"allOf":[{"additionalProperties":HAS}]}` => "/A/properties/a"
+  `{"required":["id"],"properties":{"id":{"$ref":"#/components/schemas/Any","readOnly":true}}}` => "/A"
+  `{"not":{"allOf":[NEEDS,HAS]}}`                                => "/A/not/allOf/0"
+  `{"allOf":[HAS],"not":{"not":NEEDS}}`                          => "/A/not/not"
+  `{"allOf":[HAS],"not":NEEDS}`                                  => "read"
+  `{"allOf":[NEEDS],"not":HAS}`                                  => "read"
+  `{"anyOf":[NEEDS,HAS]}`                                        => "read"
+  `{"allOf":[EITHER,{"allOf":[EITHER]}]}`                        => "read"
+  `{"properties":{"a":NEEDS},"additionalProperties":HAS}`        => "read"
+  `{"required":["id"],"additionalProperties":{"readOnly":true}}` => "read"
+  `{"required":["id"],"properties":{"id":{"items":{"readOnly":true}}}}` => "read"
+  `{"allOf":[HAS],"enum":[{"id":1}]}`                            => "read"
+  `{"$schema":"https://json-schema.org/draft/2020-12/schema","allOf":[NEEDS,HAS]}` => "read"
+}
+
+test "types that refer to themselves are followed to any depth" {
+  list = `{"properties":{"next":{"$ref":"#/components/schemas/A/allOf/0"},"id":{"readOnly":true}}}`
+  expect refusal_of(`{"allOf":[` + list + `],"properties":{"next":{"properties":{"next":NEEDS}}}}`)
+    == "/A/properties/next/properties/next"
+  expect refusal_of(`{"allOf":[` + list + `],"properties":{"last":NEEDS}}`) == "read"
+}
