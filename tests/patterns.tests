@@ -204,3 +204,20 @@ test "patterns with long runs that can be split in many ways get their whole rep
 
   expect not gave_up(report_on(keywords))
 }
+
+test "a resource name has both examples of a long maxLength" {
+  report = report_on(
+    `"maxLength":2048,"pattern":"^arn:aws[a-z-]*:[a-z0-9-]{1,63}:[a-z0-9-]{0,63}:\\d{12}:.{1,1024}$"`
+  )
+  ending = ":a::000000000000:a"
+  expect valid(report, "#/maxLength") == [json.quote("arn:aws" + "a".repeat(2023) + ending)]
+  expect invalid(report, "#/maxLength") == [json.quote("arn:aws" + "a".repeat(2024) + ending)]
+  expect not gave_up(report)
+}
+
+test "so does a long run of one class" {
+  report = report_on(`"maxLength":10000,"pattern":"[a-zA-Z0-9=/+_.-]{4,10000}"`)
+  expect valid(report, "#/maxLength") == [a_run(10_000)]
+  expect invalid(report, "#/maxLength") == [a_run(10_001)]
+  expect not gave_up(report)
+}
