@@ -95,6 +95,43 @@ test "a long string is spelled from the cycle that its layers make" {
   expect first(`^(a{7})+$`, lengths_within(Number(0), Number(1000)))?.text == "a".repeat(994)
 }
 
+// A run of characters that can all be a's. Without a most, it can be of any length.
+data Run { least: Int, most: Int? }
+
+fn random_run(edit rng: Rng) -> Run {
+  least = [0, 1, 12, 40][rng.below(4)]
+  Run { least, most: if rng.below(4) == 0 { none } else { [40, 63, 1024, 1600][rng.below(4)] } }
+}
+
+fn Run.source(self, edit rng: Rng) -> Text {
+  classes: List<Text> = ["[a-z]", "[a-z0-9-]", ".", `\S`, "[^:]"]
+  classes[rng.below(classes.size)] + "\{{@least},{@most.map(most => "{most}") else ""}}"
+}
+
+// The first string has its colons as late as it can, so the earliest runs take all that's spare.
+fn first_of_runs(runs: [Run], length: Int) -> Text {
+  var spare = length - runs.sum(run => run.least + 1) + 1, pieces = List<Text>()
+  for run in runs {
+    extra = min(spare, run.most.map(most => most - run.least) else spare)
+    pieces.push("a".repeat(run.least + extra))
+    spare -= extra
+  }
+
+  pieces.join(":")
+}
+
+test "long runs with colons between them have their first string at any limit" (seed: u64) {
+  set_time_limit(120s)
+  var rng = random.new(seed)
+  var runs = List.filled_by(1 + rng.below(6), _ => random_run(edit rng))
+  var source = runs.map(run => run.source(edit rng)).join(":")
+  if rng.below(4) > 0 { source = "^" + source } else { runs[0].most = none }
+  if rng.below(4) > 0 { source += "$" } else { runs[runs.size - 1].most = none }
+
+  limit = 250 + rng.below(if rng.below(4) == 0 { 99_000 } else { 6000 })
+  expect first(source, lengths_within(Number(0), Number(limit)))?.text == first_of_runs(runs, limit)
+}
+
 test "a length that's too large to build is still known exactly" {
   huge = try Number.parse("1e30")
   sevens = `^(a{7})+$`
