@@ -129,7 +129,7 @@ Matching never backtracks, so its time grows at most as the string's length time
 written-out size. An unanchored `.{0,9999}x` takes some 15 seconds on 100,000 characters, and
 `max_steps` counts such a check but doesn't interrupt it. A search that's too hard says `gave_up`,
 after a few seconds and a few hundred MB. That can happen where long repeats overlap, as in
-`^.{1,2000}@.{1,2000}$`.
+`^.{1,2000}@.{1,2000}$`, or where two patterns have to share the end of a long string.
 
 ## Formats
 In the `valid` and `invalid` examples, each string that has one of these formats is its sample

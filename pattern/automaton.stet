@@ -31,6 +31,8 @@ pub type Pattern {
   pub readonly sets: List<CharSet>,  // Each set of characters that its steps tell from the others.
   // The most characters that a match can take from each state on, if there's a most.
   pub readonly reaches: List<Size?>,
+  needs: List<Size?>,          // The fewest that it can.
+  pub readonly horizon: Size,  // No reach and no need is greater.
 }
   where ranks.size == states.size and every id, state in states {
     if state is :fork(targets) {
@@ -55,7 +57,9 @@ pub fn Pattern.new(
   var ranks: List<Size> = List.filled(states.size, 0)
   for rank, id in order { ranks[id] = rank }
   reaches = measure_reaches(states, start)
-  Pattern { states, ranks, start, matches_empty, sets, reaches }
+  needs = measure_needs(states)
+  horizon = (reaches + needs).filter_map(count => count).max() else 0
+  Pattern { states, ranks, start, matches_empty, sets, reaches, needs, horizon }
 }
 
 // A state is measured after those that it goes on to, so one that's still unmeasured is on a loop.
@@ -75,6 +79,31 @@ fn measure_reaches(states: [State], start: StateId?) -> List<Size?> {
   }
 
   reaches
+}
+
+// Only a loop goes on to a later state, so this takes few rounds.
+fn measure_needs(states: [State]) -> List<Size?> {
+  var needs = List<Size?>.filled(states.size, none)
+  loop {
+    var has_changed = false
+    for id, state in states {
+      need: Size? = match state {
+        :step(step) if step.may_end => 1
+        :step(Step { next: some(next), .. }) => needs[next].map(rest => rest + 1)
+        :step(_) => none
+        :fork(targets) => targets.filter_map(target => needs[target]).min()
+      }
+
+      if replace(edit needs[id], need) != need { has_changed = true }
+    }
+
+    if not has_changed { return needs }
+  }
+}
+
+// Whether a count of characters is neither too few nor too many to finish a match from a state.
+pub fn Pattern.may_end_in(self, id: StateId, count: Int) -> Bool {
+  @needs[id] is some(need) and need <= count <= (@reaches[id] else count)
 }
 
 // Returns the length of the longest match, or none if there are ever longer ones, or none at all.

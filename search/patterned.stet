@@ -8,6 +8,7 @@ import ../pattern/order
 import ../pattern/slip { Slip, find_origin }
 import ../pattern/syntax { Node }
 import ../schema/rules { Bound, Side }
+import ./beeline { Beeline }
 import ./range { Range }
 import ./scalars { Strings }
 import ./sieve { Sieve, Test }
@@ -61,6 +62,11 @@ pub fn Patterned.choose(self, strings: Strings, lengths: Range, edit table: Tabl
   // The best length that there could be usually has a string, and one of the first prefixes has it.
   best = min(walk.wanted, walk.longest() else walk.wanted)
   if walk.least <= best and 0 < best < Int.max_value() {
+    if walk.slip is none {
+      beeline = Beeline { pattern, alphabet }
+      if beeline.find(best, edit sieve, edit table) is some(chosen) { return chosen }
+    }
+
     var just_best = lengths
     for side in Side.all {
       just_best.narrow(Bound { kind: :string, side, limit: Number(best) })

@@ -92,6 +92,24 @@ pub fn Sieve.passes(self, stage: Stage, edit table: Table) -> Bool fails GaveUp 
   true
 }
 
+// Whether each pattern that has to match could do so with just this many more characters.
+pub fn Sieve.may_pass_in(self, stage: Stage, count: Int, edit table: Table) -> Bool fails GaveUp {
+  if count == 0 { return @passes(stage, edit table) }
+  for index, test in @tests {
+    if not test.must_match { continue }
+    steps = @stages[stage][index].steps
+    table.spend_visits(steps.size)
+    if not steps.any(id => test.pattern.may_end_in(id, count)) { return false }
+  }
+
+  true
+}
+
+// Returns a count past which `may_pass_in` says the same of all counts.
+pub fn Sieve.horizon(self) -> Size {
+  @tests.filter(test => test.must_match).map(test => test.pattern.horizon).max() else 0
+}
+
 // Whether any more characters that pass after `other` would plainly pass after `stage` too.
 pub fn Sieve.covers(self, stage: Stage, other: Stage, edit table: Table) -> Bool fails GaveUp {
   if stage == other { return true }

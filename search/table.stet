@@ -110,6 +110,9 @@ pub fn Table.spend_visits(edit self, visits: Size) fails GaveUp {
 
 const visits_per_step = 32
 
+// A look in a Map is as much work as this many visits.
+pub const visits_per_lookup = 8
+
 // Whether to go on looking among values that are, at best, as good as the candidate.
 pub fn Table.is_worth_trying(self, candidate: Found, best: Found?) -> Bool {
   if @is_hurried and best is some(found) and found.is_as_usable_as(candidate) { return false }

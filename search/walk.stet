@@ -8,7 +8,7 @@
 import ../pattern/automaton { Pattern, StateId, Step }
 import ../pattern/slip { Slip }
 import ./sieve { Sieve, Stage }
-import ./table { GaveUp, Table }
+import ./table { GaveUp, Table, visits_per_lookup }
 import ./trail { Finish, Level, Link, Trail }
 
 pub data Walk {
@@ -181,9 +181,6 @@ fn Walk.falls_short(self, path: Path, depth: Size) -> Bool {
     and @pattern.reaches[path.state] is some(reach)
     and depth + reach + @ending_size() - 1 < @least
 }
-
-// A look in a Map is as much work as this many visits.
-const visits_per_lookup = 8
 
 // The stages at which earlier prefixes came to each place. Only the latest few are compared with a
 // new one in full, since comparing them all would take the square of their count.

@@ -205,10 +205,11 @@ test "patterns with long runs that can be split in many ways get their whole rep
   expect not gave_up(report_on(keywords))
 }
 
+const resource_name =
+  `"pattern":"^arn:aws[a-z-]*:[a-z0-9-]{1,63}:[a-z0-9-]{0,63}:\\d{12}:.{1,1024}$"`
+
 test "a resource name has both examples of a long maxLength" {
-  report = report_on(
-    `"maxLength":2048,"pattern":"^arn:aws[a-z-]*:[a-z0-9-]{1,63}:[a-z0-9-]{0,63}:\\d{12}:.{1,1024}$"`
-  )
+  report = report_on(`"maxLength":2048,` + resource_name)
   ending = ":a::000000000000:a"
   expect valid(report, "#/maxLength") == [json.quote("arn:aws" + "a".repeat(2023) + ending)]
   expect invalid(report, "#/maxLength") == [json.quote("arn:aws" + "a".repeat(2024) + ending)]
@@ -220,4 +221,14 @@ test "so does a long run of one class" {
   expect valid(report, "#/maxLength") == [a_run(10_000)]
   expect invalid(report, "#/maxLength") == [a_run(10_001)]
   expect not gave_up(report)
+}
+
+test "a resource name reaches its limit beside a larger pattern, and is known to pass max_size" {
+  larger = `"maxLength":2048,"allOf":[{"pattern":"^.{1,3000}$"}],`
+  report = Schema(`{"type":"string",` + larger + resource_name + "}")
+    .examples(Limits { max_steps: 100_000 })
+  expect valid(report, "#/maxLength").map(document => document.size) == [2 + 2048]
+
+  unlimited = report_on(`"maxLength":2147483647,` + resource_name)
+  expect unlimited.not_isolated.map(each => each.reason) == [:too_large]
 }
