@@ -194,3 +194,26 @@ test "an example that matches several branches of a oneOf has the formats of eac
   expect examples(source)
     .has(`breaks oneOf by matching several branches: {"a":"2000-01-01","b":"192.0.2.1"}`)
 }
+
+fn branches_taken(first: Str, second: Str) -> List<Text> {
+  report_on(`{"anyOf":[` + first + "," + second + "]}").valid
+    .filter(each => each.label.location == "#/anyOf")
+    .map(each => each.document)
+}
+
+test "a branch's example has that branch's format, if its sample fits" {
+  date = `{"type":"string","format":"date"}`
+  expect branches_taken(date, `{"type":"string","format":"date-time"}`)
+    == [`"2000-01-01"`, `"2000-01-01T00:00:00Z"`]
+  expect branches_taken(date, `{"type":"string","format":"email"}`)
+    == [`"2000-01-01"`, `"a@example.com"`]
+  expect branches_taken(date, `{"type":"string","format":"email","maxLength":12}`)
+    == [`"2000-01-01"`, `"2000-01-01"`]
+}
+
+test "so do the strings inside it" {
+  record = `{"type":"object","required":["at"],"properties":{"at":{"type":"string","format":"F"}}}`
+  (first, second) = (record.replace("F", "ipv4"), record.replace("F", "hostname"))
+  expect branches_taken(first, second) == [`{"at":"192.0.2.1"}`, `{"at":"example.com"}`]
+  expect report_on(`{"anyOf":[` + first + "," + second + "]}").smallest == `{"at":""}`
+}
