@@ -1,6 +1,6 @@
 // Checks the samples on random schemas, against the report that each has without its formats.
 
-import boundary { Example, Limits, Report, Schema }
+import boundary { Example, Label, Limits, Report, Schema }
 import json { Tree }
 import ./against_model { gap_if_true, is_breaking }
 import ./model { Model, Site, parse, part, parts, paths, size }
@@ -81,13 +81,15 @@ fn with_samples(model: Model, plain: Example, limits: Limits) -> Example {
     none
   }
 
+  top = Site { location: "#", path: "" }
   var example = plain, taken = Set<(Text, Text)>()
   loop {
     start = parse(example.document)
     for path in paths(start) {
       text = part(start, path).as_text() else continue
-      formats = model.formats(Site { location: "#", path: "" }, start, path, waived)
-      for (format, sample) in samples {
+      formats = model.formats(top, start, path, waived, [])
+      own_formats = model.formats(top, start, path, waived, other_branches(model, plain.label))
+      for (format, sample) in samples.sorted_by(((name, _)) => not own_formats.has(name)) {
         if not formats.has(format) { continue }
         if text == sample { break }
         document =
@@ -102,6 +104,15 @@ fn with_samples(model: Model, plain: Example, limits: Limits) -> Example {
 
     if parse(example.document) == start { return example }
   }
+}
+
+// If the label is that of one branch of an anyOf, returns the locations of the others.
+fn other_branches(model: Model, label: Label) -> List<Text> {
+  some(:alternative(taken)) = label.aim else return []
+  if not label.location.ends_with("/anyOf") { return [] }
+  parts(model.at(label.location))
+    .filter(((index, _)) => index != "{taken}")
+    .map(((index, _)) => "{label.location}/{index}")
 }
 
 // A string that breaks a pattern isn't at a limit, so it may have any length.

@@ -44,20 +44,21 @@ pub fn Model.met_sites(self, document: Tree) -> List<Site> {
 }
 
 // Returns the formats that a subschema gives the value at a path, directly or by way of others.
-pub fn Model.formats(self, site: Site, value: Tree, path: Str, waived: Site?) -> List<Text> {
+// It doesn't go by way of the branches whose locations are `skipped`.
+pub fn Model.formats(self, site: Site, value: Tree, path: Str, waived: Site?, skipped: [Text]) -> List<Text> {
   schema = @at(site.location)
   var names = List<Text>()
   if site.path == path and schema.get("format")?.as_text() is some(name) { names.push(name) }
   if schema.get("$ref")?.as_text() is some(location) {
-    names.append(@formats(Site { ..site, location }, value, path, waived))
+    names.append(@formats(Site { ..site, location }, value, path, waived, skipped))
   }
 
   for keyword in ["allOf", "anyOf", "oneOf"] {
     for (index, _) in parts(schema.get(keyword) else Tree.null) {
       branch = site.below(keyword).below(index)
       var unused = List<Site>()
-      if @meets(branch, value, waived, edit unused) {
-        names.append(@formats(branch, value, path, waived))
+      if not skipped.has(branch.location) and @meets(branch, value, waived, edit unused) {
+        names.append(@formats(branch, value, path, waived, skipped))
       }
     }
   }
@@ -72,7 +73,7 @@ pub fn Model.formats(self, site: Site, value: Tree, path: Str, waived: Site?) ->
     listed = "{site.location}/{listing}/{token}"
     location = if @by_location.has(listed) { listed } else { "{site.location}/{others}" }
     if @by_location.has(location) {
-      names.append(@formats(Site { location, path: "{site.path}/{token}" }, inner, path, waived))
+      names.append(@formats(Site { location, path: "{site.path}/{token}" }, inner, path, waived, skipped))
     }
   }
 
