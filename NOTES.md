@@ -1,13 +1,9 @@
 # Notes
 
 ## Open questions
-- **Should a string that breaks a pattern stay the shortest, if it has a format?** The ticket on
-  patterns asked for the shortest, and the one on formats prefers a sample in every string. No label
-  or rule below calls that string the shortest, so the sample wins if it breaks the pattern in the
-  labeled way. The shortest and longest match keep their lengths.
-- **Should `takes branch 1 of anyOf` prefer that branch's own format?** A document is read as taking
-  every branch that it meets. So where an `anyOf` has a `date` and an `email` that differ in nothing
-  else, the string has both formats, and each branch's example is the date.
+- **Does a branch's example put the other branches' formats last in every string, or only at its
+  `path`?** They differ if one `anyOf` applies to several values, such as an array's items. The ticket
+  says "a string", so it's every string, and each item shows that branch's format where it can.
 
 ## Rules that must always hold
 1. An example that's offered as valid is valid.

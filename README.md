@@ -148,9 +148,11 @@ wherever that fits, whether or not the label is about that string.
 
 A string has a format if a subschema that it's held to names one: directly, through `$ref` or
 `allOf`, or in a branch that the document takes. An invalid example takes the branches that it would
-with its constraint waived. Of several formats, the earliest in the table that fits is used. Names
-are case-sensitive, and any other is ignored. `smallest` has no samples, values of other types stay
-as they are, and no label names a format.
+with its constraint waived. Of several formats, the earliest in the table that fits is used. But in
+the example `takes branch N of anyOf`, a format that a string has only from the other branches of
+that `anyOf` comes after all of its other formats. Names are case-sensitive, and any other is
+ignored. `smallest` has no samples, values of other types stay as they are, and no label names a
+format.
 
 A sample doesn't fit, and the string stays as it would be with no format, if it would:
 - Make the example untrue to its label, as by breaking a `maxLength`, an `enum` or a `oneOf`, or by

@@ -104,34 +104,51 @@ pub fn Revision.try_sample(edit self, rules: Rules, place: Size, format: Format)
   true
 }
 
-// Returns the formats of each string that has any, by place and then in the table's order.
+// Returns the formats of each string that has any, by place and then in the table's order. But in
+// the example for a branch of an anyOf, those that only come from its rivals are a string's last.
 pub fn Revision.formats(edit self, rules: Rules) -> List<(Size, Format)> {
-  var formats = List<(Size, Format)>(), seen = Set<(Id, Size)>()
-  var held: List<(Id, Size)> = [(rules.root(), 0)]
-  while held.pop() is some((id, place)) {
+  var is_from_rival = Map<(Size, Format), Bool>(), seen = Set<(Id, Size)>()
+
+  // A rival waits at the front, so whatever can be reached without one is reached first.
+  var held = Deque<(Id, Size, Bool)>()
+  held.push_back((rules.root(), 0, false))
+  while held.pop_back() is some((id, place, is_in_rival)) {
     rule = rules.at(id)
     if rule.role == :schema and not seen.add((id, place)) { continue }
     if rule.format is some(format) and @places[place].value is :string(_) {
-      formats.push((place, format))
+      _ = is_from_rival.get_or_insert((place, format), is_in_rival)
     }
 
     match rule.condition {
-      :all(ids) => for next in ids { held.push((next, place)) }
-      :any(branches) | :one(branches) => for branch in branches {
+      :all(ids) => for next in ids { held.push_back((next, place, is_in_rival)) }
+      :any(branches) | :one(branches) => for index, branch in branches {
         if rules.at(branch).role != :schema { continue }
         is_taken = @wire(rules, @keeps(branch, place))
-        if @circuit.is_on(is_taken) { held.push((branch, place)) }
+        if not @circuit.is_on(is_taken) { continue }
+        if @is_rival(rules, id, index) {
+          held.push_front((branch, place, true))
+        } else {
+          held.push_back((branch, place, is_in_rival))
+        }
       }
       :inside(selector, inner) => for part in @selected(place, selector) {
-        held.push((inner, part))
+        held.push_back((inner, part, is_in_rival))
       }
       else => {}
     }
   }
 
-  formats.sort_by(((place, format)) => (place, Int(format)))
-  formats.dedup()
-  formats
+  is_from_rival.keys().sorted_by(
+    ((place, format)) => (place, is_from_rival.get((place, format)) == true, Int(format))
+  )
+}
+
+// Whether the example is for another branch of the same anyOf.
+fn Revision.is_rival(self, rules: Rules, union: Id, index: Size) -> Bool {
+  union == @probe.rule
+    and rules.at(union).condition is :any(_)
+    and @probe.aim is :alternative(shown)
+    and shown != index
 }
 
 // Asks whether a value meets a rule, apart from what the example breaks.

@@ -217,3 +217,16 @@ test "so do the strings inside it" {
   expect branches_taken(first, second) == [`{"at":"192.0.2.1"}`, `{"at":"example.com"}`]
   expect report_on(`{"anyOf":[` + first + "," + second + "]}").smallest == `{"at":""}`
 }
+
+test "a format isn't put last if a string has it from elsewhere too" {
+  source = `{"type":"string","anyOf":[{"format":"email"},{"$ref":"#/$defs/day"}],"allOf":[{"$ref":"#/$defs/day"}],"$defs":{"day":{"format":"date"}}}`
+  expect examples(source)[0] == `takes branch 0 of anyOf: "2000-01-01"`
+}
+
+test "each string that an anyOf applies to prefers the branch, in that branch's example alone" {
+  found = examples(
+    `{"minItems":2,"items":{"type":"string","anyOf":[{"format":"ipv4"},{"format":"date"}]}}`
+  )
+  expect found.has(`takes branch 0 of anyOf: ["192.0.2.1","192.0.2.1"]`)
+  expect found.has(`is nearest to minItems 2: ["2000-01-01","2000-01-01"]`)
+}

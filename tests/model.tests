@@ -45,7 +45,14 @@ pub fn Model.met_sites(self, document: Tree) -> List<Site> {
 
 // Returns the formats that a subschema gives the value at a path, directly or by way of others.
 // It doesn't go by way of the branches whose locations are `skipped`.
-pub fn Model.formats(self, site: Site, value: Tree, path: Str, waived: Site?, skipped: [Text]) -> List<Text> {
+pub fn Model.formats(
+  self,
+  site: Site,
+  value: Tree,
+  path: Str,
+  waived: Site?,
+  skipped: [Text],
+) -> List<Text> {
   schema = @at(site.location)
   var names = List<Text>()
   if site.path == path and schema.get("format")?.as_text() is some(name) { names.push(name) }
@@ -73,7 +80,9 @@ pub fn Model.formats(self, site: Site, value: Tree, path: Str, waived: Site?, sk
     listed = "{site.location}/{listing}/{token}"
     location = if @by_location.has(listed) { listed } else { "{site.location}/{others}" }
     if @by_location.has(location) {
-      names.append(@formats(Site { location, path: "{site.path}/{token}" }, inner, path, waived, skipped))
+      names.append(
+        @formats(Site { location, path: "{site.path}/{token}" }, inner, path, waived, skipped)
+      )
     }
   }
 
