@@ -127,3 +127,10 @@ test "an item is broken even if it has to be there, and has no valid value" {
 test "a step past the longest number is too large, and isn't an error" {
   expect not_isolated(`{"maximum": ` + "9".repeat(5_000) + "}") == ["#/maximum too_large"]
 }
+
+test "a constraint that's both in a branch and under a not is broken, though another branch is met" {
+  source = `{"anyOf":[{"$ref":"#/$defs/a"},{"maxLength":5}],"not":{"not":{"$ref":"#/$defs/a"}},"$defs":{"a":{"minLength":1}}}`
+  expect invalid(source).has(`#/$defs/a/minLength ""`)
+  expect not_isolated(source).filter(each => each.ends_with("impossible"))
+    == ["#/anyOf/1/maxLength impossible", "#/anyOf impossible"]
+}
