@@ -6,7 +6,9 @@ import json { Tree }
 import ./expected_labels { applied_subschemas, labels, subschemas }
 import ./model { Model, Site, measure, parse, part, parts, paths, size }
 import ./plain_patterns { is_match, origins, strings_up_to }
-import ./random_schemas { random_schema, random_string_schema, small_documents }
+import ./random_schemas {
+  random_schema, random_string_schema, random_tangled_schema, small_documents,
+}
 
 fn report_on(source: Str) -> Report? {
   Schema(source).examples() catch _ { none }
@@ -105,7 +107,15 @@ test "an invalid example breaks just its constraint, and none exists for one tha
   seed: u64,
 ) {
   set_time_limit(120s)
-  source = random_schema(seed)
+  expect_invalid_examples(random_schema(seed))
+}
+
+test "that holds too where one definition is in branches, under nots and in overlaps" (seed: u64) {
+  set_time_limit(120s)
+  expect_invalid_examples(random_tangled_schema(seed))
+}
+
+fn expect_invalid_examples(source: Str) {
   report = report_on(source) else return
   model = Model(source)
   rivals = small_documents().filter(document => not model.accepts(document))
@@ -113,7 +123,8 @@ test "an invalid example breaks just its constraint, and none exists for one tha
   for example in report.invalid {
     document = parse(example.document)
     expect not model.accepts(document)
-    gap = try gaps_outside(model, example.label, document, [example.path]).min()
+    gap = gaps_outside(model, example.label, document, [example.path]).min()
+      else panic("{example} is untrue to its label")
     if gap == 0.0 { continue }
     expect rivals.filter(
       rival => gaps_outside(model, example.label, rival, paths(rival)).any(other => other < gap)

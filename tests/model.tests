@@ -21,7 +21,8 @@ pub fn Model.new(source: Str) -> Model {
 }
 
 pub fn Model.accepts(self, document: Tree, location: Str = "#") -> Bool {
-  @meets_strictly(Site { location, path: "" }, document)
+  var met = List<Site>()
+  @meets(Site { location, path: "" }, document, none, edit met)
 }
 
 // Whether a waiver makes an invalid document valid, by letting it off something that it's held to.
@@ -29,11 +30,6 @@ pub fn Model.accepts(self, document: Tree, location: Str = "#") -> Bool {
 pub fn Model.is_mended_by(self, document: Tree, waived: Site) -> Bool {
   var met = List<Site>()
   @meets(Site { location: "#", path: "" }, document, waived, edit met) and met.has(waived)
-}
-
-fn Model.meets_strictly(self, site: Site, value: Tree) -> Bool {
-  var met = List<Site>()
-  @meets(site, value, none, edit met)
 }
 
 // Returns each keyword and subschema that some part of a valid document is held to, and meets.
@@ -200,14 +196,7 @@ fn Model.meets_keyword(
       parts(argument).all(((index, _)) => @meets(site.below(index), value, waived, edit met))
     "anyOf" | "oneOf" => {
       branches = parts(argument).map(((index, _)) => site.below(index))
-      var found = List<Site>()
-      count = branches.count(branch => @meets(branch, value, waived, edit found))
-
-      // A value isn't held to a waived constraint if it can take a branch without the waiver.
-      if waived is none or not branches.any(branch => @meets_strictly(branch, value)) {
-        met.append(found)
-      }
-
+      count = branches.count(branch => @meets(branch, value, waived, edit met))
       count == 1 or keyword == "anyOf" and count > 1
     }
     "properties" | "additionalProperties" | "prefixItems" | "items" => {

@@ -125,6 +125,34 @@ fn applicator(edit rng: Rng, depth: Int, targets: [Text]) -> (Text, Text) {
   }
 }
 
+// Returns a schema that holds one value to one definition in several ways, so that waiving one of its
+// constraints can mend some subschemas and spoil others.
+pub fn random_tangled_schema(seed: u64) -> Text {
+  var rng = random.new(seed)
+  holder = pick(edit rng, ["X", "X", `{"items": X}`, `{"properties": {"a": X}}`])
+  parts = List.filled_by(1 + rng.below(2), _ => {
+    if rng.below(2) == 0 { return holder.replace("X", tangle(edit rng, 3, "X")) }
+    tangle(edit rng, 3, holder)
+  })
+
+  `{"allOf": [` + parts.join(", ") + `], "$defs": {"a": {` + keywords(edit rng, 0, []) + "}}}"
+}
+
+// Each leaf is the holder, with a subschema in place of its X.
+fn tangle(edit rng: Rng, depth: Int, holder: Str) -> Text {
+  match rng.below(if depth > 0 { 10 } else { 3 }) {
+    0 | 1 => holder.replace("X", `{"$ref": "#/$defs/a"}`)
+    2 => holder.replace("X", subschema(edit rng, 0, []))
+    3 => `{"not": ` + tangle(edit rng, depth - 1, holder) + "}"
+    4 => `{"not": {"not": ` + tangle(edit rng, depth - 1, holder) + "}}"
+    else => {
+      branches = List.filled_by(2 + rng.below(3) / 2, _ => tangle(edit rng, depth - 1, holder))
+      keyword = pick(edit rng, ["allOf", "anyOf", "anyOf", "oneOf", "oneOf"])
+      "\{{json.quote(keyword)}: [{branches.join(", ")}]}"
+    }
+  }
+}
+
 // Returns a schema for a string that a pattern has a say in.
 pub fn random_string_schema(seed: u64) -> Text {
   var rng = random.new(seed)
