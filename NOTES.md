@@ -33,6 +33,9 @@
   the reason is `gave_up`.
 - The other examples are small, but not always the smallest. Each takes the shortest route to its
   constraint, unless another gets nearer to the limit or gives a pattern's example a better string.
+- An invalid example may meet another branch beside the one that has its constraint, if that
+  constraint still makes it invalid by way of a `not`, or of a `oneOf` that matches twice. Such a
+  document is only used if there's no other, or if it's nearer to the limit or has a better string.
 - Among equally small values, null comes first, then false, a number, a string, an array and an
   object. A number is the whole one nearest to zero if there is one, a string that no pattern has a
   say in is a run of a's, and a member that the schema doesn't name is `extra`, `extra2` and so on.

@@ -24,10 +24,7 @@ pub fn find_clash(rules: Rules, is_openapi_3_0: fn(Str) -> Bool) -> Clash? {
       and is_openapi_3_0(rule.location)
   )
 
-  applied = Graph.of(rules.list, (edit edges, rule) => {
-    for next in rule.condition.applied() { edges.add(Int(next)) }
-  })
-
+  applied = rules.graph()
   leads_to_entry = applied.ancestors(is_entry)
   leads_to_mark = applied.ancestors(properties.map(property => property is not none))
 

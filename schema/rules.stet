@@ -173,6 +173,13 @@ pub fn Rules.root(self) -> Id { Id.at(@list, 0) }
 
 pub fn Rules.at(self, id: Id) -> read Rule { @list[id] }
 
+// Returns the graph from each rule to those that it applies.
+pub fn Rules.graph(self) -> Graph {
+  Graph.of(@list, (edit edges, rule) => {
+    for next in rule.condition.applied() { edges.add(Int(next)) }
+  })
+}
+
 pub fn Rules.applies_pattern(self, id: Id) -> Bool { @patterned[Int(id)] }
 
 // Returns the rule that a subschema stands for, past any that only pass the value on to one other,

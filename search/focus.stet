@@ -2,9 +2,11 @@
 //
 // An invalid example has to meet the root leniently, which is with its constraint waived at the
 // focus. It's invalid because it breaks that constraint, and no alternative on the route saves it.
+// Or else it's invalid by one of the ./detours that leave the route.
 
 import ../document/number { Number }
 import ../schema/rules { Id, Rules }
+import ./detours { Detours }
 import ./goal { Demand, Found, Goal, Stance }
 import ./patterned { NearMiss }
 import ./probe { Probe }
@@ -59,11 +61,47 @@ fn find_nearest(
     return found
   }
 
-  Hunt { ..alone, allowed: routes.all(rules, probe.rule) }.find(rules, edit table, rules.root())
+  anywhere = Hunt { ..alone, allowed: routes.all(rules, probe.rule) }
+  best = anywhere.find(rules, edit table, rules.root())
+  if not probe.aim.breaks() or best?.is_as_usable_as(ideal) == true { return best }
+
+  anywhere.improve_by_detour(rules, routes, table, best)
 }
 
 // A search for a probe's focus, along routes that only use the allowed rules.
-data Hunt { probe: Probe, places: Size, allowed: Set<Id> }
+data Hunt {
+  probe: Probe,
+  places: Size,
+  allowed: Set<Id>,
+  detours: Detours? = none,  // With these, it only finds what one of them makes invalid.
+}
+
+// Returns a document that's invalid by a detour, if that improves on the best one without.
+fn Hunt.improve_by_detour(self, rules: Rules, routes: Routes, table: Table, best: Found?) -> Found?
+    fails GaveUp {
+  detours = Detours.find(rules, routes.users, @probe.rule) else return best
+  direct = Hunt { ..self, allowed: routes.shortest(@probe.rule) }
+  nearby = Hunt { ..self, allowed: detours.below_turns }
+
+  // What a table knows settles later ties, and those shouldn't depend on whether this is tried.
+  var aside = table.fresh()
+  aside.find_document((edit known) => {
+    // It can take long to show that no detour helps, and one of three easier searches usually does.
+    // Two are for just a part of the document, and the last lets it be valid.
+    is_hopeful = improves(direct.find(rules, edit known, detours.shared), best)
+      and detours.starts.any(start => improves(nearby.find(rules, edit known, start), best))
+      and improves(@find(rules, edit known, rules.root(), is_lenient: true), best)
+    if not is_hopeful { return best }
+
+    found = Hunt { ..self, detours }.find(rules, edit known, rules.root())
+    if improves(found, best) { found } else { best }
+  })
+}
+
+// Whether a document is nearer to its limit than the best so far, or is built where that isn't.
+fn improves(found: Found?, best: Found?) -> Bool {
+  found is some(rival) and rival.beats(best) and best?.is_as_usable_as(rival) != true
+}
 
 fn Hunt.waived(self) -> Id? {
   if @probe.aim.breaks() { @probe.rule } else { none }
@@ -74,13 +112,14 @@ fn Hunt.keeping(self, rule: Id) -> Demand {
   Demand { rule, stance: :holds, is_lenient: @probe.aim.breaks() }
 }
 
-fn Hunt.find(self, rules: Rules, edit table: Table, root: Id) -> Found? fails GaveUp {
-  goal = Goal([@keeping(root), Demand { rule: root, stance: :leads }])
+fn Hunt.find(self, rules: Rules, edit table: Table, root: Id, is_lenient: Bool = false) -> Found?
+    fails GaveUp {
+  goal = Goal([@keeping(root), Demand { rule: root, stance: :leads, is_lenient }])
   table.solve(goal, (edit known, next) => {
     var best: Found? = none
     demands = next.demands.filter(demand => demand.stance != :leads)
-    if next.lead() is some(rule) {
-      @follow(rules, edit known, rule, demands, edit best)
+    if next.lead() is some(lead) {
+      @follow(rules, edit known, lead, demands, edit best)
     } else {
       explore(rules, edit known, Shape(), demands, none, edit best)
     }
@@ -95,33 +134,69 @@ fn Hunt.follow(
   self,
   rules: Rules,
   edit table: Table,
-  rule: Id,
+  lead: Demand,
   demands: [Demand],
   edit best: Found?,
 ) fails GaveUp {
   table.spend(demands.size)
-  if rule == @probe.rule { @arrive(rules, edit table, demands, edit best) }
+  if lead.rule == @probe.rule and (@detours is none or lead.is_lenient) {
+    @arrive(rules, edit table, demands, edit best)
+  }
 
-  match rules.at(rule).condition {
+  match rules.at(lead.rule).condition {
     :all(ids) => for id in ids {
-      if @allowed.has(id) { @follow(rules, edit table, id, demands, edit best) }
+      if not @allowed.has(id) { continue }
+      @follow(rules, edit table, lead.on(id), demands, edit best)
+      @follow_detours(rules, edit table, lead, id, demands, edit best)
     }
     :any(branches) | :one(branches) => for branch in branches {
       if not @allowed.has(branch) { continue }
       var taken = demands + [@keeping(branch)]
-      if @probe.aim.breaks() {
+      @follow_detours(rules, edit table, lead, branch, taken, edit best)
+      if @probe.aim.breaks() and not lead.is_lenient {
         taken += demand_each(branches.filter(other => other != branch), :broken)
       }
 
-      @follow(rules, edit table, branch, taken, edit best)
+      @follow(rules, edit table, lead.on(branch), taken, edit best)
     }
     :inside(selector, inner) if @allowed.has(inner) => {
       var shape = Shape()
       shape.add_all(rules, demands)
-      shape.ask_some(selector, Demand { rule: rules.resolved(inner), stance: :leads })
+      shape.ask_some(selector, lead.on(rules.resolved(inner)))
       explore(rules, edit table, shape, [], @waived(), edit best)
     }
     else => {}
+  }
+}
+
+// Goes on to the next rule leniently, with each other operand that could break the lead's rule.
+fn Hunt.follow_detours(
+  self,
+  rules: Rules,
+  edit table: Table,
+  lead: Demand,
+  next: Id,
+  demands: [Demand],
+  edit best: Found?,
+) fails GaveUp {
+  detours = @detours else return
+  if lead.is_lenient { return }
+
+  condition = rules.at(lead.rule).condition
+  for other in condition.operands() {
+    causes: List<Demand> = match condition {
+      _ if other == next => continue
+      :all(_) if detours.may_mend(other) => [Demand { rule: other, stance: :broken }]
+      :one(_) if detours.may_spoil(other) => [
+        Demand { rule: other, stance: :holds },
+        @keeping(other).opposite(),
+        Demand { rule: lead.rule, stance: :broken },
+      ]
+      else => continue
+    }
+
+    onward = Demand { ..lead.on(next), is_lenient: true }
+    @follow(rules, edit table, onward, demands + causes, edit best)
   }
 }
 

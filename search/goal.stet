@@ -14,7 +14,8 @@ pub type Stance =
 pub data Demand {
   rule: Id,
   stance: Stance,
-  // Whether it's judged with the constraint that the example breaks waived at the focus.
+  // Whether it's judged with the constraint that the example breaks waived at the focus. A lead
+  // is lenient once a detour makes the document invalid, so that the rest of the route needn't.
   is_lenient: Bool = false,
 }
 
@@ -41,10 +42,8 @@ pub fn Goal.new(take demands: List<Demand>) -> Goal {
   Goal { demands: distinct }
 }
 
-// Returns the rule that leads on to the focus. Only the values around the focus have one.
-pub fn Goal.lead(self) -> Id? {
-  @demands.first_where(demand => demand.stance == :leads)?.rule
-}
+// Returns the demand that leads on to the focus. Only the values around the focus have one.
+pub fn Goal.lead(self) -> Demand? { @demands.first_where(demand => demand.stance == :leads) }
 
 // A value that has been built. Its size is the count of its values, itself included, and of the
 // characters in its strings.

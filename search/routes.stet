@@ -5,6 +5,7 @@ import ../schema/rules { Condition, Id, Rules }
 
 pub type Routes {
   predecessors: Graph,
+  pub readonly users: Graph,  // From each rule to all that apply it, even if that's by `not`.
   // The rule before each on its shortest route. The root has none, and nor does an unused rule.
   previous: Map<Id, Id>,
 }
@@ -24,7 +25,7 @@ pub fn Routes.new(rules: Rules) -> Routes {
     for next in successors(rule.condition) { edges.add(Int(next)) }
   })
 
-  Routes { predecessors: forward.reversed(), previous }
+  Routes { predecessors: forward.reversed(), users: rules.graph().reversed(), previous }
 }
 
 // Returns the subschema that has this keyword, or none if no document has to meet it.

@@ -45,6 +45,9 @@ type Entry { goal: Goal, best: Found? = none, readers: Set<Size> = Set(), is_due
 
 pub fn Table.new(limits: Limits) -> Table { Table { limits } }
 
+// Returns a table that knows nothing yet, for a search that's to leave this one as it is.
+pub fn Table.fresh(self) -> Table { Table { limits: @limits, may_hurry: @may_hurry } }
+
 // Returns what `search` finds. In a hurry it takes parts that aren't the smallest, so if they add
 // up to too much, that shows nothing, and it's run again without hurrying.
 pub fn Table.find_document(edit self, search: fn(edit Table) -> Found? fails GaveUp) -> Found?

@@ -61,3 +61,18 @@ test "a hurried search doesn't say that a document is too large when a smaller o
 
   expect report.smallest == `["a","a"]`
 }
+
+// A waiver could mend one of these by a detour, for all that their shape shows.
+test "what another branch always excuses is still impossible in a wide recursive oneOf" {
+  integer = each(
+    `{"type": "integer"}`,
+    `{"oneOf": [{"type": "integer"}, {"type": "string"}]}`,
+    `{"$ref": "#/oneOf/0/properties/next/$defs/shared"}`,
+  )
+
+  branch = `{"type": "object", "required": ["aN"], "properties": {"next": {"$ref": "#", "$defs": {"shared": {"type": "integer"}}}, "aN": {"anyOf": [X, {"type": "number"}]}}}`
+  report = union("oneOf", 20, branch.replace("X", integer)).examples(Limits { max_steps: 200_000 })
+  expect (report.not_isolated + report.not_reached).all(
+    each => each.reason is :impossible | :not_applied
+  )
+}

@@ -125,8 +125,8 @@ fn applicator(edit rng: Rng, depth: Int, targets: [Text]) -> (Text, Text) {
   }
 }
 
-// Returns a schema that holds one value to one definition in several ways, so that waiving one of its
-// constraints can mend some subschemas and spoil others.
+// Returns a schema that holds one value to one definition in several ways, so that waiving one of
+// its constraints can mend some subschemas and spoil others.
 pub fn random_tangled_schema(seed: u64) -> Text {
   var rng = random.new(seed)
   holder = pick(edit rng, ["X", "X", `{"items": X}`, `{"properties": {"a": X}}`])
