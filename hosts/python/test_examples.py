@@ -255,6 +255,41 @@ class Examples(unittest.TestCase):
         self.assertEqual(report.valid[0].document, "[" * 100 + '"2000-01-01"' + "]" * 100)
 
 
+def long_enum(count):
+    return {"enum": [f"a{i}" for i in range(count)]}
+
+
+def timed(text):
+    """Returns the report's examples, and the least time that it took in three tries."""
+    times = []
+    for _ in range(3):
+        start = time.process_time()
+        report = Schema(text).examples()
+        times.append(time.process_time() - start)
+    return [[each.document for each in part] for part in (report.valid, report.invalid)], min(times)
+
+
+class CostOfSamples(unittest.TestCase):
+    def compare(self, source, factor):
+        """Returns the examples with and without the formats, which mustn't take much longer."""
+        text = json.dumps(source)
+        plain, plain_time = timed(text.replace('"format"', '"x-format"'))
+        examples, own_time = timed(text)
+        self.assertLess(own_time, factor * plain_time + 0.1)
+        return examples, plain
+
+    def test_a_date_beside_items_from_a_long_enum(self):
+        members = {"day": formatted("date"), "stops": array(100, long_enum(5000))}
+        examples, plain = self.compare(record(members, members), 3)
+        self.assertEqual([len(part) for part in examples], [5002, 7])
+        dated = [[each.replace('"day":""', '"day":"2000-01-01"') for each in part] for part in plain]
+        self.assertEqual(examples, dated)
+
+    def test_a_format_in_an_unused_definition(self):
+        source = array(1000, long_enum(1000), **{"$defs": {"day": formatted("date")}})
+        self.assertEqual(*self.compare(source, 1.5))
+
+
 # Pieces of a pattern as ECMA-262 writes them, and as Python's `re` does with its ASCII flag.
 SPACES = r"\s\xa0\u1680\u2000-\u200a\u2028\u2029\u202f\u205f\u3000\ufeff"
 ATOMS = [
