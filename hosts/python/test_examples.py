@@ -289,6 +289,25 @@ class CostOfSamples(unittest.TestCase):
         source = array(1000, long_enum(1000), **{"$defs": {"day": formatted("date")}})
         self.assertEqual(*self.compare(source, 1.5))
 
+    def test_any_kind_of_long_enum_wherever_the_format_is(self):
+        date = formatted("date")
+        enums = {
+            "strings": long_enum(1000),
+            "numbers": {"enum": list(range(1000))},
+            "objects": {"enum": [{"code": f"a{i}"} for i in range(300)]},
+            "constants": {"anyOf": [{"const": f"a{i}"} for i in range(300)]},
+        }
+        places = {
+            "beside the list": lambda enum: record({"a": date, "b": array(60, enum)}, "ab"),
+            "left out": lambda enum: record({"a": date, "b": array(300, enum)}, "b"),
+            "in each item": lambda enum: array(30, record({"a": date, "b": enum}, "ab")),
+            "on the enum": lambda enum: array(30, {**enum, "format": "date"}),
+            "in a branch": lambda enum: array(30, {"anyOf": [enum, date]}),
+        }
+        for (kind, enum), (place, holder) in itertools.product(enums.items(), places.items()):
+            with self.subTest(kind=kind, place=place):
+                self.compare(holder(enum), 4)
+
 
 # Pieces of a pattern as ECMA-262 writes them, and as Python's `re` does with its ASCII flag.
 SPACES = r"\s\xa0\u1680\u2000-\u200a\u2028\u2029\u202f\u205f\u3000\ufeff"
