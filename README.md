@@ -162,8 +162,10 @@ A sample doesn't fit, and the string stays as it would be with no format, if it 
 - Take the document past `max_size`.
 
 **So a validator that checks formats may still reject those examples, and `smallest`.** Putting the
-samples in doesn't count against `max_steps`. It about doubles the time for a large schema, and
-3,000 items that are each a union of 20 records take 10 seconds, where they'd take 1 with no format.
+samples in doesn't count against `max_steps`. It about doubles the time for a large schema, however
+long its enums are. It costs more where each document has thousands of samples. So 5,000 records
+that each have a date take five times as long as with no format, and up to ten if each is a union of
+20 records.
 
 ## How sure it is
 The rules below rest on two things that are only tested:

@@ -8,6 +8,7 @@ import ../search/routes { Routes }
 import ../search/search
 import ../search/table { Limits, Table }
 import ./audit
+import ./catalog { Catalog }
 import ./promises
 import ./report { Example, Label, NoExamples, Omission, Reason, Report }
 import ./samples
@@ -99,6 +100,7 @@ fn try_all(rules: Rules, edit table: Table, probes: [Probe]) -> Outcomes {
   claim every probe in probes { result.answers(rules.list[probe.rule].location, probe.aim) }
 
   routes = Routes(rules)
+  catalog = Frozen.of(Catalog(rules))
   var outcomes = Outcomes {}
   for index, probe in probes {
     invariant every example in outcomes.valid { promises.is_valid_example(rules, example) }
@@ -107,7 +109,7 @@ fn try_all(rules: Rules, edit table: Table, probes: [Probe]) -> Outcomes {
       outcomes.answers(rules.list[earlier.rule].location, earlier.aim)
     }
 
-    match try_probe(rules, routes, edit table, probe) {
+    match try_probe(rules, routes, catalog, edit table, probe) {
       :built(example) if probe.aim.breaks() => outcomes.invalid.push(example)
       :built(example) => outcomes.valid.push(example)
       :omitted(omission) => outcomes.omissions.push(omission)
@@ -177,7 +179,13 @@ spec fn Outcome.label(self) -> Label {
   }
 }
 
-fn try_probe(rules: Rules, routes: Routes, edit table: Table, probe: Probe) -> Outcome {
+fn try_probe(
+  rules: Rules,
+  routes: Routes,
+  catalog: Frozen<Catalog>,
+  edit table: Table,
+  probe: Probe,
+) -> Outcome {
   claim if result is :built(example) {
     promises.is_true_to(rules, probe, example.document, example.path)
   }
@@ -200,7 +208,7 @@ fn try_probe(rules: Rules, routes: Routes, edit table: Table, probe: Probe) -> O
 
   found = answer else return omitted(label, :impossible)
   draft = found.draft else return omitted(label, :too_large)
-  document = samples.put_in(rules, table, probe, draft, found.path).json()
+  document = samples.put_in(rules, catalog, table, probe, draft, found.path).json()
   path = pointer.join(found.path)
   if audit.is_true_to(rules, probe, document, path) {
     return :built(Example { label, document, path })

@@ -7,22 +7,26 @@ import ../schema/format { Format }
 import ../schema/rules { Id, Key, Rules, Selector }
 import ../search/probe { Probe }
 import ./audit
+import ./catalog { Catalog }
 import ./circuit { Circuit, Wire }
 
 // A value in the document is known by its place, which counts from 0 in the order of the text.
 pub type Revision {
+  catalog: Frozen<Catalog>,
   probe: Probe,
   places: List<Place> = [],
   pub readonly focus: Size = 0,
   circuit: Circuit = Circuit(),
   wires: Map<Question, Wire> = Map(),
   is_true: Wire = :fixed(true),
+  final_formats: List<(Size, Format)>? = none,  // They're kept if no sample could change them.
 }
 
 type Place {
   value: Frozen<Value>,  // An array or an object still has its first strings.
   parts: Map<Key, Size> = Map(),
-  lead: Size? = none,                     // The part that is the focus, or holds it.
+  may_change: Bool = false,  // Whether it is, or holds, a string that could come to have a format.
+  lead: Size? = none,  // The part that is the focus, or holds it.
   switches: List<(Question, Size)> = [],  // The verdicts on a string that a sample could change.
 }
 
@@ -38,8 +42,14 @@ type Sense =
   | shows            // This is the focus, and it does what the probe asks.
 
 // The document has to be true to the probe at the path.
-pub fn Revision.new(rules: Rules, probe: Probe, document: Frozen<Value>, path: [Text]) -> Revision {
-  var revision = Revision { probe }
+pub fn Revision.new(
+  rules: Rules,
+  catalog: Frozen<Catalog>,
+  probe: Probe,
+  document: Frozen<Value>,
+  path: [Text],
+) -> Revision {
+  var revision = Revision { catalog, probe }
   _ = revision.add_place(document)
   for token in path {
     edit holder = revision.places[revision.focus]
@@ -53,6 +63,9 @@ pub fn Revision.new(rules: Rules, probe: Probe, document: Frozen<Value>, path: [
     holder.lead = part
     revision.focus = part
   }
+
+  revision.mark_changing(rules)
+  if not revision.places[0].may_change { return revision }
 
   var needs = ask_each([rules.root()], 0, :leads_and_keeps)
   if probe.aim.breaks() { needs += ask_each([rules.root()], 0, :breaks) }
@@ -76,11 +89,39 @@ fn Revision.add_place(edit self, value: Frozen<Value>) -> Size {
   place
 }
 
+// Which branches are taken can change, so this goes into all of them.
+fn Revision.mark_changing(edit self, rules: Rules) {
+  var seen = Set<(Id, Size)>(), held: List<(Id, Size)> = [(rules.root(), 0)]
+  while held.pop() is some((id, place)) {
+    rule = rules.at(id)
+    if not @catalog.leads_to_format(id) { continue }
+    if rule.format is not none and @places[place].value is :string(_) {
+      @places[place].may_change = true
+    }
+
+    match rule.condition {
+      :all([target]) if rule.role == :applicator and not seen.add((target, place)) => {}
+      :all(ids) | :any(ids) | :one(ids) => for next in ids { held.push((next, place)) }
+      :inside(selector, inner) => for part in @selected(place, selector) {
+        held.push((inner, part))
+      }
+      else => {}
+    }
+  }
+
+  for place in reverse 0..@places.size {
+    if @places[place].parts.any((_, part) => @places[part].may_change) {
+      @places[place].may_change = true
+    }
+  }
+}
+
 // Returns the value at a place, with the samples that it has by now.
 // allow(may-not-terminate): a value is at most max_nesting deep.
 pub fn Revision.value(self, place: Size) -> Frozen<Value> {
   parts = @places[place].parts
   match @places[place].value {
+    _ if not @places[place].may_change => @places[place].value
     :array(_) => Frozen.of(:array(parts.map((_, part) => @value(part))))
     :object(_) =>
       Frozen.of(:object(Map.of_pairs(parts.map((key, part) => (key.token(), @value(part))))))
@@ -88,42 +129,51 @@ pub fn Revision.value(self, place: Size) -> Frozen<Value> {
   }
 }
 
-// Replaces a string by the sample of one of the schema's formats. If that would make the example
-// untrue to its label, it changes nothing and returns false.
+// Replaces a string that may change by the sample of one of the schema's formats. If that would
+// make the example untrue to its label, it changes nothing and returns false.
 pub fn Revision.try_sample(edit self, rules: Rules, place: Size, format: Format) -> Bool {
-  sample = Value.string(format.sample)
+  require place < @places.size and @places[place].may_change
+
   switches = copy @places[place].switches
   before = switches.map(((_, switch)) => (switch, @circuit.is_on(:gate(switch))))
-  for (question, switch) in switches { @circuit.set(switch, @judge(rules, question, sample)) }
+  for (question, switch) in switches {
+    @circuit.set(switch, @judge_sample(rules, question, format))
+  }
+
   if not @circuit.is_on(@is_true) {
     for (switch, was_on) in before { @circuit.set(switch, was_on) }
     return false
   }
 
-  @places[place].value = Frozen.of(sample)
+  @places[place].value = Frozen.of(:string(format.sample))
   true
 }
 
 // Returns the formats of each string that has any, by place and then in the table's order. But in
 // the example for a branch of an anyOf, those that only come from its rivals are a string's last.
+// One that it has both ways may come again there.
 pub fn Revision.formats(edit self, rules: Rules) -> List<(Size, Format)> {
-  var is_from_rival = Map<(Size, Format), Bool>(), seen = Set<(Id, Size)>()
+  if @final_formats is some(known) { return known }
+
+  var found = List<(Size, Bool, Format)>(), seen = Set<(Id, Size)>(), is_final = true
 
   // A rival waits at the front, so whatever can be reached without one is reached first.
   var held = Deque<(Id, Size, Bool)>()
   held.push_back((rules.root(), 0, false))
   while held.pop_back() is some((id, place, is_in_rival)) {
+    if not @catalog.leads_to_format(id) or not @places[place].may_change { continue }
     rule = rules.at(id)
     if rule.role == :schema and not seen.add((id, place)) { continue }
     if rule.format is some(format) and @places[place].value is :string(_) {
-      _ = is_from_rival.get_or_insert((place, format), is_in_rival)
+      found.push((place, is_in_rival, format))
     }
 
     match rule.condition {
       :all(ids) => for next in ids { held.push_back((next, place, is_in_rival)) }
       :any(branches) | :one(branches) => for index, branch in branches {
-        if rules.at(branch).role != :schema { continue }
+        if not @catalog.leads_to_format(branch) { continue }
         is_taken = @wire(rules, @keeps(branch, place))
+        if is_taken is :gate(_) { is_final = false }
         if not @circuit.is_on(is_taken) { continue }
         if @is_rival(rules, id, index) {
           held.push_front((branch, place, true))
@@ -138,9 +188,11 @@ pub fn Revision.formats(edit self, rules: Rules) -> List<(Size, Format)> {
     }
   }
 
-  is_from_rival.keys().sorted_by(
-    ((place, format)) => (place, is_from_rival.get((place, format)) == true, Int(format))
-  )
+  found.sort_by(((place, is_in_rival, format)) => (place, is_in_rival, Int(format)))
+  var formats = found.map(((place, _, format)) => (place, format))
+  formats.dedup()
+  if is_final { @final_formats = formats }
+  formats
 }
 
 // Whether the example is for another branch of the same anyOf.
@@ -210,15 +262,25 @@ fn Revision.formula(edit self, rules: Rules, question: Question) -> Formula {
       inputs: [Question { ..question, sense: :leads }, @keeps(rule, place)],
     }
     :breaks => Formula { logic: :none_of, inputs: [Question { ..question, sense: :meets }] }
-    _ if @places[place].value is :string(_) => Formula.just(@wire_string(rules, question))
+    _ if @is_settled(rules, question) =>
+      Formula.just(:fixed(@judge(rules, question, @places[place].value)))
+    _ if @places[place].may_change and @places[place].value is :string(_) =>
+      Formula.just(@wire_string(rules, question))
     :shows => @shows_formula(rules)
     :meets | :meets_waived => @meets_formula(rules, question)
   }
 }
 
+// Whether an answer is best found at once, since no sample can change it. A reference is followed
+// first, so that all those to one type share its answer.
+fn Revision.is_settled(self, rules: Rules, question: Question) -> Bool {
+  place = @places[question.place]
+  not place.may_change and place.lead is none and rules.resolved(question.rule) == question.rule
+}
+
 fn Revision.wire_string(edit self, rules: Rules, question: Question) -> Wire {
   verdict = @judge(rules, question, @places[question.place].value)
-  if rules.formats.all(format => @judge(rules, question, :string(format.sample)) == verdict) {
+  if rules.formats.all(format => @judge_sample(rules, question, format) == verdict) {
     return :fixed(verdict)
   }
 
@@ -227,7 +289,12 @@ fn Revision.wire_string(edit self, rules: Rules, question: Question) -> Wire {
   :gate(switch)
 }
 
-// Answers a question that doesn't depend on any part of the value.
+fn Revision.judge_sample(self, rules: Rules, question: Question, format: Format) -> Bool {
+  if question.sense == :meets { return @catalog.meets(question.rule, format) }
+  @judge(rules, question, :string(format.sample))
+}
+
+// Answers a question that doesn't depend on any part of the value that is the focus or may change.
 fn Revision.judge(self, rules: Rules, question: Question, value: Value) -> Bool {
   if question.sense == :shows { return audit.shows(rules, @probe, value) }
   is_waived = question.sense == :meets_waived and question.place == @focus
@@ -264,7 +331,9 @@ fn Revision.leads_formula(self, rules: Rules, question: Question) -> Formula {
   ways: List<Question> = match rules.at(rule).condition {
     _ if rule == @probe.rule and place == @focus => ask_each([rule], place, :shows)
     :all(ids) => ask_each(ids, place, :leads)
-    :any(branches) | :one(branches) => ask_each(branches, place, :leads_and_keeps)
+    // No probe is for a piece of an enum, or for anything inside one.
+    :any(branches) | :one(branches) =>
+      ask_each(branches.filter(branch => rules.at(branch).role != :detail), place, :leads_and_keeps)
     :inside(selector, inner)
       if @places[place].lead is some(part) and @selected(place, selector).has(part) =>
         ask_each([inner], part, :leads)

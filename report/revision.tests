@@ -19,13 +19,14 @@ fn examples(rules: Rules) -> List<(Probe, Frozen<Value>, List<Text>)> {
 
 test "a sample is taken just if the audit would pass the document with it" (seed: u64) {
   rules = reader.read(random_schema_with_formats(seed, each(false, true)), "#")
+  catalog = Frozen.of(Catalog(rules))
   var rng = random.new(seed)
   for (probe, document, path) in examples(rules) {
-    var revision = Revision(rules, probe, document, path)
+    var revision = Revision(rules, catalog, probe, document, path)
     expect revision.value(0).json() == document.json() and revision.circuit.is_on(revision.is_true)
     strings = List
       .filled_by(revision.places.size, place => Size(place))
-      .filter(place => revision.value(place) is :string(_))
+      .filter(place => revision.value(place) is :string(_) and revision.places[place].may_change)
 
     for _ in 0..4 * strings.size {
       place = try rng.choice(strings)

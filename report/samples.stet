@@ -6,20 +6,22 @@ import ../schema/rules { Rules }
 import ../search/goal { Draft }
 import ../search/probe { Probe }
 import ../search/table { Table }
+import ./catalog { Catalog }
 import ./revision { Revision }
 
 // Returns the draft's document with its samples. It stays true to the probe at the path, as near to
 // its limit as it was, and within max_size.
 pub fn put_in(
   rules: Rules,
+  catalog: Frozen<Catalog>,
   table: Table,
   probe: Probe,
   draft: Draft,
   path: [Text],
 ) -> Frozen<Value> {
-  if rules.formats.is_empty() { return draft.value }
+  if not catalog.leads_to_format(rules.root()) { return draft.value }
 
-  var revision = Revision(rules, probe, draft.value, path), size: Int = draft.size
+  var revision = Revision(rules, catalog, probe, draft.value, path), size: Int = draft.size
   fixed_length = if is_about_a_measure(rules, probe) { revision.focus } else { none }
 
   // A sample can change the branches that the document takes, and so which formats its strings have

@@ -289,6 +289,9 @@ class CostOfSamples(unittest.TestCase):
         source = array(1000, long_enum(1000), **{"$defs": {"day": formatted("date")}})
         self.assertEqual(*self.compare(source, 1.5))
 
+    def test_a_format_on_two_long_enums(self):
+        self.compare({"allOf": [long_enum(1000)] * 2, "format": "date"}, 3)
+
     def test_any_kind_of_long_enum_wherever_the_format_is(self):
         date = formatted("date")
         enums = {
