@@ -4,6 +4,9 @@
 - **Does a branch's example put the other branches' formats last in every string, or only at its
   `path`?** They differ if one `anyOf` applies to several values, such as an array's items. The ticket
   says "a string", so it's every string, and each item shows that branch's format where it can.
+- **In OpenAPI 3.0, is a `required` under two `not`s joined to a `readOnly` property outside them?**
+  The ticket's list of joins has no `not`, but the object is held to that name, and its example would
+  break rule 13. So it's refused. Under one `not`, it's read.
 
 ## Rules that must always hold
 1. An example that's offered as valid is valid.

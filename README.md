@@ -209,6 +209,9 @@ small documents on each:
   Random recursive types are also compared with a plain count of their sizes.
 - The wording of each label, and that documents keep within `max_size`.
 
+Which OpenAPI 3.0 schemas are refused for a `readOnly` or `writeOnly` property is only tested, by
+hand and against a plain list of what random schemas ask of each object.
+
 Examples are audited with their samples in, so a sample can't make one untrue to its label. The rest
 about formats is only tested, by hand and against the plain model: that each sample that fits is
 used, that it leaves an example as near to its limit and within `max_size`, and that a `format`

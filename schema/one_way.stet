@@ -48,6 +48,8 @@ fn marked_properties(rules: Rules, is_marked: [Bool]) -> List<Property?> {
   })
 
   marked = List.filled_by(is_marked.size, index => index).filter(index => is_marked[index])
+
+  // allow(slow-guard): it's checked once for a schema.
   sources = held.first_goal(marked)
   rules.list.map(rule => {
     :inside(:key(:name(name)), inner) = rule.condition else return none

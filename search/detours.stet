@@ -26,6 +26,7 @@ pub fn Detours.find(rules: Rules, users: Graph, waived: Id) -> Detours? {
     shared = Id.at(rules.list, only)
   }
 
+  // allow(slow-guard): the list that's checked has one item.
   is_below = users.reached_along([Int(shared)], (_, user) => not is_turn(rules.list[user]))
   is_spoiled = reversed(rules, users, is_below)
   is_mended = reversed(rules, users, is_spoiled)
