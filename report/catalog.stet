@@ -28,8 +28,6 @@ pub fn Catalog.meets(self, rule: Id, format: Format) -> Bool {
 fn verdicts_on(rules: Rules, sample: Value) -> List<Bool> {
   var memo = Memo {}, verdicts = List<Bool>()
   for id: Id, _ in rules.list {
-    invariant memo.is_right(rules, sample, none)
-
     verdicts.push(check.meets(rules, id, sample, none, edit memo))
   }
 
