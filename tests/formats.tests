@@ -230,3 +230,21 @@ test "each string that an anyOf applies to prefers the branch, in that branch's 
   expect found.has(`takes branch 0 of anyOf: ["192.0.2.1","192.0.2.1"]`)
   expect found.has(`is nearest to minItems 2: ["2000-01-01","2000-01-01"]`)
 }
+
+test "only an anyOf puts its other branches' formats last, and a oneOf doesn't" {
+  (keyword, sample) = each(("oneOf", "2000-01-01"), ("anyOf", "192.0.2.1"))
+  source = `{"type":"object","required":["a","b"],"properties":{"a":{"$ref":"#/$defs/u"},"b":{"$ref":"#/$defs/u","type":"string","format":"ipv4"}},"$defs":{"u":{"UNION":[{"type":"null"},{"type":"string","format":"date"}]}}}`
+  expect examples(source.replace("UNION", keyword))
+    .has("takes branch 0 of {keyword}: " + `{"a":null,"b":"` + sample + `"}`)
+}
+
+test "a oneOf whose branches differ only in format has no finite example" {
+  schema =
+    Schema(`{"oneOf":[{"type":"string","format":"date"},{"type":"string","format":"date-time"}]}`)
+  _ = schema.examples() catch e {
+    expect "{e}" == "no finite example exists for #"
+    return
+  }
+
+  expect false
+}

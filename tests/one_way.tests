@@ -94,3 +94,13 @@ test "types that refer to themselves are followed to any depth" {
     == "/A/properties/next/properties/next"
   expect refusal_of(`{"allOf":[` + list + `],"properties":{"last":NEEDS}}`) == "read"
 }
+
+test "of two lists that require a one-way property, the first is refused" {
+  source = `{"openapi":"3.0.3","A":{"allOf":[{"required":["b"]},{"required":["a"]}],"properties":{"a":{"readOnly":true},"b":{"writeOnly":true}}}}`
+  _ = Schema(source, "#/A") catch e {
+    expect e.location == "#/A/allOf/0/required/0" and "{e}".contains("#/A/properties/b/writeOnly")
+    return
+  }
+
+  expect false
+}

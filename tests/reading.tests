@@ -1,6 +1,7 @@
 // What a schema accepts, and which schemas are refused.
 
 import boundary { Schema, SchemaError }
+import json
 
 fn divides(source: Str, valid: [Str], invalid: [Str]) -> Bool {
   schema = Schema(source)
@@ -207,4 +208,37 @@ test "a schema in an older dialect is refused where it would be misread" {
   )
 
   expect Schema(source, root) fails SchemaError { .. }
+}
+
+// Returns each invalid example after the location of the constraint that it breaks.
+fn invalid(source: Str, root: Str) -> List<Text> {
+  Schema(source, root).examples().invalid.map(each => "{each.label.location} {each.document}")
+}
+
+test "a nullable that's false and any x-nullable are read, and don't allow null" {
+  source = each(
+    `{"openapi":"3.0.3","A":{"type":"string","nullable":false}}`,
+    `{"swagger":"2.0","A":{"type":"string","x-nullable":true}}`,
+  )
+
+  expect invalid(source, "#/A") == ["#/A/type null"]
+}
+
+test "a swagger that's a number names no dialect" {
+  source = `{"swagger":2.0,"A":{"$ref":"#/B","maxLength":1},"B":{"type":"string"}}`
+  expect invalid(source, "#/A").has(`#/A/maxLength "aa"`)
+  expect Schema(source.replace("2.0", `"2.0"`), "#/A") fails SchemaError { location: "#/A", .. }
+}
+
+test "a location isn't percent-encoded, though a root is decoded" {
+  source = `{"properties":{"100%":{"type":"integer","maximum":5}}}`
+  example = try Schema(source).examples().invalid.last()
+  expect (example.label.location, example.document, example.path)
+    == ("#/properties/100%/maximum", `{"100%":6}`, "/100%")
+  expect invalid(source, "#/properties/100%25").has("#/properties/100%/maximum 6")
+  expect Schema(source, "#/properties/100%") fails SchemaError { problem: :unknown_reference, .. }
+}
+
+test "accepts fails on a text that isn't JSON, or that names a member twice" {
+  expect Schema(`{}`).accepts(each("[1,", `{"a":1,"a":2}`)) fails json.Error { .. }
 }
