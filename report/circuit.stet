@@ -4,6 +4,11 @@
 // A verdict. One that no switch can change takes no room in the circuit.
 pub type Wire = fixed(Bool) | gate(Size)
 
+// A verdict that depends on no other, and is changed by `set`.
+pub type Switch { gate: Size }
+
+pub fn Switch.wire(self) -> Wire { :gate(@gate) }
+
 // A gate comes after all of its inputs.
 pub type Circuit { gates: List<Gate> = [] }
 
@@ -19,9 +24,8 @@ pub fn Circuit.is_on(self, wire: Wire) -> Bool {
   }
 }
 
-// Adds a gate that has no inputs, and is changed by `set`.
-pub fn Circuit.switch(edit self, is_on: Bool) -> Size {
-  @add(1, 1, if is_on { 1 } else { 0 })
+pub fn Circuit.switch(edit self, is_on: Bool) -> Switch {
+  Switch { gate: @add(1, 1, if is_on { 1 } else { 0 }) }
 }
 
 pub fn Circuit.all(edit self, inputs: [Wire]) -> Wire { @between(inputs, inputs.size, inputs.size) }
@@ -50,10 +54,10 @@ fn Circuit.add(edit self, least: Int, most: Int, count: Int) -> Size {
 }
 
 // Gates are brought up to date in order, so each changes at most once however many routes reach it.
-pub fn Circuit.set(edit self, switch: Size, is_on: Bool) {
-  @gates[switch].count = if is_on { 1 } else { 0 }
+pub fn Circuit.set(edit self, switch: Switch, is_on: Bool) {
+  @gates[switch.gate].count = if is_on { 1 } else { 0 }
   var due = Heap<Size>()
-  due.push(switch, is_earlier)
+  due.push(switch.gate, is_earlier)
   while due.pop(is_earlier) is some(index) {
     edit gate = @gates[index]
     now = gate.least <= gate.count <= gate.most

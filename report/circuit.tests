@@ -8,7 +8,7 @@ test "after any change, each wire has the verdict that working it out afresh giv
   var sources: List<Bool> = [false, true, rng.below(2) == 0, rng.below(2) == 0, rng.below(2) == 0]
   switches = sources[2..].map(is_on => circuit.switch(is_on))
   var wires: List<Wire> = [:fixed(false), :fixed(true)]
-  wires.append(switches.map(switch => Wire.gate(switch)))
+  wires.append(switches.map(switch => switch.wire()))
 
   // Gates are added between the changes too.
   var plans = List<Plan>()
@@ -34,7 +34,7 @@ test "after any change, each wire has the verdict that working it out afresh giv
 
 test "a verdict that no switch can change needs no gate" {
   var circuit = Circuit()
-  wire = Wire.gate(circuit.switch(true))
+  wire = circuit.switch(true).wire()
   expect circuit.all([wire, :fixed(false)]) == :fixed(false)
   expect circuit.any([wire, :fixed(true)]) == :fixed(true)
   expect circuit.all([]) == :fixed(true) and circuit.any([]) == :fixed(false)
@@ -44,7 +44,7 @@ test "a verdict that no switch can change needs no gate" {
 test "a change that exponentially many routes carry is still quick" {
   var circuit = Circuit()
   switch = circuit.switch(false)
-  var last = Wire.gate(switch)
+  var last = switch.wire()
   for _ in 0..200 { last = circuit.between([last, last, last], 1, 3) }
   circuit.set(switch, true)
   expect circuit.is_on(last)

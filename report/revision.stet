@@ -4,34 +4,27 @@
 import ../document/value { Value }
 import ../schema/check { Waiver }
 import ../schema/format { Format }
-import ../schema/rules { Id, Key, Rules, Selector }
+import ../schema/rules { Id, Rules }
 import ../search/probe { Probe }
 import ./audit
 import ./catalog { Catalog }
-import ./circuit { Circuit, Wire }
+import ./circuit { Circuit, Switch, Wire }
+import ./places { Place, Places }
 
-// A value in the document is known by its place, which counts from 0 in the order of the text.
 pub type Revision {
   catalog: Frozen<Catalog>,
   probe: Probe,
-  places: List<Place> = [],
-  pub readonly focus: Size = 0,
+  pub readonly places: Places,
   circuit: Circuit = Circuit(),
   wires: Map<Question, Wire> = Map(),
+  // The verdicts on each string that a sample could change.
+  switches: SideTable<Place, List<(Question, Switch)>>,
   is_true: Wire = :fixed(true),
-  final_formats: List<(Size, Format)>? = none,  // They're kept if no sample could change them.
-}
-
-type Place {
-  value: Frozen<Value>,  // An array or an object still has its first strings.
-  parts: Map<Key, Size> = Map(),
-  may_change: Bool = false,  // Whether it is, or holds, a string that could come to have a format.
-  lead: Size? = none,  // The part that is the focus, or holds it.
-  switches: List<(Question, Size)> = [],  // The verdicts on a string that a sample could change.
+  final_formats: List<(Place, Format)>? = none,  // They're kept if no sample could change them.
 }
 
 // What's asked about a rule and the value at a place.
-data Question { rule: Id, place: Size, sense: Sense }
+data Question { rule: Id, place: Place, sense: Sense }
 
 type Sense =
   | meets
@@ -49,93 +42,54 @@ pub fn Revision.new(
   document: Frozen<Value>,
   path: [Text],
 ) -> Revision {
-  var revision = Revision { catalog, probe }
-  _ = revision.add_place(document)
-  for token in path {
-    edit holder = revision.places[revision.focus]
-    key: Key = if holder.value is :array(_) {
-      :index(token.to_int() else panic("an item's token is its index"))
-    } else {
-      :name(token)
-    }
-
-    part = holder.parts.get(key) else panic("the path is in the document")
-    holder.lead = part
-    revision.focus = part
+  places = Places(document, path)
+  top = places.top()
+  var revision = Revision {
+    catalog,
+    probe,
+    switches: SideTable.with_size(places.count(), []),
+    places,
   }
 
   revision.mark_changing(rules)
-  if not revision.places[0].may_change { return revision }
+  if not revision.places.may_change(top) { return revision }
 
-  var needs = ask_each([rules.root()], 0, :leads_and_keeps)
-  if probe.aim.breaks() { needs += ask_each([rules.root()], 0, :breaks) }
+  var needs = ask_each([rules.root()], top, :leads_and_keeps)
+  if probe.aim.breaks() { needs += ask_each([rules.root()], top, :breaks) }
   wires = needs.map(need => revision.wire(rules, need))
   revision.is_true = revision.circuit.all(wires)
   revision
 }
 
-// allow(may-not-terminate): a value is at most max_nesting deep.
-fn Revision.add_place(edit self, value: Frozen<Value>) -> Size {
-  place = @places.size
-  @places.push(Place { value })
-  var parts = Map<Key, Size>()
-  match value {
-    :array(items) => for index, item in items { parts[:index(index)] = @add_place(item) }
-    :object(members) => for name, member in members { parts[:name(name)] = @add_place(member) }
-    else => {}
-  }
-
-  @places[place].parts = parts
-  place
-}
-
 // Which branches are taken can change, so this goes into all of them.
 fn Revision.mark_changing(edit self, rules: Rules) {
-  var seen = Set<(Id, Size)>(), held: List<(Id, Size)> = [(rules.root(), 0)]
+  var seen = Set<(Id, Place)>(), held: List<(Id, Place)> = [(rules.root(), @places.top())]
+  var strings = List<Place>()
   while held.pop() is some((id, place)) {
     rule = rules.at(id)
     if not @catalog.leads_to_format(id) { continue }
-    if rule.format is not none and @places[place].value is :string(_) {
-      @places[place].may_change = true
-    }
+    if rule.format is not none and @places.is_string(place) { strings.push(place) }
 
     match rule.condition {
       :all([target]) if rule.role == :applicator and not seen.add((target, place)) => {}
       :all(ids) | :any(ids) | :one(ids) => for next in ids { held.push((next, place)) }
-      :inside(selector, inner) => for part in @selected(place, selector) {
+      :inside(selector, inner) => for part in @places.selected(place, selector) {
         held.push((inner, part))
       }
       else => {}
     }
   }
 
-  for place in reverse 0..@places.size {
-    if @places[place].parts.any((_, part) => @places[part].may_change) {
-      @places[place].may_change = true
-    }
-  }
-}
-
-// Returns the value at a place, with the samples that it has by now.
-// allow(may-not-terminate): a value is at most max_nesting deep.
-pub fn Revision.value(self, place: Size) -> Frozen<Value> {
-  parts = @places[place].parts
-  match @places[place].value {
-    _ if not @places[place].may_change => @places[place].value
-    :array(_) => Frozen.of(:array(parts.map((_, part) => @value(part))))
-    :object(_) =>
-      Frozen.of(:object(Map.of_pairs(parts.map((key, part) => (key.token(), @value(part))))))
-    else => @places[place].value
-  }
+  @places.allow_changes(strings)
 }
 
 // Replaces a string that may change by the sample of one of the schema's formats. If that would
 // make the example untrue to its label, it changes nothing and returns false.
-pub fn Revision.try_sample(edit self, rules: Rules, place: Size, format: Format) -> Bool {
-  require place < @places.size and @places[place].may_change
+pub fn Revision.try_sample(edit self, rules: Rules, place: Place, format: Format) -> Bool {
+  require @places.may_change(place)
 
-  switches = copy @places[place].switches
-  before = switches.map(((_, switch)) => (switch, @circuit.is_on(:gate(switch))))
+  switches = copy @switches[place]
+  before = switches.map(((_, switch)) => (switch, @circuit.is_on(switch.wire())))
   for (question, switch) in switches {
     @circuit.set(switch, @judge_sample(rules, question, format))
   }
@@ -145,26 +99,26 @@ pub fn Revision.try_sample(edit self, rules: Rules, place: Size, format: Format)
     return false
   }
 
-  @places[place].value = Frozen.of(:string(format.sample))
+  @places.replace(place, format.sample)
   true
 }
 
 // Returns the formats of each string that has any, by place and then in the table's order. But in
 // the example for a branch of an anyOf, those that only come from its rivals are a string's last.
 // One that it has both ways may come again there.
-pub fn Revision.formats(edit self, rules: Rules) -> List<(Size, Format)> {
+pub fn Revision.formats(edit self, rules: Rules) -> List<(Place, Format)> {
   if @final_formats is some(known) { return known }
 
-  var found = List<(Size, Bool, Format)>(), seen = Set<(Id, Size)>(), is_final = true
+  var found = List<(Place, Bool, Format)>(), seen = Set<(Id, Place)>(), is_final = true
 
   // A rival waits at the front, so whatever can be reached without one is reached first.
-  var held = Deque<(Id, Size, Bool)>()
-  held.push_back((rules.root(), 0, false))
+  var held = Deque<(Id, Place, Bool)>()
+  held.push_back((rules.root(), @places.top(), false))
   while held.pop_back() is some((id, place, is_in_rival)) {
-    if not @catalog.leads_to_format(id) or not @places[place].may_change { continue }
+    if not @catalog.leads_to_format(id) or not @places.may_change(place) { continue }
     rule = rules.at(id)
     if rule.role == :schema and not seen.add((id, place)) { continue }
-    if rule.format is some(format) and @places[place].value is :string(_) {
+    if rule.format is some(format) and @places.is_string(place) {
       found.push((place, is_in_rival, format))
     }
 
@@ -181,7 +135,7 @@ pub fn Revision.formats(edit self, rules: Rules) -> List<(Size, Format)> {
           held.push_back((branch, place, is_in_rival))
         }
       }
-      :inside(selector, inner) => for part in @selected(place, selector) {
+      :inside(selector, inner) => for part in @places.selected(place, selector) {
         held.push_back((inner, part, is_in_rival))
       }
       else => {}
@@ -204,8 +158,9 @@ fn Revision.is_rival(self, rules: Rules, union: Id, index: Size) -> Bool {
 }
 
 // Asks whether a value meets a rule, apart from what the example breaks.
-fn Revision.keeps(self, rule: Id, place: Size) -> Question {
-  is_waived = @probe.aim.breaks() and (place == @focus or @places[place].lead is not none)
+fn Revision.keeps(self, rule: Id, place: Place) -> Question {
+  is_waived =
+    @probe.aim.breaks() and (place == @places.focus or @places.toward_focus(place) is not none)
   Question { rule, place, sense: if is_waived { :meets_waived } else { :meets } }
 }
 
@@ -263,8 +218,8 @@ fn Revision.formula(edit self, rules: Rules, question: Question) -> Formula {
     }
     :breaks => Formula { logic: :none_of, inputs: [Question { ..question, sense: :meets }] }
     _ if @is_settled(rules, question) =>
-      Formula.just(:fixed(@judge(rules, question, @places[place].value)))
-    _ if @places[place].may_change and @places[place].value is :string(_) =>
+      Formula.just(:fixed(@judge(rules, question, @places.shallow_value(place))))
+    _ if @places.may_change(place) and @places.is_string(place) =>
       Formula.just(@wire_string(rules, question))
     :shows => @shows_formula(rules)
     :meets | :meets_waived => @meets_formula(rules, question)
@@ -274,19 +229,20 @@ fn Revision.formula(edit self, rules: Rules, question: Question) -> Formula {
 // Whether an answer is best found at once, since no sample can change it. A reference is followed
 // first, so that all those to one type share its answer.
 fn Revision.is_settled(self, rules: Rules, question: Question) -> Bool {
-  place = @places[question.place]
-  not place.may_change and place.lead is none and rules.resolved(question.rule) == question.rule
+  not @places.may_change(question.place)
+    and @places.toward_focus(question.place) is none
+    and rules.resolved(question.rule) == question.rule
 }
 
 fn Revision.wire_string(edit self, rules: Rules, question: Question) -> Wire {
-  verdict = @judge(rules, question, @places[question.place].value)
+  verdict = @judge(rules, question, @places.shallow_value(question.place))
   if rules.formats.all(format => @judge_sample(rules, question, format) == verdict) {
     return :fixed(verdict)
   }
 
   switch = @circuit.switch(verdict)
-  @places[question.place].switches.push((question, switch))
-  :gate(switch)
+  @switches[question.place].push((question, switch))
+  switch.wire()
 }
 
 fn Revision.judge_sample(self, rules: Rules, question: Question, format: Format) -> Bool {
@@ -297,14 +253,14 @@ fn Revision.judge_sample(self, rules: Rules, question: Question, format: Format)
 // Answers a question that doesn't depend on any part of the value that is the focus or may change.
 fn Revision.judge(self, rules: Rules, question: Question, value: Value) -> Bool {
   if question.sense == :shows { return audit.shows(rules, @probe, value) }
-  is_waived = question.sense == :meets_waived and question.place == @focus
+  is_waived = question.sense == :meets_waived and question.place == @places.focus
   waiver = if is_waived { Waiver { rule: @probe.rule, path: [] } } else { none }
   check.accepts(rules, question.rule, value, waiver)
 }
 
 fn Revision.meets_formula(self, rules: Rules, question: Question) -> Formula {
   Question { rule, place, sense } = question
-  if sense == :meets_waived and rule == @probe.rule and place == @focus {
+  if sense == :meets_waived and rule == @probe.rule and place == @places.focus {
     return Formula.just(:fixed(true))
   }
 
@@ -315,13 +271,13 @@ fn Revision.meets_formula(self, rules: Rules, question: Question) -> Formula {
     :negation(inner) => Formula { logic: :none_of, inputs: ask_each([inner], place, sense) }
     :inside(selector, inner) => Formula {
       logic: :all,
-      inputs: @selected(place, selector).map(part => if sense == :meets_waived {
+      inputs: @places.selected(place, selector).map(part => if sense == :meets_waived {
         @keeps(inner, part)
       } else {
         Question { rule: inner, place: part, sense }
       }),
     }
-    else => Formula.just(:fixed(@judge(rules, question, @places[place].value)))
+    else => Formula.just(:fixed(@judge(rules, question, @places.shallow_value(place))))
   }
 }
 
@@ -329,14 +285,14 @@ fn Revision.meets_formula(self, rules: Rules, question: Question) -> Formula {
 fn Revision.leads_formula(self, rules: Rules, question: Question) -> Formula {
   Question { rule, place, .. } = question
   ways: List<Question> = match rules.at(rule).condition {
-    _ if rule == @probe.rule and place == @focus => ask_each([rule], place, :shows)
+    _ if rule == @probe.rule and place == @places.focus => ask_each([rule], place, :shows)
     :all(ids) => ask_each(ids, place, :leads)
     // No probe is for a piece of an enum, or for anything inside one.
     :any(branches) | :one(branches) =>
       ask_each(branches.filter(branch => rules.at(branch).role != :detail), place, :leads_and_keeps)
     :inside(selector, inner)
-      if @places[place].lead is some(part) and @selected(place, selector).has(part) =>
-        ask_each([inner], part, :leads)
+      if @places.toward_focus(place) is some(part)
+        and @places.selected(place, selector).has(part) => ask_each([inner], part, :leads)
     else => []
   }
 
@@ -349,21 +305,17 @@ fn Revision.shows_formula(self, rules: Rules) -> Formula {
   match (@probe.aim, rules.at(@probe.rule).condition) {
     (:alternative(index), :any(ids) | :one(ids)) => Formula {
       logic: :all,
-      inputs: ask_each([ids[index]], @focus, :meets),
+      inputs: ask_each([ids[index]], @places.focus, :meets),
     }
-    (:outside, :one(ids)) => Formula { logic: :none_of, inputs: ask_each(ids, @focus, :meets) }
-    (:overlap, :one(ids)) => Formula { logic: :any, inputs: ask_each(ids, @focus, :meets) }
+    (:outside, :one(ids)) => Formula {
+      logic: :none_of,
+      inputs: ask_each(ids, @places.focus, :meets),
+    }
+    (:overlap, :one(ids)) => Formula { logic: :any, inputs: ask_each(ids, @places.focus, :meets) }
     else => Formula.just(:fixed(true))
   }
 }
 
-fn ask_each(ids: [Id], place: Size, sense: Sense) -> List<Question> {
+fn ask_each(ids: [Id], place: Place, sense: Sense) -> List<Question> {
   ids.map(rule => Question { rule, place, sense })
-}
-
-// Returns the places of the parts of a value that a selector selects.
-fn Revision.selected(self, place: Size, selector: Selector) -> List<Size> {
-  parts = @places[place].parts
-  if selector is :key(key) { return [parts.get(key) else return []] }
-  parts.filter_map((key, part) => if selector.selects(key) { part } else { none })
 }

@@ -23,22 +23,23 @@ test "a sample is taken just if the audit would pass the document with it" (seed
   var rng = random.new(seed)
   for (probe, document, path) in examples(rules) {
     var revision = Revision(rules, catalog, probe, document, path)
-    expect revision.value(0).json() == document.json() and revision.circuit.is_on(revision.is_true)
+    expect revision.places.document().json() == document.json()
+      and revision.circuit.is_on(revision.is_true)
     strings = List
-      .filled_by(revision.places.size, place => Size(place))
-      .filter(place => revision.value(place) is :string(_) and revision.places[place].may_change)
+      .filled_by(revision.places.count(), index => Place(index))
+      .filter(place => revision.places.is_string(place) and revision.places.may_change(place))
 
     for _ in 0..4 * strings.size {
       place = try rng.choice(strings)
       format = rng.choice(rules.formats) else return
-      var forced = copy revision
-      forced.places[place].value = Frozen.of(:string(format.sample))
-      before = revision.value(0).json()
-      after = forced.value(0).json()
+      var forced = copy revision.places
+      forced.replace(place, format.sample)
+      before = revision.places.document().json()
+      after = forced.document().json()
 
       is_true = audit.is_true_to(rules, probe, after, pointer.join(path))
       expect revision.try_sample(rules, place, format) == is_true
-      expect revision.value(0).json() == if is_true { after } else { before }
+      expect revision.places.document().json() == if is_true { after } else { before }
     }
   }
 }

@@ -7,6 +7,7 @@ import ../search/goal { Draft }
 import ../search/probe { Probe }
 import ../search/table { Table }
 import ./catalog { Catalog }
+import ./places { Place }
 import ./revision { Revision }
 
 // Returns the draft's document with its samples. It stays true to the probe at the path, as near to
@@ -22,17 +23,17 @@ pub fn put_in(
   if not catalog.leads_to_format(rules.root()) { return draft.value }
 
   var revision = Revision(rules, catalog, probe, draft.value, path), size: Int = draft.size
-  fixed_length = if is_about_a_measure(rules, probe) { revision.focus } else { none }
+  fixed_length = if is_about_a_measure(rules, probe) { revision.places.focus } else { none }
 
   // A sample can change the branches that the document takes, and so which formats its strings have
   // and which samples fit. No string takes the same sample twice, so that comes to an end.
-  var taken = Set<(Size, Format)>()
+  var taken = Set<(Place, Format)>()
   loop {
     taken_before = taken.size
-    var settled: Size? = none
+    var settled: Place? = none
     for (place, format) in revision.formats(rules) {
       if place == settled { continue }
-      :string(text) = revision.value(place) else panic("only a string has a format")
+      :string(text) = revision.places.value(place) else panic("only a string has a format")
       if text == format.sample {
         settled = place
         continue
@@ -47,7 +48,7 @@ pub fn put_in(
       }
     }
 
-    if taken.size == taken_before { return revision.value(0) }
+    if taken.size == taken_before { return revision.places.document() }
   }
 }
 
