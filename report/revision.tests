@@ -6,6 +6,7 @@ import ../search/probe { all_probes }
 import ../search/routes { Routes }
 import ../search/table { Limits, Table }
 import ../tests/random_schemas { random_schema_with_formats }
+import ./audit
 
 // Returns each probe that has an example, with its document and the path to its focus.
 fn examples(rules: Rules) -> List<(Probe, Frozen<Value>, List<Text>)> {
@@ -24,7 +25,7 @@ test "a sample is taken just if the audit would pass the document with it" (seed
   for (probe, document, path) in examples(rules) {
     var revision = Revision(rules, catalog, probe, document, path)
     expect revision.places.document().json() == document.json()
-      and revision.circuit.is_on(revision.is_true)
+      and revision.verdicts.is_on(revision.verdicts.is_true_to_label)
     strings = List
       .filled_by(revision.places.count(), index => Place(index))
       .filter(place => revision.places.is_string(place) and revision.places.may_change(place))
