@@ -12,7 +12,7 @@ type Node {
   value: Frozen<Value>,  // An array or an object keeps the strings that it began with.
   parts: Map<Key, Place> = Map(),
   toward_focus: Place? = none,
-  may_change: Bool = false,
+  may_change: Bool = true,
 }
 
 // The path leads to the focus.
@@ -67,8 +67,9 @@ pub fn Places.selected(self, place: Place, selector: Selector) -> List<Place> {
   parts.filter_map((key, part) => if selector.selects(key) { part } else { none })
 }
 
-// Lets these strings be replaced, and with that, lets each value that holds one change.
-pub fn Places.allow_changes(edit self, strings: [Place]) {
+// From now on, only these strings may be replaced, so only the values that hold one may change.
+pub fn Places.limit_changes_to(edit self, strings: [Place]) {
+  for edit node in @nodes { node.may_change = false }
   for place in strings { @nodes[place].may_change = true }
   for index in reverse 0..@nodes.size {
     if @nodes[index].parts.any((_, part) => @may_change(part)) { @nodes[index].may_change = true }

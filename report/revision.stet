@@ -2,8 +2,9 @@
 
 import ../document/value { Value }
 import ../schema/format { Format }
-import ../schema/rules { Id, Rules }
+import ../schema/rules { Rules }
 import ../search/probe { Probe }
+import ./candidates { Candidate, find_candidates, strings_with_formats }
 import ./catalog { Catalog }
 import ./places { Place, Places }
 import ./verdicts { Verdicts }
@@ -13,7 +14,7 @@ pub type Revision {
   probe: Probe,
   pub readonly places: Places,
   verdicts: Verdicts,
-  final_formats: List<(Place, Format)>? = none,  // They're kept if no sample could change them.
+  final_candidates: List<Candidate>? = none,  // They're kept if no sample could change them.
 }
 
 // The document has to be true to the probe at the path.
@@ -25,31 +26,24 @@ pub fn Revision.new(
   path: [Text],
 ) -> Revision {
   var places = Places(document, path)
-  mark_changing(rules, catalog, edit places)
+  places.limit_changes_to(strings_with_formats(rules, catalog, places))
   verdicts = Verdicts(rules, catalog, probe, places)
   Revision { catalog, probe, places, verdicts }
 }
 
-// Which branches are taken can change, so this goes into all of them.
-fn mark_changing(rules: Rules, catalog: Catalog, edit places: Places) {
-  var seen = Set<(Id, Place)>(), held: List<(Id, Place)> = [(rules.root(), places.top())]
-  var strings = List<Place>()
-  while held.pop() is some((id, place)) {
-    rule = rules.at(id)
-    if not catalog.leads_to_format(id) { continue }
-    if rule.format is not none and places.is_string(place) { strings.push(place) }
+// Returns the formats that the strings have by now, in the order to try them.
+pub fn Revision.candidates(edit self, rules: Rules) -> List<Candidate> {
+  if @final_candidates is some(known) { return known }
 
-    match rule.condition {
-      :all([target]) if rule.role == :applicator and not seen.add((target, place)) => {}
-      :all(ids) | :any(ids) | :one(ids) => for next in ids { held.push((next, place)) }
-      :inside(selector, inner) => for part in places.selected(place, selector) {
-        held.push((inner, part))
-      }
-      else => {}
-    }
-  }
+  var is_final = true
+  found = find_candidates(rules, @catalog, @places, @probe, branch => {
+    is_taken = @verdicts.takes(rules, @places, branch.rule, branch.place)
+    if is_taken is not :fixed(_) { is_final = false }
+    @verdicts.is_on(is_taken)
+  })
 
-  places.allow_changes(strings)
+  if is_final { @final_candidates = found }
+  found
 }
 
 // Replaces a string that may change by the sample of one of the schema's formats. If that would
@@ -60,58 +54,4 @@ pub fn Revision.try_sample(edit self, rules: Rules, place: Place, format: Format
   if not @verdicts.try_sample(rules, @places, place, format) { return false }
   @places.replace(place, format.sample)
   true
-}
-
-// Returns the formats of each string that has any, by place and then in the table's order. But in
-// the example for a branch of an anyOf, those that only come from its rivals are a string's last.
-// One that it has both ways may come again there.
-pub fn Revision.formats(edit self, rules: Rules) -> List<(Place, Format)> {
-  if @final_formats is some(known) { return known }
-
-  var found = List<(Place, Bool, Format)>(), seen = Set<(Id, Place)>(), is_final = true
-
-  // A rival waits at the front, so whatever can be reached without one is reached first.
-  var held = Deque<(Id, Place, Bool)>()
-  held.push_back((rules.root(), @places.top(), false))
-  while held.pop_back() is some((id, place, is_in_rival)) {
-    if not @catalog.leads_to_format(id) or not @places.may_change(place) { continue }
-    rule = rules.at(id)
-    if rule.role == :schema and not seen.add((id, place)) { continue }
-    if rule.format is some(format) and @places.is_string(place) {
-      found.push((place, is_in_rival, format))
-    }
-
-    match rule.condition {
-      :all(ids) => for next in ids { held.push_back((next, place, is_in_rival)) }
-      :any(branches) | :one(branches) => for index, branch in branches {
-        if not @catalog.leads_to_format(branch) { continue }
-        is_taken = @verdicts.takes(rules, @places, branch, place)
-        if is_taken is :gate(_) { is_final = false }
-        if not @verdicts.is_on(is_taken) { continue }
-        if @is_rival(rules, id, index) {
-          held.push_front((branch, place, true))
-        } else {
-          held.push_back((branch, place, is_in_rival))
-        }
-      }
-      :inside(selector, inner) => for part in @places.selected(place, selector) {
-        held.push_back((inner, part, is_in_rival))
-      }
-      else => {}
-    }
-  }
-
-  found.sort_by(((place, is_in_rival, format)) => (place, is_in_rival, Int(format)))
-  var formats = found.map(((place, _, format)) => (place, format))
-  formats.dedup()
-  if is_final { @final_formats = formats }
-  formats
-}
-
-// Whether the example is for another branch of the same anyOf.
-fn Revision.is_rival(self, rules: Rules, union: Id, index: Size) -> Bool {
-  union == @probe.rule
-    and rules.at(union).condition is :any(_)
-    and @probe.aim is :alternative(shown)
-    and shown != index
 }

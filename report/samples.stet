@@ -6,6 +6,7 @@ import ../schema/rules { Rules }
 import ../search/goal { Draft }
 import ../search/probe { Probe }
 import ../search/table { Table }
+import ./candidates { Candidate }
 import ./catalog { Catalog }
 import ./places { Place }
 import ./revision { Revision }
@@ -31,7 +32,8 @@ pub fn put_in(
   loop {
     taken_before = taken.size
     var settled: Place? = none
-    for (place, format) in revision.formats(rules) {
+    for candidate in revision.candidates(rules) {
+      Candidate { place, format, .. } = candidate
       if place == settled { continue }
       :string(text) = revision.places.value(place) else panic("only a string has a format")
       if text == format.sample {
