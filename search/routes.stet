@@ -1,10 +1,9 @@
 // The chains of rules by which a document comes to be checked against a rule.
 
 import graph { Graph }
-import ../schema/rules { Condition, Id, Rules }
+import ../schema/rules { Id, Rule, Rules }
 
 pub type Routes {
-  predecessors: Graph,
   pub readonly users: Graph,  // From each rule to all that apply it, even if that's by `not`.
   // The rule before each on its shortest route. The root has none, and nor does an unused rule.
   previous: Map<Id, Id>,
@@ -14,18 +13,15 @@ pub fn Routes.new(rules: Rules) -> Routes {
   var previous = Map<Id, Id>(), queue = Deque<Id>()
   queue.push_back(rules.root())
   while queue.pop_front() is some(id) {
-    for next in successors(rules.at(id).condition) {
+    if blocks_routes(rules.at(id)) { continue }
+    for next in rules.at(id).condition.applied() {
       if next == rules.root() or previous.has(next) { continue }
       previous[next] = id
       queue.push_back(next)
     }
   }
 
-  forward = Graph.of(rules.list, (edit edges, rule) => {
-    for next in successors(rule.condition) { edges.add(Int(next)) }
-  })
-
-  Routes { predecessors: forward.reversed(), users: rules.graph().reversed(), previous }
+  Routes { users: rules.graph().reversed(), previous }
 }
 
 // Returns the subschema that has this keyword, or none if no document has to meet it.
@@ -44,11 +40,15 @@ pub fn Routes.shortest(self, rule: Id) -> Set<Id> {
 
 // Returns the rules on any route to this one.
 pub fn Routes.all(self, rules: Rules, rule: Id) -> Set<Id> {
+  var is_found = List.filled(rules.list.size, false)
+
   // allow(slow-guard): the list that's checked has one item.
-  Set.of(@predecessors.reachable([Int(rule)]).map(index => Id.at(rules.list, index)))
+  found = @users.mark_reached(edit is_found, [Int(rule)], (_, user) => {
+    not blocks_routes(rules.list[user])
+  })
+
+  Set.of(found.map(index => Id.at(rules.list, index)))
 }
 
 // No route goes through `not`, since the rules below one say what a document mustn't be.
-fn successors(condition: Condition) -> List<Id> {
-  if condition is :negation(_) { [] } else { condition.applied() }
-}
+fn blocks_routes(rule: Rule) -> Bool { rule.condition is :negation(_) }
