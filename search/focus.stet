@@ -7,7 +7,7 @@
 import ../document/number { Number }
 import ../schema/rules { Id, Rules }
 import ./detours { Detours }
-import ./goal { Demand, Found, Goal, Stance }
+import ./goal { Demand, Duty, Found, Goal, Stance }
 import ./patterned { NearMiss }
 import ./probe { Probe }
 import ./routes { Routes }
@@ -51,7 +51,8 @@ fn find_nearest(
   places: Size,
 ) -> Found? fails GaveUp {
   // The rest of the schema only adds demands, so no route does better than the subschema alone.
-  alone = Hunt { probe, places, allowed: Set.of([owner, probe.rule]) }
+  duty: Duty = if probe.aim.breaks() { :stay_alone } else { :nothing }
+  alone = Hunt { probe, places, allowed: Set.of([owner, probe.rule]), duty }
   ideal = try alone.find(rules, edit table, owner)
   if ideal.draft is none { return ideal }
 
@@ -73,7 +74,8 @@ data Hunt {
   probe: Probe,
   places: Size,
   allowed: Set<Id>,
-  detours: Detours? = none,  // With these, it only finds what one of them makes invalid.
+  duty: Duty,
+  detours: Detours? = none,  // Those that the duty `take_detour` chooses from.
 }
 
 // Returns a document that's invalid by a detour, if that improves on the best one without.
@@ -90,10 +92,10 @@ fn Hunt.improve_by_detour(self, rules: Rules, routes: Routes, table: Table, best
     // Two are for just a part of the document, and the last lets it be valid.
     is_hopeful = improves(direct.find(rules, edit known, detours.shared), best)
       and detours.starts.any(start => improves(nearby.find(rules, edit known, start), best))
-      and improves(@find(rules, edit known, rules.root(), is_lenient: true), best)
+      and improves(Hunt { ..self, duty: :nothing }.find(rules, edit known, rules.root()), best)
     if not is_hopeful { return best }
 
-    found = Hunt { ..self, detours }.find(rules, edit known, rules.root())
+    found = Hunt { ..self, duty: :take_detour, detours }.find(rules, edit known, rules.root())
     if improves(found, best) { found } else { best }
   })
 }
@@ -112,14 +114,13 @@ fn Hunt.keeping(self, rule: Id) -> Demand {
   Demand { rule, stance: :holds, is_lenient: @probe.aim.breaks() }
 }
 
-fn Hunt.find(self, rules: Rules, edit table: Table, root: Id, is_lenient: Bool = false) -> Found?
-    fails GaveUp {
-  goal = Goal([@keeping(root), Demand { rule: root, stance: :leads, is_lenient }])
+fn Hunt.find(self, rules: Rules, edit table: Table, root: Id) -> Found? fails GaveUp {
+  goal = Goal([@keeping(root), Demand { rule: root, stance: :leads(@duty) }])
   table.solve(goal, (edit known, next) => {
     var best: Found? = none
-    demands = next.demands.filter(demand => demand.stance != :leads)
-    if next.lead() is some(lead) {
-      @follow(rules, edit known, lead, demands, edit best)
+    demands = next.demands.filter(demand => not demand.is_lead())
+    if next.lead() is some(Demand { rule, stance: :leads(duty), .. }) {
+      @follow(rules, edit known, rule, duty, demands, edit best)
     } else {
       explore(rules, edit known, Shape(), demands, none, edit best)
     }
@@ -134,55 +135,57 @@ fn Hunt.follow(
   self,
   rules: Rules,
   edit table: Table,
-  lead: Demand,
+  rule: Id,
+  duty: Duty,
   demands: [Demand],
   edit best: Found?,
 ) fails GaveUp {
   table.spend(demands.size)
-  if lead.rule == @probe.rule and (@detours is none or lead.is_lenient) {
-    @arrive(rules, edit table, demands, edit best)
-  }
+  if rule == @probe.rule and duty != :take_detour { @arrive(rules, edit table, demands, edit best) }
 
-  match rules.at(lead.rule).condition {
+  match rules.at(rule).condition {
     :all(ids) => for id in ids {
       if not @allowed.has(id) { continue }
-      @follow(rules, edit table, lead.on(id), demands, edit best)
-      @follow_detours(rules, edit table, lead, id, demands, edit best)
+      @follow(rules, edit table, id, duty, demands, edit best)
+      if duty == :take_detour {
+        @take_detours(rules, edit table, rule, id, demands, edit best)
+      }
     }
     :any(branches) | :one(branches) => for branch in branches {
       if not @allowed.has(branch) { continue }
       var taken = demands + [@keeping(branch)]
-      @follow_detours(rules, edit table, lead, branch, taken, edit best)
-      if @probe.aim.breaks() and not lead.is_lenient {
+      if duty == :take_detour {
+        @take_detours(rules, edit table, rule, branch, taken, edit best)
+      }
+
+      if duty != :nothing {
         taken += demand_each(branches.filter(other => other != branch), :broken)
       }
 
-      @follow(rules, edit table, lead.on(branch), taken, edit best)
+      @follow(rules, edit table, branch, duty, taken, edit best)
     }
     :inside(selector, inner) if @allowed.has(inner) => {
       var shape = Shape()
       shape.add_all(rules, demands)
-      shape.ask_some(selector, lead.on(rules.resolved(inner)))
+      shape.ask_some(selector, Demand { rule: rules.resolved(inner), stance: :leads(duty) })
       explore(rules, edit table, shape, [], @waived(), edit best)
     }
     else => {}
   }
 }
 
-// Goes on to the next rule leniently, with each other operand that could break the lead's rule.
-fn Hunt.follow_detours(
+// Goes on from a rule to the next, with each other operand that could make the document invalid.
+fn Hunt.take_detours(
   self,
   rules: Rules,
   edit table: Table,
-  lead: Demand,
+  rule: Id,
   next: Id,
   demands: [Demand],
   edit best: Found?,
 ) fails GaveUp {
   detours = @detours else return
-  if lead.is_lenient { return }
-
-  condition = rules.at(lead.rule).condition
+  condition = rules.at(rule).condition
   for other in condition.operands() {
     causes: List<Demand> = match condition {
       _ if other == next => continue
@@ -190,13 +193,12 @@ fn Hunt.follow_detours(
       :one(_) if detours.may_spoil(other) => [
         Demand { rule: other, stance: :holds },
         @keeping(other).opposite(),
-        Demand { rule: lead.rule, stance: :broken },
+        Demand { rule, stance: :broken },
       ]
       else => continue
     }
 
-    onward = Demand { ..lead.on(next), is_lenient: true }
-    @follow(rules, edit table, onward, demands + causes, edit best)
+    @follow(rules, edit table, next, :nothing, demands + causes, edit best)
   }
 }
 

@@ -8,16 +8,24 @@ import ../schema/rules { Id }
 pub type Stance =
   | holds
   | broken
-  | leads  // The document's focus is this value or is inside it, and is reached through this rule.
+  // The document's focus is this value or is inside it, and is reached through this rule.
+  | leads(Duty)
+
+// What the rest of the route to the focus has to do, for the document to be invalid.
+pub type Duty =
+  | nothing      // It's meant to be valid, or it's already invalid for another reason.
+  | stay_alone   // Meet no branch beside those on the route, since that one would save it.
+  | take_detour  // Stay alone only as far as a detour, and not end without having taken one.
 
 // Asks something of a value and a rule.
 pub data Demand {
   rule: Id,
   stance: Stance,
-  // Whether it's judged with the constraint that the example breaks waived at the focus. A lead
-  // is lenient once a detour makes the document invalid, so that the rest of the route needn't.
+  // Whether it's judged with the constraint that the example breaks waived at the focus.
   is_lenient: Bool = false,
 }
+
+pub fn Demand.is_lead(self) -> Bool { @stance is :leads(_) }
 
 // Returns the same demand of another rule.
 pub fn Demand.on(self, rule: Id) -> Demand { Demand { ..self, rule } }
@@ -33,17 +41,23 @@ pub fn Goal.new(take demands: List<Demand>) -> Goal {
   var distinct = demands
 
   // Nothing is waived away from the focus, so every example can share the answers there.
-  if distinct.all(demand => demand.stance != :leads) {
+  if distinct.all(demand => not demand.is_lead()) {
     for edit demand in distinct { demand.is_lenient = false }
   }
 
-  distinct.sort_by(demand => (Int(demand.rule), Int(demand.stance), demand.is_lenient))
+  distinct.sort_by(demand => (Int(demand.rule), position_of(demand.stance), demand.is_lenient))
   distinct.dedup()
   Goal { demands: distinct }
 }
 
+table position_of(stance: Stance) -> Int {
+  :holds    => 0
+  :broken   => 1
+  :leads(_) => 2
+}
+
 // Returns the demand that leads on to the focus. Only the values around the focus have one.
-pub fn Goal.lead(self) -> Demand? { @demands.first_where(demand => demand.stance == :leads) }
+pub fn Goal.lead(self) -> Demand? { @demands.first_where(demand => demand.is_lead()) }
 
 // A value that has been built. Its size is the count of its values, itself included, and of the
 // characters in its strings.

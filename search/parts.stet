@@ -40,13 +40,13 @@ pub fn Parts.ask_every(edit self, selector: Selector, demand: Demand) {
 // Asks for a selected part that meets a demand.
 pub fn Parts.ask_some(edit self, selector: Selector, demand: Demand) {
   if selector is :key(key) {
-    if demand.stance == :leads { @toward_focus = key }
+    if demand.is_lead() { @toward_focus = key }
     @include(key)
     return @ask_every(selector, demand)
   }
 
   @mention_edges(selector)
-  @of_some.insert(if demand.stance == :leads { 0 } else { @of_some.size }, (selector, demand))
+  @of_some.insert(if demand.is_lead() { 0 } else { @of_some.size }, (selector, demand))
 }
 
 fn Parts.mention(edit self, key: Key) { _ = @mentioned.get_or_insert(key, []) }
@@ -64,7 +64,7 @@ fn Parts.mention_edges(edit self, selector: Selector) {
 pub fn Parts.improve(self, kind: Kind, counts: Range, edit table: Table, edit best: Found?)
     fails GaveUp {
   // Until the focus has a place, no part gets the waiver, so a candidate would show nothing.
-  if @of_some.first()?.1.stance == :leads {
+  if @of_some.first() is some((_, demand)) and demand.is_lead() {
     for key in @places(kind) { @placed_at(key).improve(kind, counts, edit table, edit best) }
     return
   }
