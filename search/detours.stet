@@ -29,7 +29,7 @@ pub fn improve_by_detour(
   var aside = table.fresh()
   aside.find_document((edit known) => {
     if is_ruled_out(rules, routes, effects, hunt, best, edit known) { return best }
-    with_detours = Hunt { ..hunt, duty: :take_detour, detours: effects.detours(rules) }
+    with_detours = Hunt { ..hunt, lead: :leads_to_detour, detours: effects.detours(rules) }
     found = with_detours.find(rules, edit known, rules.root())
     if improves(found, best) { found } else { best }
   })
@@ -58,7 +58,7 @@ fn is_ruled_out(
 
   // This rules out one that the whole schema doesn't let a document break, even with the waiver and
   // with any other branches met.
-  lax = Hunt { ..hunt, duty: :nothing }
+  lax = Hunt { ..hunt, lead: :leads_freely }
   not improves(lax.find(rules, edit table, rules.root()), best)
 }
 

@@ -4,7 +4,7 @@
 import ../document/number { Number }
 import ../schema/rules { Id, Rules }
 import ./detours { improve_by_detour }
-import ./goal { Duty, Found }
+import ./goal { Found, Lead }
 import ./hunt { Hunt }
 import ./probe { Probe }
 import ./routes { Routes }
@@ -46,8 +46,8 @@ fn find_nearest(
   places: Size,
 ) -> Found? fails GaveUp {
   // The rest of the schema only adds demands, so no route does better than the subschema alone.
-  duty: Duty = if probe.aim.breaks() { :stay_alone } else { :nothing }
-  alone = Hunt { probe, places, allowed: Set.of([owner, probe.rule]), duty }
+  lead: Lead = if probe.aim.breaks() { :leads_alone } else { :leads_freely }
+  alone = Hunt { probe, places, allowed: Set.of([owner, probe.rule]), lead }
   ideal = try alone.find(rules, edit table, owner)
   if ideal.draft is none { return ideal }
 

@@ -5,17 +5,16 @@ import ../document/value { Value }
 import ../pattern/order
 import ../schema/rules { Id }
 
+// A *lead* says that the document's focus is this value or is inside it, and is reached through
+// this rule. The three differ in what the rest of the route has to do to make the document invalid.
 pub type Stance =
   | holds
   | broken
-  // The document's focus is this value or is inside it, and is reached through this rule.
-  | leads(Duty)
+  | leads_freely     // Nothing, since it's meant to be valid or is invalid for another reason.
+  | leads_alone      // Meet no branch beside those on the route, since that one would save it.
+  | leads_to_detour  // Go on alone as far as a detour, and take it.
 
-// What the rest of the route to the focus has to do, for the document to be invalid.
-pub type Duty =
-  | nothing      // It's meant to be valid, or it's already invalid for another reason.
-  | stay_alone   // Meet no branch beside those on the route, since that one would save it.
-  | take_detour  // Stay alone only as far as a detour, and not end without having taken one.
+pub type Lead = Stance where it is not :holds | :broken
 
 // Asks something of a value and a rule.
 pub data Demand {
@@ -25,7 +24,7 @@ pub data Demand {
   is_lenient: Bool = false,
 }
 
-pub fn Demand.is_lead(self) -> Bool { @stance is :leads(_) }
+pub fn Demand.is_lead(self) -> Bool { @stance is not :holds | :broken }
 
 // Returns the same demand of another rule.
 pub fn Demand.on(self, rule: Id) -> Demand { Demand { ..self, rule } }
@@ -45,15 +44,9 @@ pub fn Goal.new(take demands: List<Demand>) -> Goal {
     for edit demand in distinct { demand.is_lenient = false }
   }
 
-  distinct.sort_by(demand => (Int(demand.rule), position_of(demand.stance), demand.is_lenient))
+  distinct.sort_by(demand => (Int(demand.rule), Int(demand.stance), demand.is_lenient))
   distinct.dedup()
   Goal { demands: distinct }
-}
-
-table position_of(stance: Stance) -> Int {
-  :holds    => 0
-  :broken   => 1
-  :leads(_) => 2
 }
 
 // Returns the demand that leads on to the focus. Only the values around the focus have one.

@@ -1,10 +1,10 @@
 // Searches for a document by following routes from a subschema to a probe's rule.
 //
 // An invalid example has to meet that subschema leniently, which is with its constraint waived at
-// the focus. The hunt's duty says what keeps it from being valid without the waiver.
+// the focus. The hunt's lead says what keeps it from being valid without the waiver.
 
 import ../schema/rules { Id, Rules }
-import ./goal { Demand, Duty, Found, Goal, Stance }
+import ./goal { Demand, Found, Goal, Lead, Stance }
 import ./patterned { NearMiss }
 import ./probe { Probe }
 import ./search { all_pairs, explore }
@@ -15,8 +15,8 @@ pub data Hunt {
   probe: Probe,
   places: Size,      // The decimal places to try first, if the focus is a number.
   allowed: Set<Id>,  // The rules that its routes may use.
-  duty: Duty,
-  detours: Map<Id, List<Detour>> = Map(),  // Those at each rule, for the duty `take_detour`.
+  lead: Lead,
+  detours: Map<Id, List<Detour>> = Map(),  // Those at each rule, for `leads_to_detour`.
 }
 
 // A way to break a rule on the route by one of its operands that the route doesn't go on to.
@@ -33,12 +33,12 @@ fn Hunt.keeping(self, rule: Id) -> Demand {
 
 // Returns the best value for a subschema, which needn't be the root of the whole schema.
 pub fn Hunt.find(self, rules: Rules, edit table: Table, root: Id) -> Found? fails GaveUp {
-  goal = Goal([@keeping(root), Demand { rule: root, stance: :leads(@duty) }])
+  goal = Goal([@keeping(root), Demand { rule: root, stance: @lead }])
   table.solve(goal, (edit known, next) => {
     var best: Found? = none
     demands = next.demands.filter(demand => not demand.is_lead())
-    if next.lead() is some(Demand { rule, stance: :leads(duty), .. }) {
-      @follow(rules, edit known, rule, duty, demands, edit best)
+    if next.lead() is some(onward) {
+      @follow(rules, edit known, onward.rule, onward.stance, demands, edit best)
     } else {
       explore(rules, edit known, Shape(), demands, none, edit best)
     }
@@ -54,45 +54,47 @@ fn Hunt.follow(
   rules: Rules,
   edit table: Table,
   rule: Id,
-  duty: Duty,
+  lead: Lead,
   demands: [Demand],
   edit best: Found?,
 ) fails GaveUp {
   table.spend(demands.size)
-  if rule == @probe.rule and duty != :take_detour { @arrive(rules, edit table, demands, edit best) }
+  if rule == @probe.rule and lead != :leads_to_detour {
+    @arrive(rules, edit table, demands, edit best)
+  }
 
   match rules.at(rule).condition {
     :all(ids) => for id in ids {
       if not @allowed.has(id) { continue }
-      @follow(rules, edit table, id, duty, demands, edit best)
-      if duty == :take_detour {
+      @follow(rules, edit table, id, lead, demands, edit best)
+      if lead == :leads_to_detour {
         @take_detours(rules, edit table, rule, id, demands, edit best)
       }
     }
     :any(branches) | :one(branches) => for branch in branches {
       if not @allowed.has(branch) { continue }
       var taken = demands + [@keeping(branch)]
-      if duty == :take_detour {
+      if lead == :leads_to_detour {
         @take_detours(rules, edit table, rule, branch, taken, edit best)
       }
 
-      if duty != :nothing {
+      if lead != :leads_freely {
         taken += demand_each(branches.filter(other => other != branch), :broken)
       }
 
-      @follow(rules, edit table, branch, duty, taken, edit best)
+      @follow(rules, edit table, branch, lead, taken, edit best)
     }
     :inside(selector, inner) if @allowed.has(inner) => {
       var shape = Shape()
       shape.add_all(rules, demands)
-      shape.ask_some(selector, Demand { rule: rules.resolved(inner), stance: :leads(duty) })
+      shape.ask_some(selector, Demand { rule: rules.resolved(inner), stance: lead })
       explore(rules, edit table, shape, [], @waived(), edit best)
     }
     else => {}
   }
 }
 
-// Goes on from a rule to the next with each detour there, after which the route has no duty.
+// Goes on from a rule to the next with each detour there, after which the route is free.
 fn Hunt.take_detours(
   self,
   rules: Rules,
@@ -105,7 +107,7 @@ fn Hunt.take_detours(
   detours = @detours.get(rule) else return
   for detour in detours {
     if detour.operand == next { continue }
-    @follow(rules, edit table, next, :nothing, demands + detour.demands, edit best)
+    @follow(rules, edit table, next, :leads_freely, demands + detour.demands, edit best)
   }
 }
 
