@@ -13,13 +13,14 @@ import ./schema/check
 import ./schema/meaning
 import ./schema/reader
 import ./schema/rules { Rules }
+import ./schema/schema_error
 import ./search/probe
 import ./search/table
 
 pub type MaxSize = table.MaxSize
 
-pub type SchemaError = reader.SchemaError
-pub type Problem = reader.Problem
+pub type SchemaError = schema_error.SchemaError
+pub type Problem = schema_error.Problem
 pub type Limits = table.Limits
 pub type Report = report.Report
 pub type Example = report.Example

@@ -1,47 +1,17 @@
-// Reads JSON Schema 2020-12 into rules.
+// Reads JSON Schema 2020-12 into rules. It refuses a keyword that it can't read, and ./refusals
+// has the other reasons to refuse a schema.
 
 import json
 import ../document/number { Number }
 import ../document/pointer
-import ../document/value { Kind, Value, max_nesting }
+import ../document/value { Kind, Value }
 import ../pattern/compile { compile }
 import ../pattern/parser
-import ./dialect { Dialect }
 import ./format { Format }
 import ./meaning
-import ./one_way
+import ./refusals
 import ./rules { Bound, Condition, Id, Mark, Role, Rule, Rules, Selector, Side }
-import ./vocabulary
-
-// Why a schema was refused. The location is a pointer into it, such as #/properties/name/pattern.
-pub data SchemaError { location: Text, problem: Problem }
-
-pub type Problem =
-  | not_json(Text)  // It holds the parser's message.
-  | expected(Text)  // It holds what should have been there, such as "a number".
-  | unsupported
-  | unknown_reference  // A `$ref` or the root isn't a pointer to something in this schema.
-  | circular           // A schema is defined by itself, with no member or item in between.
-  | too_deep
-  | not_a_schema(Text)  // The root is some other object. It holds its first unknown member's name.
-  | bad_pattern(Text)   // It holds which part is at fault, and why.
-
-pub SchemaError is Shown {
-  fn text(self) -> Text {
-    match @problem {
-      :not_json(message) => "the schema can't be read: {message}"
-      :expected(what) => "{@location} should be {what}"
-      :unsupported => "{@location} isn't supported"
-      :unknown_reference => "{@location} doesn't point to anything in this schema"
-      :circular => "{@location} refers to itself with no member or item in between"
-      :too_deep => "{@location} applies a chain of more than {max_nesting} schemas to one value"
-      :not_a_schema(name) => "{@location} isn't a schema, since it has the unknown member "
-        + "{json.quote(name)} and no keyword that restricts documents: "
-        + "`root` should point to a schema"
-      :bad_pattern(fault) => "{@location} can't be read: {fault}"
-    }
-  }
-}
+import ./schema_error { SchemaError, expected }
 
 table Limit         | kind: Kind | side: Side | is_exclusive: Bool | keyword: Str {
   minimum           | :number    | :lower     | false              | "minimum"
@@ -73,16 +43,13 @@ pub fn read(source: Str, root: Str) -> Rules fails SchemaError {
   }
 
   start = find_target(document, root, root)
-  check_root(start)
+  refusals.check_root(start.source, start.location)
 
   var reader = Reader {}
   _ = reader.schema(start.source, start.location)
   while reader.references.pop_front() is some((id, reference)) {
     location = reader.rules[Int(id)].location
-    if is_in_embedded_resource(document, location) {
-      fail SchemaError { location, problem: :unsupported }
-    }
-
+    refusals.check_reference(document, location)
     target = find_target(document, reference, location)
     target_id = reader.schema(target.source, target.location)
     reader.rules[Int(id)].condition = :all([target_id])
@@ -92,9 +59,7 @@ pub fn read(source: Str, root: Str) -> Rules fails SchemaError {
     fail SchemaError { location: circle.location, problem: :circular }
   }
 
-  check_dialects(document, rules)
-  check_chains(rules)
-  check_marks(document, rules)
+  refusals.check_rules(document, rules)
   rules
 }
 
@@ -343,94 +308,3 @@ fn find_target(document: Value, reference: Str, location: Str) -> Target fails S
 }
 
 fn fragment_pointer(reference: Str) -> Text? { (try reference.strip_prefix("#")).percent_decode() }
-
-fn tokens_of(location: Str) -> List<Text> {
-  pointer.split(location[1..]) else panic("a location is # and a pointer")
-}
-
-// Below an `$id` of its own, a reference is relative to that subschema and not to the whole text.
-fn is_in_embedded_resource(document: Value, location: Str) -> Bool {
-  tokens = tokens_of(location)
-  for end in 1..tokens.size {
-    place = tokens[..end]
-    if has_own_id(document, place, "$id") { return true }
-    if has_own_id(document, place, "id") and Dialect.at(document, place) == :draft_4 { return true }
-  }
-
-  false
-}
-
-fn has_own_id(document: Value, place: [Text], keyword: Text) -> Bool {
-  document.at(place + [keyword]) is some(:string(id)) and not id.starts_with("#")
-}
-
-// Refuses a root that's some other object, such as a whole OpenAPI description. As a schema it
-// would allow anything, and a validator would pass its empty report without having been tested.
-fn check_root(root: Target) fails SchemaError {
-  claim fails == meaning.is_other_object(root.source)
-
-  :object(members) = root.source else return
-  names = members.keys()
-  if names.any(name => vocabulary.restricts_documents(name)) { return }
-  if names.first_where(name => vocabulary.is_unknown(name)) is some(name) {
-    fail SchemaError { location: root.location, problem: :not_a_schema(name) }
-  }
-}
-
-// Refuses a subschema that means something else in the dialect that it's written in.
-fn check_dialects(document: Value, rules: Rules) fails SchemaError {
-  for rule in rules.list {
-    if rule.role != :schema { continue }
-    tokens = tokens_of(rule.location)
-    some(:object(keywords)) = document.at(tokens) else continue
-    dialect = Dialect.at(document, tokens)
-    if dialect == :before_draft_4 { fail expected(rule.location, "a schema of draft 4 or later") }
-
-    if keywords.keys().first_where(keyword => dialect.differs_on(keyword)) is some(keyword) {
-      fail expected(
-        pointer.child(rule.location, keyword),
-        "in a later draft, since its own reads it differently",
-      )
-    }
-
-    if dialect.ignores_beside_ref and keywords.has("$ref") and rule.condition.operands().size > 1 {
-      fail expected(rule.location, "a lone $ref, since its draft ignores the keywords beside one")
-    }
-  }
-}
-
-// Refuses a schema whose meaning depends on whether a document is a request or a response.
-fn check_marks(document: Value, rules: Rules) fails SchemaError {
-  clash = one_way.find_clash(rules, location => {
-    Dialect.at(document, tokens_of(location)) == :openapi_3_0
-  }) else return
-
-  mark = clash.property.mark
-  cause = pointer.child(rules.at(clash.property.marked_schema).location, mark.keyword)
-  fail expected(
-    rules.at(clash.entry).location,
-    "the name of a property that's always required, but with {cause}, OpenAPI 3.0 only requires "
-      + "this one in {mark.message}",
-  )
-}
-
-// Refuses a schema that would send the check of one value off the stack.
-fn check_chains(rules: Rules) fails SchemaError {
-  order = List.filled_by(rules.list.size, index => index).sorted_by(index => rules.ranks[index])
-  var lengths = List.filled(rules.list.size, 0)
-  for index in order {
-    rule = rules.list[index]
-    for operand in rule.condition.operands() {
-      lengths[index] = max(lengths[index], lengths[Int(operand)])
-    }
-
-    if rule.role == :schema { lengths[index] += 1 }
-    if lengths[index] > max_nesting {
-      fail SchemaError { location: rule.location, problem: :too_deep }
-    }
-  }
-}
-
-fn expected(location: Str, what: Str) -> SchemaError {
-  SchemaError { location, problem: :expected(what) }
-}
