@@ -12,6 +12,7 @@ import ./meaning
 import ./refusals
 import ./rules { Bound, Condition, Id, Mark, Role, Rule, Rules, Selector, Side }
 import ./schema_error { SchemaError, expected }
+import ./vocabulary
 
 table Limit         | kind: Kind | side: Side | is_exclusive: Bool | keyword: Str {
   minimum           | :number    | :lower     | false              | "minimum"
@@ -25,14 +26,6 @@ table Limit         | kind: Kind | side: Side | is_exclusive: Bool | keyword: St
   min_properties    | :object    | :lower     | false              | "minProperties"
   max_properties    | :object    | :upper     | false              | "maxProperties"
 }
-
-// These keywords restrict documents, so ignoring one would give examples with the wrong label. Any
-// other unknown keyword is an annotation, as the standard says.
-const unsupported_keywords: List<Text> = [
-  "patternProperties", "propertyNames", "contains", "dependentRequired",
-  "dependentSchemas", "dependencies", "if", "unevaluatedItems", "unevaluatedProperties",
-  "additionalItems", "$dynamicRef", "$recursiveRef",
-]
 
 // Reads the subschema that `root` points to, and all that it defines or refers to.
 pub fn read(source: Str, root: Str) -> Rules fails SchemaError {
@@ -179,10 +172,10 @@ fn Reader.keyword(
       []
     }
     else => {
-      // OpenAPI 3.0's `nullable` makes null valid, where we'd offer it as an invalid example.
-      is_unsupported = unsupported_keywords.has(keyword)
-        or (keyword == "uniqueItems" or keyword == "nullable") and argument != :boolean(false)
-      if is_unsupported { fail SchemaError { location, problem: :unsupported } }
+      if vocabulary.is_refused(keyword, argument) {
+        fail SchemaError { location, problem: :unsupported }
+      }
+
       []
     }
   }
