@@ -1,21 +1,21 @@
-// In OpenAPI 3.0, `required` holds for a `readOnly` property only in a response, and for a
-// `writeOnly` one only in a request. This finds where a schema depends on that.
+// A *one-way* property is one that's `readOnly` or `writeOnly`. In OpenAPI 3.0, `required` holds
+// for it only in a response, or only in a request. This finds where a schema requires one.
 
 import graph { Graph }
-import ./rules { Id, Mark, Rules, Selector }
+import ./rules { Id, OneWay, Rules, Selector }
 
-// An entry of `required`, and a marked property of that name in the same object.
-pub data Clash { entry: Id, property: Property }
+// The subschema with the keyword may be one that the property's own refers to, or has as a branch.
+pub data OneWayProperty { name: Text, one_way: OneWay, stated_in: Id }
 
-// The mark may be in a subschema that the property's own refers to, or has as a branch.
-pub data Property { name: Text, mark: Mark, marked_schema: Id }
+// An entry of `required`, and a one-way property of that name in the same object.
+pub data Requirement { entry: Id, property: OneWayProperty }
 
-// Returns the clash whose entry was read first. `is_openapi_3_0` is asked about locations.
-pub fn find_clash(rules: Rules, is_openapi_3_0: fn(Str) -> Bool) -> Clash? {
-  is_marked = rules.list.map(rule => rule.mark is not none and is_openapi_3_0(rule.location))
-  if not is_marked.has(true) { return none }
+// Returns the requirement whose entry was read first. `is_openapi_3_0` is asked about locations.
+pub fn find_requirement(rules: Rules, is_openapi_3_0: fn(Str) -> Bool) -> Requirement? {
+  is_one_way = rules.list.map(rule => rule.one_way is not none and is_openapi_3_0(rule.location))
+  if not is_one_way.has(true) { return none }
 
-  properties = marked_properties(rules, is_marked)
+  properties = one_way_properties(rules, is_one_way)
   names = Set.of(properties.filter_map(property => property?.name))
   is_entry = rules.list.map(
     rule => rule.role == :constraint
@@ -26,72 +26,74 @@ pub fn find_clash(rules: Rules, is_openapi_3_0: fn(Str) -> Bool) -> Clash? {
 
   applied = rules.graph()
   leads_to_entry = applied.ancestors(is_entry)
-  leads_to_mark = applied.ancestors(properties.map(property => property is not none))
+  leads_to_property = applied.ancestors(properties.map(property => property is not none))
 
-  var clashes = List<Clash>()
-  for pair in pairs_toward(rules, leads_to_entry, leads_to_mark) {
+  var requirements = List<Requirement>()
+  for pair in pairs_toward(rules, leads_to_entry, leads_to_property) {
     if rules.at(pair.to_entry).condition is :required(_)
-        and properties[Int(pair.to_mark)] is some(property)
+        and properties[Int(pair.to_property)] is some(property)
         and not pair.is_negated {
-      clashes.push(Clash { entry: pair.to_entry, property })
+      requirements.push(Requirement { entry: pair.to_entry, property })
     }
   }
 
-  clashes.min_by(clash => Int(clash.entry))
+  requirements.min_by(requirement => Int(requirement.entry))
 }
 
-// Returns what each rule says, if it's a member of `properties` whose value is held to a mark.
-fn marked_properties(rules: Rules, is_marked: [Bool]) -> List<Property?> {
+// Returns what each rule says, if it's a member of `properties` whose value is one-way.
+fn one_way_properties(rules: Rules, is_one_way: [Bool]) -> List<OneWayProperty?> {
   held = Graph.of(rules.list, (edit edges, rule) => {
     if rule.condition is :negation(_) { return }
     for operand in rule.condition.operands() { edges.add(Int(operand)) }
   })
 
-  marked = List.filled_by(is_marked.size, index => index).filter(index => is_marked[index])
+  schemas = List.filled_by(is_one_way.size, index => index).filter(index => is_one_way[index])
 
   // allow(slow-guard): it's checked once for a schema.
-  sources = held.first_goal(marked)
+  sources = held.first_goal(schemas)
   rules.list.map(rule => {
     :inside(:key(:name(name)), inner) = rule.condition else return none
-    marked_schema = Id.at(rules.list, marked[try sources[Int(inner)]])
-    Property { name, mark: try rules.at(marked_schema).mark, marked_schema }
+    stated_in = Id.at(rules.list, schemas[try sources[Int(inner)]])
+    OneWayProperty { name, one_way: try rules.at(stated_in).one_way, stated_in }
   })
 }
 
-// Two rules that one value can be held to at once.
+// Two rules that one value can be held to at once. One is on a route to an entry of `required`, and
+// the other on a route to a one-way property.
 data Pair {
   to_entry: Id,
-  to_mark: Id,
+  to_property: Id,
   is_negated: Bool = false,  // Whether the first is under an odd count of `not`s.
 }
 
-// Returns the pairs in which one rule leads to an entry and the other to a mark. Those two ways
-// last part at two keywords of a subschema, or at two parts of an `allOf`.
-fn pairs_toward(rules: Rules, leads_to_entry: [Bool], leads_to_mark: [Bool]) -> Set<Pair> {
+// Returns the pairs along any two such routes, from where they last part. That's at two keywords of
+// a subschema, or at two parts of an `allOf`.
+fn pairs_toward(rules: Rules, leads_to_entry: [Bool], leads_to_property: [Bool]) -> Set<Pair> {
   var starts = List<Pair>()
   for rule in rules.list {
     :all(parts) = rule.condition else continue
-    toward_marks = parts.filter(part => leads_to_mark[Int(part)])
+    toward_properties = parts.filter(part => leads_to_property[Int(part)])
     for to_entry in parts.filter(part => leads_to_entry[Int(part)]) {
-      for to_mark in toward_marks {
-        pair = Pair { to_entry, to_mark }
-        if pair.may_clash(rules) { starts.push(pair) }
+      for to_property in toward_properties {
+        pair = Pair { to_entry, to_property }
+        if pair.may_join(rules) { starts.push(pair) }
       }
     }
   }
 
-  graph.reachable(starts, pair => pair.onward(rules).filter(next => {
+  graph.reachable(starts, pair => pair.next_pairs(rules).filter(next => {
     leads_to_entry[Int(next.to_entry)]
-      and leads_to_mark[Int(next.to_mark)]
-      and next.may_clash(rules)
+      and leads_to_property[Int(next.to_property)]
+      and next.may_join(rules)
   }))
 }
 
-fn Pair.may_clash(self, rules: Rules) -> Bool {
-  // Ways that have met again mustn't go on into two branches of one union.
-  if @to_entry == @to_mark and not @is_negated { return false }
+// Whether the two routes could still end at one name in one object.
+fn Pair.may_join(self, rules: Rules) -> Bool {
+  // Routes that have met again mustn't go on into two branches of one union.
+  if @to_entry == @to_property and not @is_negated { return false }
 
-  match (rules.at(@to_entry).condition, rules.at(@to_mark).condition) {
+  match (rules.at(@to_entry).condition, rules.at(@to_property).condition) {
     (_, :negation(_)) => false
     (:required(name), :inside(selector, _)) => selector is :key(:name(listed)) and listed == name
     (:inside(own, _), :inside(other, _)) => share_a_part(own, other)
@@ -99,22 +101,30 @@ fn Pair.may_clash(self, rules: Rules) -> Bool {
   }
 }
 
-// The rule that ranks higher goes on first, so that neither passes a place where the two ways meet.
-fn Pair.onward(self, rules: Rules) -> List<Pair> {
-  is_entry_higher = rules.ranks[Int(@to_entry)] > rules.ranks[Int(@to_mark)]
-  (first, second) = (rules.at(@to_entry).condition, rules.at(@to_mark).condition)
-  if second is :all(ids) | :any(ids) | :one(ids)
-      and (not is_entry_higher or first is :required(_) | :inside(_, _)) {
-    return ids.map(to_mark => Pair { ..self, to_mark })
-  }
-
-  match (first, second) {
-    (:negation(inner), _) => [Pair { ..self, to_entry: inner, is_negated: not @is_negated }]
+// Returns the pairs that are one step further on.
+fn Pair.next_pairs(self, rules: Rules) -> List<Pair> {
+  match (rules.at(@to_entry).condition, rules.at(@to_property).condition) {
+    // The routes only go into a part together, so that they stay on one value.
     (:inside(_, own), :inside(_, other)) => [
-      Pair { ..self, to_entry: rules.resolved(own), to_mark: rules.resolved(other) },
+      Pair { ..self, to_entry: rules.resolved(own), to_property: rules.resolved(other) },
     ]
-    else => first.operands().map(to_entry => Pair { ..self, to_entry })
+    // A route that has gone as far as it can on this value waits for the other.
+    (:required(_) | :inside(_, _), _) => @step_to_property(rules)
+    (_, :inside(_, _)) => @step_to_entry(rules)
+    // Otherwise the rule that ranks higher goes first, so that neither passes where they meet.
+    _ if rules.ranks[Int(@to_entry)] > rules.ranks[Int(@to_property)] => @step_to_entry(rules)
+    else => @step_to_property(rules)
   }
+}
+
+fn Pair.step_to_entry(self, rules: Rules) -> List<Pair> {
+  condition = rules.at(@to_entry).condition
+  is_negated = if condition is :negation(_) { not @is_negated } else { @is_negated }
+  condition.operands().map(to_entry => Pair { ..self, to_entry, is_negated })
+}
+
+fn Pair.step_to_property(self, rules: Rules) -> List<Pair> {
+  rules.at(@to_property).condition.operands().map(to_property => Pair { ..self, to_property })
 }
 
 fn share_a_part(a: Selector, b: Selector) -> Bool {

@@ -10,7 +10,7 @@ import ../pattern/parser
 import ./format { Format }
 import ./meaning
 import ./refusals
-import ./rules { Bound, Condition, Id, Mark, Role, Rule, Rules, Selector, Side }
+import ./rules { Bound, Condition, Id, OneWay, Role, Rule, Rules, Selector, Side }
 import ./schema_error { SchemaError, expected }
 import ./vocabulary
 
@@ -85,7 +85,7 @@ fn Reader.schema(edit self, source: Value, location: Str) -> Id fails SchemaErro
     :boolean(false) => parts.push(@add(:any([]), :constraint, location, "the schema false"))
     :object(keywords) => {
       @rules[Int(id)].format = read_format(keywords)
-      @rules[Int(id)].mark = read_mark(keywords)
+      @rules[Int(id)].one_way = read_one_way(keywords)
       for keyword, argument in keywords {
         parts.append(@keyword(keyword, argument, keywords, pointer.child(location, keyword)))
       }
@@ -269,8 +269,8 @@ fn read_format(keywords: Keywords) -> Format? {
   Format.all.first_where(format => format.word == word)
 }
 
-fn read_mark(keywords: Keywords) -> Mark? {
-  Mark.all.first_where(mark => keywords.get(mark.keyword) is some(:boolean(true)))
+fn read_one_way(keywords: Keywords) -> OneWay? {
+  OneWay.all.first_where(one_way => keywords.get(one_way.keyword) is some(:boolean(true)))
 }
 
 fn read_object(argument: Value, location: Str) -> Keywords fails SchemaError {

@@ -48,7 +48,7 @@ fn has_own_id(document: Value, place: [Text], keyword: Text) -> Bool {
 pub fn check_rules(document: Value, rules: Rules) fails SchemaError {
   check_dialects(document, rules)
   check_chains(rules)
-  check_marks(document, rules)
+  check_one_way_properties(document, rules)
 }
 
 // Refuses a subschema that means something else in the dialect that it's written in.
@@ -74,17 +74,17 @@ fn check_dialects(document: Value, rules: Rules) fails SchemaError {
 }
 
 // Refuses a schema whose meaning depends on whether a document is a request or a response.
-fn check_marks(document: Value, rules: Rules) fails SchemaError {
-  clash = one_way.find_clash(rules, location => {
+fn check_one_way_properties(document: Value, rules: Rules) fails SchemaError {
+  requirement = one_way.find_requirement(rules, location => {
     Dialect.at(document, tokens_of(location)) == :openapi_3_0
   }) else return
 
-  mark = clash.property.mark
-  cause = pointer.child(rules.at(clash.property.marked_schema).location, mark.keyword)
+  property = requirement.property
+  cause = pointer.child(rules.at(property.stated_in).location, property.one_way.keyword)
   fail expected(
-    rules.at(clash.entry).location,
+    rules.at(requirement.entry).location,
     "the name of a property that's always required, but with {cause}, OpenAPI 3.0 only requires "
-      + "this one in {mark.message}",
+      + "this one in {property.one_way.message}",
   )
 }
 

@@ -46,16 +46,16 @@ pub fn Rules.new(take list: List<Rule>) -> Rules fails Circular {
 pub data Rule {
   condition: Condition,
   role: Role,
-  location: Text,          // A pointer into the schema, such as #/properties/age/maximum.
-  statement: Text = "",    // How a label words the rule, such as "maximum 120".
-  format: Format? = none,  // The one that a subschema names. It has no say in what meets the rule.
-  mark: Mark? = none,      // Nor has this.
+  location: Text,           // A pointer into the schema, such as #/properties/age/maximum.
+  statement: Text = "",     // How a label words the rule, such as "maximum 120".
+  format: Format? = none,   // The one that a subschema names. It has no say in what meets the rule.
+  one_way: OneWay? = none,  // Nor has this.
 }
 
 // A keyword that's true in a subschema, and that keeps a property to one kind of message.
-pub table Mark | keyword: Str | message: Str {
-  read_only    | "readOnly"   | "a response"
-  write_only   | "writeOnly"  | "a request"
+pub table OneWay | keyword: Str | message: Str {
+  read_only      | "readOnly"   | "a response"
+  write_only     | "writeOnly"  | "a request"
 }
 
 pub type Role =

@@ -1,4 +1,5 @@
-// OpenAPI 3.0's `readOnly` and `writeOnly`, with which `required` only holds in one direction.
+// One-way properties, which are `readOnly` or `writeOnly`. OpenAPI 3.0 only requires one in a
+// response, or in a request.
 
 import boundary { Schema }
 
@@ -8,11 +9,11 @@ fn description(members: Str) -> Text {
   `{"openapi":"3.0.3","components":{"schemas":{` + members + "}}}"
 }
 
-// Returns where a schema is refused, and the marks that the message names.
+// Returns where a schema is refused, and the keywords that the message names.
 fn refusal(source: Str, name: Str) -> Text {
   _ = Schema(source, "{schemas}/{name}") catch e {
-    marks: List<Text> = ["readOnly", "writeOnly"]
-    named = marks.filter(mark => "{e}".contains(mark)).join(" ")
+    keywords: List<Text> = ["readOnly", "writeOnly"]
+    named = keywords.filter(keyword => "{e}".contains(keyword)).join(" ")
     return "{e.location.trim_prefix(schemas)} {named}"
   }
 
@@ -33,13 +34,13 @@ test "a required property that's readOnly or writeOnly is refused" {
     == "/User/required/1 writeOnly"
 }
 
-test "in any other dialect, the marks are annotations" {
+test "outside OpenAPI 3.0, readOnly and writeOnly are annotations" {
   dialect = each(`"openapi":"3.1.0"`, `"swagger":"2.0"`, `"title":"a"`)
   source = description(user).replace(`"openapi":"3.0.3"`, dialect)
   expect examples(source, "User").has(`breaks required "id": {"password":""}`)
 }
 
-test "the parts may be joined through $ref and allOf, if they're about one object" {
+test "required and a one-way property are joined through $ref and allOf, if they're about one object" {
   source = description(
     `"Id":{"type":"string","readOnly":true},"Base":{"type":"object","properties":{"id":{"$ref":"#/components/schemas/Id"}}},"User":{"allOf":[{"$ref":"#/components/schemas/Base"},{"required":["id"]}]},"Order":{"type":"object","required":["id"],"properties":{"id":{"type":"integer"},"buyer":{"$ref":"#/components/schemas/Base"}}}`
   )
@@ -48,7 +49,7 @@ test "the parts may be joined through $ref and allOf, if they're about one objec
   expect examples(source, "Order").has(`breaks required "id": {}`)
 }
 
-test "the message says which mark to edit" {
+test "the refusal of a one-way property says which keyword to edit" {
   _ = Schema(description(user), "{schemas}/User") catch e {
     expect "{e}"
       == "{schemas}/User/required/0 should be the name of a property that's always required, but "
@@ -88,7 +89,7 @@ test refusal_of {
   `{"$schema":"https://json-schema.org/draft/2020-12/schema","allOf":[NEEDS,HAS]}` => "read"
 }
 
-test "types that refer to themselves are followed to any depth" {
+test "a one-way property is found at any depth in types that refer to themselves" {
   list = `{"properties":{"next":{"$ref":"#/components/schemas/A/allOf/0"},"id":{"readOnly":true}}}`
   expect refusal_of(`{"allOf":[` + list + `],"properties":{"next":{"properties":{"next":NEEDS}}}}`)
     == "/A/properties/next/properties/next"

@@ -7,22 +7,22 @@ import random { Rng }
 import ./expected_labels { subschemas }
 import ./model { Model, parts }
 
-test "a schema is refused just if it holds one object to a required name and a marked property" (
+test "a schema is refused just if it holds one object to a required name and a one-way property" (
   seed: u64,
 ) {
   var rng = random.new(seed)
   for _ in 0..10 {
     source = random_description(edit rng)
     model = Model(source)
-    clashes = subschemas(model).flat_map(location => clashes_in(model, location))
+    requirements = subschemas(model).flat_map(location => requirements_in(model, location))
     _ = Schema(source.replace("3.0.3", "3.1.0"))
     _ = Schema(source) catch e {
-      expect clashes.any(((entry, mark)) => e.location == entry and "{e}".contains(mark))
-      expect not clashes.any(((entry, _)) => is_earlier_in_list(entry, e.location))
+      expect requirements.any(((entry, keyword)) => e.location == entry and "{e}".contains(keyword))
+      expect not requirements.any(((entry, _)) => is_earlier_in_list(entry, e.location))
       continue
     }
 
-    expect clashes == []
+    expect requirements == []
   }
 }
 
@@ -30,22 +30,22 @@ fn is_earlier_in_list(entry: Str, other: Str) -> Bool {
   entry.cut_last('/').0 == other.cut_last('/').0 and entry < other
 }
 
-// An entry of `required` or a mark, the place in a document that it's about, and the branch that
-// each union on the way there has to take.
+// An entry of `required` or a one-way keyword, the place in a document that it's about, and the
+// branch that each union on the way there has to take.
 data Duty { location: Text, path: Text, branches: Map<(Text, Text), Text> }
 
-// Returns the location of each entry of `required` that clashes, and of its mark.
-fn clashes_in(model: Model, location: Str) -> List<(Text, Text)> {
+// Returns the location of each entry of `required` for a one-way property, and of its keyword.
+fn requirements_in(model: Model, location: Str) -> List<(Text, Text)> {
   all = duties(model, Duty { location, path: "", branches: Map() }, false)
-  marks = all.filter(duty => duty.location.ends_with("Only"))
-  all.filter(duty => not marks.has(duty)).flat_map(entry => {
-    marks
+  keywords = all.filter(duty => duty.location.ends_with("Only"))
+  all.filter(duty => not keywords.has(duty)).flat_map(entry => {
+    keywords
       .filter(
-        mark => mark.path == entry.path and mark.branches.all((union, branch) => {
+        keyword => keyword.path == entry.path and keyword.branches.all((union, branch) => {
           (entry.branches.get(union) else branch) == branch
         })
       )
-      .map(mark => (entry.location, mark.location))
+      .map(keyword => (entry.location, keyword.location))
   })
 }
 
