@@ -30,9 +30,9 @@ pub type Pattern {
   pub readonly matches_empty: Bool,
   pub readonly sets: List<CharSet>,  // Each set of characters that its steps tell from the others.
   // The most characters that a match can take from each state on, if there's a most.
-  pub readonly reaches: List<Size?>,
-  needs: List<Size?>,          // The fewest that it can.
-  pub readonly horizon: Size,  // No reach and no need is greater.
+  pub readonly most_left: List<Size?>,
+  fewest_left: List<Size?>,    // The fewest that it can.
+  pub readonly horizon: Size,  // No count in those two lists is greater.
 }
   where ranks.size == states.size and every id, state in states {
     if state is :fork(targets) {
@@ -56,59 +56,59 @@ pub fn Pattern.new(
   order = forks.reverse_toposort() catch _ { panic("each loop in a pattern has a step") }
   var ranks: List<Size> = List.filled(states.size, 0)
   for rank, id in order { ranks[id] = rank }
-  reaches = measure_reaches(states, start)
-  needs = measure_needs(states)
-  horizon = (reaches + needs).filter_map(count => count).max() else 0
-  Pattern { states, ranks, start, matches_empty, sets, reaches, needs, horizon }
+  most_left = measure_most_left(states, start)
+  fewest_left = measure_fewest_left(states)
+  horizon = (most_left + fewest_left).filter_map(count => count).max() else 0
+  Pattern { states, ranks, start, matches_empty, sets, most_left, fewest_left, horizon }
 }
 
 // A state is measured after those that it goes on to, so one that's still unmeasured is on a loop.
-fn measure_reaches(states: [State], start: StateId?) -> List<Size?> {
-  var reaches = List<Size?>.filled(states.size, none)
+fn measure_most_left(states: [State], start: StateId?) -> List<Size?> {
+  var most_left = List<Size?>.filled(states.size, none)
   paths = Graph.of(states, (edit edges, state) => match state {
     :step(step) => if step.next is some(next) { edges.add(next) }
     :fork(targets) => for target in targets { edges.add(target) }
   })
 
   // allow(slow-guard): the list that's checked has one item.
-  for id in paths.postorder([start else return reaches]) {
+  for id in paths.postorder([start else return most_left]) {
     onward = paths.successors(id)
-    if onward.any(next => reaches[next] is none) { continue }
-    furthest = onward.filter_map(next => reaches[next]).max() else 0
-    reaches[id] = if states[id] is :step(_) { furthest + 1 } else { furthest }
+    if onward.any(next => most_left[next] is none) { continue }
+    furthest = onward.filter_map(next => most_left[next]).max() else 0
+    most_left[id] = if states[id] is :step(_) { furthest + 1 } else { furthest }
   }
 
-  reaches
+  most_left
 }
 
 // Only a loop goes on to a later state, so this takes few rounds.
-fn measure_needs(states: [State]) -> List<Size?> {
-  var needs = List<Size?>.filled(states.size, none)
+fn measure_fewest_left(states: [State]) -> List<Size?> {
+  var fewest_left = List<Size?>.filled(states.size, none)
   loop {
     var has_changed = false
     for id, state in states {
-      need: Size? = match state {
+      fewest: Size? = match state {
         :step(step) if step.may_end => 1
-        :step(Step { next: some(next), .. }) => needs[next].map(rest => rest + 1)
+        :step(Step { next: some(next), .. }) => fewest_left[next].map(rest => rest + 1)
         :step(_) => none
-        :fork(targets) => targets.filter_map(target => needs[target]).min()
+        :fork(targets) => targets.filter_map(target => fewest_left[target]).min()
       }
 
-      if replace(edit needs[id], need) != need { has_changed = true }
+      if replace(edit fewest_left[id], fewest) != fewest { has_changed = true }
     }
 
-    if not has_changed { return needs }
+    if not has_changed { return fewest_left }
   }
 }
 
 // Whether a count of characters is neither too few nor too many to finish a match from a state.
 pub fn Pattern.may_end_in(self, id: StateId, count: Int) -> Bool {
-  @needs[id] is some(need) and need <= count <= (@reaches[id] else count)
+  @fewest_left[id] is some(fewest) and fewest <= count <= (@most_left[id] else count)
 }
 
 // Returns the length of the longest match, or none if there are ever longer ones, or none at all.
 pub fn Pattern.longest(self) -> Size? {
-  if @start is some(start) { @reaches[start] } else if @matches_empty { 0 } else { none }
+  if @start is some(start) { @most_left[start] } else if @matches_empty { 0 } else { none }
 }
 
 // Says whether a string matches, and counts its visits to characters and states.

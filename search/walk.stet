@@ -178,8 +178,8 @@ fn Walk.spread(
 // This makes a layer depend on its depth, so it's only for a pattern whose layers can't come back.
 fn Walk.falls_short(self, path: Path, depth: Size) -> Bool {
   @longest() is not none
-    and @pattern.reaches[path.state] is some(reach)
-    and depth + reach + @ending_size() - 1 < @least
+    and @pattern.most_left[path.state] is some(most_left)
+    and depth + most_left + @ending_size() - 1 < @least
 }
 
 // The stages at which earlier prefixes came to each place. Only the latest few are compared with a
