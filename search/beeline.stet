@@ -6,7 +6,7 @@
 
 import ../document/number { Number }
 import ../pattern/automaton { Pattern, StateId, StateSet, matched }
-import ./patterned { Chosen }
+import ./chosen { Chosen }
 import ./sieve { Sieve, Stage }
 import ./table { GaveUp, Table, visits_per_lookup }
 

@@ -9,6 +9,8 @@ import ../pattern/slip { Slip, find_origin }
 import ../pattern/syntax { Node }
 import ../schema/rules { Bound, Side }
 import ./beeline { Beeline }
+import ./chosen { Chosen }
+import ./length { Length }
 import ./range { Range }
 import ./scalars { Strings }
 import ./sieve { Sieve, Test }
@@ -23,9 +25,6 @@ pub data Patterned {
 
 // Asks for what a slip makes of some match.
 pub data NearMiss { pattern: Frozen<Pattern>, slip: Slip }
-
-// A string that has been chosen. If it's too large to build, only its length is known.
-pub data Chosen { length: Number, text: Text? }
 
 // Of the strings whose length is nearest to the range's target, returns the first in dictionary
 // order.
@@ -47,49 +46,49 @@ pub fn Patterned.choose(self, strings: Strings, lengths: Range, edit table: Tabl
   }
 
   alphabet = alphabet_for(pattern.sets + tests.flat_map(test => test.pattern.sets), edit table)
-  least = try lengths.least_whole()
   walk = Walk {
     pattern,
     slip: @near_miss?.slip,
     alphabet,
-    least: as_depth(least),
-    most: as_depth(lengths.upper_limit()),
-    wanted: as_depth(wanted),
+    least: Length.of(try lengths.least_whole()),
+    most: lengths.upper_limit().map(limit => Length.of(limit)) else Length.endless(),
+    wanted: Length.of(wanted),
   }
 
+  // The best length that there could be usually has a string, so two quick searches try just that.
+  // What either finds is right, but only the full walk can show that there's nothing to find.
   var sieve = Sieve(tests)
+  by_beeline(walk, edit sieve, edit table)
+    else by_narrow_walk(walk, lengths, edit sieve, edit table)
+    else by_walk(walk, lengths, edit sieve, edit table)
+}
 
-  // The best length that there could be usually has a string, and one of the first prefixes has it.
-  best = min(walk.wanted, walk.longest() else walk.wanted)
-  if walk.least <= best and 0 < best < Int.max_value() {
-    if walk.slip is none {
-      beeline = Beeline { pattern, alphabet }
-      if beeline.find(best, edit sieve, edit table) is some(chosen) { return chosen }
-    }
+// This is the quickest, but it can't make a near miss, and it stops at its first dead end.
+fn by_beeline(walk: Walk, edit sieve: Sieve, edit table: Table) -> Chosen? fails GaveUp {
+  if walk.slip is not none { return none }
+  beeline = Beeline { pattern: walk.pattern, alphabet: walk.alphabet }
+  beeline.find(try walk.best_length(), edit sieve, edit table)
+}
 
-    var just_best = lengths
-    for side in Side.all {
-      just_best.narrow(Bound { kind: :string, side, limit: Number(best) })
-    }
-
-    quick = Walk { ..walk, least: best, most: best, wanted: best, width: quick_width }
-    if choose_on(quick, edit sieve, just_best, edit table) is some(chosen) { return chosen }
+// This keeps only the first few prefixes of each length. So it finds a long near miss, or a string
+// past a beeline's dead end, where a full walk has so many prefixes that it would give up. A
+// pattern whose runs can be split in many ways does that, such as `^.{1,300}@.{1,300}$`.
+fn by_narrow_walk(walk: Walk, lengths: Range, edit sieve: Sieve, edit table: Table) -> Chosen?
+    fails GaveUp {
+  best = try walk.best_length()
+  var just_best = lengths
+  for side in Side.all {
+    just_best.narrow(Bound { kind: :string, side, limit: Number(best) })
   }
 
-  choose_on(walk, edit sieve, lengths, edit table)
+  only = Length(best)
+  narrow = Walk { ..walk, least: only, most: only, wanted: only, width: narrow_width }
+  by_walk(narrow, just_best, edit sieve, edit table)
 }
 
-const quick_width = 32
+const narrow_width = 32
 
-// A walk does much better than a sieve on a pattern with many paths, so it gets the largest that
-// has to match. If none does, it gets one that matches anything.
-fn take_largest(edit tests: List<Test>) -> Frozen<Pattern> {
-  largest = tests.find_max_by(test => (test.must_match, test.pattern.states.size))
-  if largest is some(index) and tests[index].must_match { return tests.remove(index).pattern }
-  Frozen.of(compile(Node.sequence([])))
-}
-
-fn choose_on(walk: Walk, edit sieve: Sieve, lengths: Range, edit table: Table) -> Chosen?
+fn by_walk(walk: Walk, lengths: Range, edit sieve: Sieve, edit table: Table) -> Chosen?
     fails GaveUp {
   trail = walk.run(edit sieve, edit table)
   length = try trail.nearest(lengths)
@@ -98,8 +97,13 @@ fn choose_on(walk: Walk, edit sieve: Sieve, lengths: Range, edit table: Table) -
   Chosen { length, text: trail.spell(count) }
 }
 
-// A walk runs out of steps long before an Int does, so all greater lengths are alike to it.
-fn as_depth(length: Number?) -> Int { length?.to_int() else Int.max_value() }
+// A walk does much better than a sieve on a pattern with many paths, so it gets the largest that
+// has to match. If none does, it gets one that matches anything.
+fn take_largest(edit tests: List<Test>) -> Frozen<Pattern> {
+  largest = tests.find_max_by(test => (test.must_match, test.pattern.states.size))
+  if largest is some(index) and tests[index].must_match { return tests.remove(index).pattern }
+  Frozen.of(compile(Node.sequence([])))
+}
 
 fn Patterned.allows(self, text: Str, edit table: Table) -> Bool fails GaveUp {
   chars = text.char_list()

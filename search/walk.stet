@@ -7,6 +7,7 @@
 
 import ../pattern/automaton { Pattern, StateId, Step }
 import ../pattern/slip { Slip }
+import ./length { Length }
 import ./sieve { Sieve, Stage }
 import ./table { GaveUp, Table, visits_per_lookup }
 import ./trail { Finish, Level, Link, Trail }
@@ -15,9 +16,9 @@ pub data Walk {
   pattern: Frozen<Pattern>,
   slip: Slip?,           // With one, the sieve has to rule out the pattern's own matches.
   alphabet: List<Char>,  // The first character of each kind that matters, in order.
-  least: Int,            // No shorter string will do,
-  most: Int,             // and no longer one.
-  wanted: Int,           // The walk ends at the first string that's at least this long.
+  least: Length,         // No shorter string will do,
+  most: Length,          // and no longer one.
+  wanted: Length,        // The walk ends at the first string that's at least this long.
   // If layers are cut to their first few prefixes, a string that's found is still the first of its
   // length. But finding none shows nothing.
   width: Size? = none,
@@ -38,13 +39,20 @@ fn Walk.ending_size(self) -> Size {
 }
 
 // Returns the length of the longest string that the pattern leads to, if there's a longest.
-pub fn Walk.longest(self) -> Int? { (try @pattern.longest()) + @ending_size() - 1 }
+fn Walk.longest(self) -> Int? { (try @pattern.longest()) + @ending_size() - 1 }
+
+// Returns the best length that a string could have for all that's known without a walk, unless
+// that's 0 or endless.
+pub fn Walk.best_length(self) -> Int? {
+  best = if @longest() is some(longest) { min(@wanted, Length(longest)) } else { @wanted }
+  if best >= @least and best > Length(0) { best.count() } else { none }
+}
 
 pub fn Walk.run(self, edit sieve: Sieve, edit table: Table) -> Trail fails GaveUp {
   var trail = Trail { ending_size: @ending_size() }
   stage = sieve.start(edit table) else return trail
   trail.has_empty = @pattern.matches_empty and sieve.passes(stage, edit table)
-  if trail.has_empty and @wanted == 0 { return trail }
+  if trail.has_empty and @wanted == Length(0) { return trail }
 
   var visited = Visited {}, layer = List<Prefix>()
   start = Path { state: @pattern.start else return trail }
@@ -53,9 +61,9 @@ pub fn Walk.run(self, edit sieve: Sieve, edit table: Table) -> Trail fails GaveU
 
   // A layer is kept to compare with at each power of two, which finds a cycle of any size.
   var kept = List<Prefix>(), kept_depth: Size = 0
-  while not layer.is_empty() and trail.levels.size + @ending_size() <= @most {
+  while not layer.is_empty() and Length(trail.levels.size + @ending_size()) <= @most {
     depth = trail.levels.size
-    length = depth + @ending_size()
+    length = Length(depth + @ending_size())
 
     // Past the least length, a search for the shortest string needn't go anywhere twice.
     if length < @least or @wanted > @least {
@@ -179,7 +187,7 @@ fn Walk.spread(
 fn Walk.falls_short(self, path: Path, depth: Size) -> Bool {
   @longest() is not none
     and @pattern.most_left[path.state] is some(most_left)
-    and depth + most_left + @ending_size() - 1 < @least
+    and Length(depth + most_left + @ending_size() - 1) < @least
 }
 
 // The stages at which earlier prefixes came to each place. Only the latest few are compared with a

@@ -232,3 +232,11 @@ test "a resource name reaches its limit beside a larger pattern, and is known to
   unlimited = report_on(`"maxLength":2147483647,` + resource_name)
   expect unlimited.not_isolated.map(each => each.reason) == [:too_large]
 }
+
+// A beeline can't make a near miss, and a full walk would use up these steps.
+test "a long near miss is found in a pattern whose runs can be split in many ways" {
+  report = Schema(`{"type":"string","minLength":200,"pattern":"^.{1,300}@.{1,300}$"}`)
+    .examples(Limits { max_steps: 300_000 })
+  changed = try report.invalid.first_where(each => each.label.aim == :near_miss(:changed))
+  expect changed.document == a_run(200)
+}
