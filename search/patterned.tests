@@ -148,14 +148,22 @@ test "a search that runs out of steps gives up" {
 test "a pattern's longest match is a match, and if it has none, it has very long ones or none at all" (
   seed: u64,
 ) {
+  expect_longest_match(seed)
+}
+
+test "a pattern of deeply nested repeats has its longest match checked in time" {
+  expect_longest_match(393305)
+}
+
+fn expect_longest_match(seed: u64) {
   var rng = random.new(seed)
   source = random_pattern(edit rng)
   lengths = strings_up_to(4).filter(text => is_match(source, text)).map(text => text.size)
   if compile(parse(source)).longest() is some(longest) {
-    text = try first(source, lengths_within(Number(0), Number(1000)))?.text
+    text = first(source, lengths_within(Number(0), Number(1000)))?.text else panic("it has a match")
     expect text.size == longest and is_match(source, text) and lengths.all(each => each <= longest)
   } else if first(source, lengths_within(Number(200))) is some(chosen) {
-    expect is_match(source, try chosen.text)
+    expect is_match(source, chosen.text else panic("it's short enough to build"))
   } else {
     expect lengths == []
   }

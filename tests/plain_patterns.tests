@@ -61,10 +61,15 @@ fn ends(pattern: Str, text: Str, starts: Set<Int>) -> Set<Int> {
 
   atom = pattern[..atom_size(pattern)]
   (least, most, rest) = repeat_in(pattern[atom.size..])
-  var reached = starts, all = Set<Int>()
-  for count in 0..=(most else least + text.size) {
-    if count >= least { all.add_all(reached) }
-    reached = atom_ends(atom, text, reached)
+  var reached = starts
+  for _ in 0..least { reached = atom_ends(atom, text, reached) }
+
+  // Going on from a position for a second time could find nothing new.
+  var all = copy reached
+  for _ in least..(most else least + text.size) {
+    reached = atom_ends(atom, text, reached).difference(all)
+    if reached.is_empty() { break }
+    all.add_all(reached)
   }
 
   ends(rest, text, all)
