@@ -1,4 +1,4 @@
-fn refusal(source: Str) -> Text {
+fn fault_in(source: Str) -> Text {
   _ = parse(source) catch e { return "{e}" }
   "accepted"
 }
@@ -27,8 +27,8 @@ test "what isn't supported is refused, and the error names the part" {
     `\é`,
   )
 
-  expect refusal("é{part}a)") == "`{part}` at character 2 isn't supported"
-  expect refusal(`[\b]`) == "`\\b` at character 2 isn't supported"
+  expect fault_in("é{part}a)") == "`{part}` at character 2 isn't supported"
+  expect fault_in(`[\b]`) == "`\\b` at character 2 isn't supported"
 }
 
 test "a malformed pattern is refused, and the error names the part" {
@@ -73,7 +73,7 @@ test "a malformed pattern is refused, and the error names the part" {
     ("((?<a>x)|y)(z|(?<a>y))", "(?<a>", "repeats a group's name"),
   )
 
-  expect refusal(source).starts_with("`{part}` at ") and refusal(source).ends_with(fault)
+  expect fault_in(source).starts_with("`{part}` at ") and fault_in(source).ends_with(fault)
 }
 
 test "odd patterns that are well formed are read" {
@@ -97,22 +97,22 @@ test "odd patterns that are well formed are read" {
     "(?<a>x)|(y(?<a>z)|(?<a>z))",
   )
 
-  expect refusal(source) == "accepted"
+  expect fault_in(source) == "accepted"
 }
 
 test "groups may nest 100 deep, and no deeper" {
-  expect refusal("(".repeat(100) + ")".repeat(100)) == "accepted"
-  expect refusal("(".repeat(each(101, 1_000_000)))
+  expect fault_in("(".repeat(100) + ")".repeat(100)) == "accepted"
+  expect fault_in("(".repeat(each(101, 1_000_000)))
     == "`(` at character 101 is nested over 100 groups deep"
 }
 
 test "a pattern may have 10,000 characters and classes once it's written out, and no more" {
-  expect refusal(each(`a{10000}`, `^([ab]{1,99}c){100}$`, `a{10000,}`, `(a{99999}){0}`))
+  expect fault_in(each(`a{10000}`, `^([ab]{1,99}c){100}$`, `a{10000,}`, `(a{99999}){0}`))
     == "accepted"
-  expect refusal(each(`(){99999999999999999999}`, `((^|$){9999}){9999}`)) == "accepted"
+  expect fault_in(each(`(){99999999999999999999}`, `((^|$){9999}){9999}`)) == "accepted"
 
   source = each(`a{10001}`, `a{10000}|b`, `(a{101}){0,100}`, `a{99999999999999999999,}`)
-  expect refusal(source)
+  expect fault_in(source)
     == "`{source}` at character 1 has over 10,000 characters and classes "
       + "once its repeats are written out"
 }

@@ -9,7 +9,7 @@ import ../tests/random_schemas { random_schema_with_formats }
 import ./audit
 
 // Returns each probe that has an example, with its document and the path to its focus.
-fn examples(rules: Rules) -> List<(Probe, Frozen<Value>, List<Text>)> {
+fn drafts(rules: Rules) -> List<(Probe, Frozen<Value>, List<Text>)> {
   routes = Routes(rules)
   var table = Table(Limits {})
   all_probes(rules).filter_map(probe => {
@@ -22,7 +22,7 @@ test "a sample is taken just if the audit would pass the document with it" (seed
   rules = reader.read(random_schema_with_formats(seed, each(false, true)), "#")
   catalog = Frozen.of(Catalog(rules))
   var rng = random.new(seed)
-  for (probe, document, path) in examples(rules) {
+  for (probe, document, path) in drafts(rules) {
     var revision = Revision(rules, catalog, probe, document, path)
     expect revision.places.document().json() == document.json()
       and revision.verdicts.is_on(revision.verdicts.is_true_to_label)

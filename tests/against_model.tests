@@ -4,14 +4,11 @@
 import boundary { Example, Label, Limits, NoExamples, Report, Schema }
 import json { Tree }
 import ./expected_labels { applied_subschemas, labels, subschemas }
+import ./helpers { report_if_any }
 import ./model { Model, Site, measure, parse, part, parts, paths, size }
 import ./plain_patterns { is_match, origins, strings_up_to }
 import ./random_schemas {
   random_schema, random_string_schema, random_tangled_schema, small_documents,
-}
-
-fn report_on(source: Str) -> Report? {
-  Schema(source).examples() catch _ { none }
 }
 
 test "no valid document is smaller than the smallest, and an empty type has none" (seed: u64) {
@@ -40,7 +37,7 @@ test "no valid document is smaller than the smallest, and an empty type has none
 
 test "each constraint is isolated or listed, and not both" (seed: u64) {
   source = random_schema(seed)
-  report = report_on(source) else return
+  report = report_if_any(source) else return
   isolated = Set.of(report.invalid.map(example => example.label.location))
   listed = Set.of(report.not_isolated.map(omission => omission.label.location))
   model = Model(source)
@@ -55,7 +52,7 @@ test "each limit, alternative, optional part and way of breaking is in the repor
   seed: u64,
 ) {
   source = random_schema(seed)
-  report = report_on(source) else return
+  report = report_if_any(source) else return
   model = Model(source)
   expected = subschemas(model).flat_map(location => labels(model, location))
   reported = (report.valid + report.invalid).map(example => example.label)
@@ -70,7 +67,7 @@ test "the reason is not_applied just for what's in an unused definition or under
   seed: u64,
 ) {
   source = random_schema(seed)
-  report = report_on(source) else return
+  report = report_if_any(source) else return
   model = Model(source)
   applied = applied_subschemas(model)
   unused = subschemas(model).filter(location => not applied.has(location))
@@ -81,7 +78,7 @@ test "the reason is not_applied just for what's in an unused definition or under
 
 test "a valid example shows what its label says, as well as any document does" (seed: u64) {
   source = random_schema(seed)
-  report = report_on(source) else return
+  report = report_if_any(source) else return
   model = Model(source)
   rivals = small_documents().map(document => (document, model.met_sites(document)))
 
@@ -116,7 +113,7 @@ test "that holds too where one definition is in branches, under nots and in over
 }
 
 fn expect_invalid_examples(source: Str) {
-  report = report_on(source) else return
+  report = report_if_any(source) else return
   model = Model(source)
   rivals = small_documents().filter(document => not model.accepts(document))
 
@@ -145,7 +142,7 @@ test "each example for a string with patterns is the first that trying them all 
   model = Model(source)
   strings = strings_up_to(3).map(text => Tree.text(text))
   first_valid = strings.first_where(document => model.accepts(document))
-  report = report_on(source) else {
+  report = report_if_any(source) else {
     expect first_valid is none
     return
   }
@@ -179,7 +176,7 @@ fn gap_as_example(model: Model, label: Label, document: Tree) -> F64? {
 
 test "tight limits never make something look impossible" (seed: u64, steps: u8, room: u8) {
   source = random_schema(seed)
-  full = report_on(source) else return
+  full = report_if_any(source) else return
   limits = Limits { max_size: Int(room) % 8 + 1, max_steps: Int(steps) * 4 }
   tight = Schema(source).examples(limits) catch e {
     expect e is :too_large | :gave_up
@@ -199,7 +196,7 @@ test "few steps never leave an example further from its limit, or a smaller docu
   steps: u8,
 ) {
   source = random_schema(seed)
-  full = report_on(source) else return
+  full = report_if_any(source) else return
   hurried = Schema(source).examples(Limits { max_steps: Int(steps) * 2 }) catch e {
     expect e is :gave_up
     return
@@ -217,7 +214,7 @@ test "few steps never leave an example further from its limit, or a smaller docu
 
 test "a document is built just if it's within max_size" (seed: u64, room: u8) {
   source = random_schema(seed)
-  full = report_on(source) else return
+  full = report_if_any(source) else return
   limits = Limits { max_size: Int(room) % 6 + 1 }
   if size(parse(full.smallest)) > limits.max_size {
     expect Schema(source).examples(limits) fails NoExamples.too_large
@@ -244,7 +241,7 @@ test "a document is built just if it's within max_size" (seed: u64, room: u8) {
 test "few steps never make something look too large" (seed: u64, room: u8) {
   set_time_limit(120s)
   source = random_schema(seed)
-  full = report_on(source) else return
+  full = report_if_any(source) else return
   schema = Schema(source)
   max_size = size(parse(full.smallest)) + Int(room) % 3
   expected = too_large_labels(schema.examples(Limits { max_size }))

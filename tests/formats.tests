@@ -1,14 +1,7 @@
 // Strings that have a format.
 
-import boundary { Limits, Report, Schema }
-
-fn report_on(source: Str) -> Report { Schema(source).examples() }
-
-// Returns the valid examples and then the invalid ones, each after its description.
-fn examples(source: Str) -> List<Text> {
-  report = report_on(source)
-  (report.valid + report.invalid).map(each => "{each.label.description}: {each.document}")
-}
+import boundary { Limits, Schema }
+import ./helpers { examples, report_on }
 
 // Returns what a string with these keywords is in an example that's about something else.
 fn bystander(keywords: Str) -> Text {

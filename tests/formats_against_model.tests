@@ -3,6 +3,7 @@
 import boundary { Example, Label, Limits, Report, Schema }
 import json { Tree }
 import ./against_model { gap_if_true, is_breaking }
+import ./helpers { report_if_any }
 import ./model { Model, Site, parse, part, parts, paths, size }
 import ./random_schemas { random_schema_with_formats, small_documents }
 
@@ -15,10 +16,6 @@ const samples: List<(Text, Text)> = [
 ]
 
 fn without_formats(source: Str) -> Text { source.replace(`"format"`, `"x-format"`) }
-
-fn report_on(source: Str, limits: Limits) -> Report? {
-  Schema(source).examples(limits) catch _ { none }
-}
 
 fn limits_for(room: u8) -> Limits {
   if room % 2 == 0 { Limits {} } else { Limits { max_size: Int(room) % 50 } }
@@ -36,9 +33,9 @@ test "formats change nothing but the text of strings, and never make an example 
     expect schema.accepts(document) == plain_schema.accepts(document)
   }
 
-  report = report_on(source, limits)
+  report = report_if_any(source, limits)
   expect report.map(each => outline(each))
-    == report_on(without_formats(source), limits).map(each => outline(each))
+    == report_if_any(without_formats(source), limits).map(each => outline(each))
 
   model = Model(source)
   for example in examples_in(report) {
@@ -52,8 +49,8 @@ test "each string has the sample that trying them one at a time gives it" (seed:
   source = random_schema_with_formats(seed, each(false, true))
   limits = limits_for(room)
   model = Model(source)
-  plain = examples_in(report_on(without_formats(source), limits))
-  expect examples_in(report_on(source, limits))
+  plain = examples_in(report_if_any(without_formats(source), limits))
+  expect examples_in(report_if_any(source, limits))
     == plain.map(example => with_samples(model, example, limits))
 }
 

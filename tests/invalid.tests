@@ -1,10 +1,7 @@
 // The invalid examples, and the constraints that can't be isolated.
 
 import boundary { Schema }
-
-fn invalid(source: Str) -> List<Text> {
-  Schema(source).examples().invalid.map(example => "{example.label.location} {example.document}")
-}
+import ./helpers { invalid }
 
 fn not_isolated(source: Str) -> List<Text> {
   Schema(source)

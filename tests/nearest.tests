@@ -5,11 +5,10 @@ import boundary { Example, Schema }
 import json { Tree }
 import random { Rng }
 import ./model { Model, Site, parse, part }
+import ./random_schemas { pick }
 
 const numbers: List<Text> = ["-0.1", "-0.01", "0", "0.01", "0.03", "0.1", "0.12", "0.2"]
 const limits: List<Text> = ["minimum", "maximum", "exclusiveMinimum", "exclusiveMaximum"]
-
-fn pick(edit rng: Rng, choices: [Text]) -> Text { choices[rng.below(choices.size)] }
 
 fn random_limit(edit rng: Rng) -> Text {
   `{"` + pick(edit rng, limits) + `": ` + pick(edit rng, numbers) + "}"

@@ -2,17 +2,18 @@
 
 import boundary { Limits, NoExamples, Report, Schema, SchemaError }
 import json
+import ./helpers { refusal, report_on }
 
 fn with_pattern(pattern: Str) -> Text { `{"pattern":` + json.quote(pattern) + "}" }
 
 // Returns the report on a string that has these keywords.
-fn report_on(keywords: Str) -> Report { Schema(`{"type":"string",` + keywords + "}").examples() }
+fn string_report(keywords: Str) -> Report { report_on(`{"type":"string",` + keywords + "}") }
 
-fn valid(report: Report, location: Str) -> List<Text> {
+fn valid_at(report: Report, location: Str) -> List<Text> {
   report.valid.filter(each => each.label.location == location).map(each => each.document)
 }
 
-fn invalid(report: Report, location: Str) -> List<Text> {
+fn invalid_at(report: Report, location: Str) -> List<Text> {
   report.invalid.filter(each => each.label.location == location).map(each => each.document)
 }
 
@@ -46,34 +47,31 @@ test "a pattern that can't be read is refused at its location, even in an unused
     problem: :expected("a string"),
   }
 
-  _ = Schema(`{"$defs":{"a":{"pattern":"^(?=.*[0-9])"}}}`) catch e {
-    expect "{e}" == "#/$defs/a/pattern can't be read: `(?=` at character 2 isn't supported"
-    return
-  }
-
-  expect false
+  expect refusal(`{"$defs":{"a":{"pattern":"^(?=.*[0-9])"}}}`)
+    == "#/$defs/a/pattern can't be read: `(?=` at character 2 isn't supported"
 }
 
 test "a pattern has its shortest match, and its longest if it has one" {
-  report = report_on(`"pattern":"^[A-Z]{2,4}$"`)
+  report = string_report(`"pattern":"^[A-Z]{2,4}$"`)
   expect report.smallest == `"AA"`
   expect report.valid.map(example => "{example}") == [
     `#/pattern is the shortest match of pattern "^[A-Z]{2,4}$": "AA"`,
     `#/pattern is the longest match of pattern "^[A-Z]{2,4}$": "AAAA"`,
   ]
 
-  expect valid(report_on(`"pattern":"^[0-9]{4}(|-[0-9]{2}){2}$"`), "#/pattern")
+  expect valid_at(string_report(`"pattern":"^[0-9]{4}(|-[0-9]{2}){2}$"`), "#/pattern")
     == [`"0000"`, `"0000-00-00"`]
 
-  endless = report_on(`"pattern":"^([0-9]{2})+$","minLength":3,"maxLength":7`)
-  expect valid(endless, "#/pattern") == [`"0000"`]
+  endless = string_report(`"pattern":"^([0-9]{2})+$","minLength":3,"maxLength":7`)
+  expect valid_at(endless, "#/pattern") == [`"0000"`]
   expect endless.not_reached.all(each => each.label.aim != :longest)
 }
 
 test "the shortest and longest matches are those that the rest of the schema allows" {
   digits = `"pattern":"^\\d{1,9}$",`
-  expect valid(report_on(digits + `"minLength":2,"maxLength":4`), "#/pattern") == [`"00"`, `"0000"`]
-  expect valid(report_on(digits + `"enum":["123","77","x","456","12"]`), "#/pattern")
+  expect valid_at(string_report(digits + `"minLength":2,"maxLength":4`), "#/pattern")
+    == [`"00"`, `"0000"`]
+  expect valid_at(string_report(digits + `"enum":["123","77","x","456","12"]`), "#/pattern")
     == [`"12"`, `"123"`]
 
   unmatched = Schema(with_pattern("a^")).examples()
@@ -86,7 +84,7 @@ test "the shortest and longest matches are those that the rest of the schema all
 }
 
 test "a pattern is broken in four ways" {
-  report = report_on(`"pattern":"^[A-Z]{2,4}$"`)
+  report = string_report(`"pattern":"^[A-Z]{2,4}$"`)
   expect report.invalid[1..].map(example => "{example}") == [
     `#/pattern breaks pattern "^[A-Z]{2,4}$": ""`,
     `#/pattern breaks pattern "^[A-Z]{2,4}$" with a character changed: "aA"`,
@@ -94,20 +92,20 @@ test "a pattern is broken in four ways" {
     `#/pattern breaks pattern "^[A-Z]{2,4}$" with its last character doubled: "AAAAA"`,
   ]
 
-  expect invalid(report_on(`"pattern":"^[0-9]{4}(|-[0-9]{2}){2}$"`), "#/pattern")
+  expect invalid_at(string_report(`"pattern":"^[0-9]{4}(|-[0-9]{2}){2}$"`), "#/pattern")
     == [`""`, `"a000"`, `"000"`, `"00000"`]
 }
 
 test "a pattern that everything matches is listed once for each way" {
-  report = report_on(`"pattern":"a*"`)
+  report = string_report(`"pattern":"a*"`)
   expect report.not_isolated.map(each => (each.label.location, each.reason))
     == List.filled(4, ("#/pattern", :impossible))
 }
 
 test "an enum value breaks a pattern in the ways that it can" {
-  report = report_on(`"enum":["red","Green"],"pattern":"^[a-z]+$"`)
-  expect report.smallest == `"red"` and invalid(report, "#/enum") == [`"a"`]
-  expect invalid(report, "#/pattern") == [`"Green"`, `"Green"`]
+  report = string_report(`"enum":["red","Green"],"pattern":"^[a-z]+$"`)
+  expect report.smallest == `"red"` and invalid_at(report, "#/enum") == [`"a"`]
+  expect invalid_at(report, "#/pattern") == [`"Green"`, `"Green"`]
   expect report.not_reached.map(each => "{each.label.description}: {each.reason.name}") == [
     `takes enum "Green": impossible`,
     `breaks pattern "^[a-z]+$" with its last character dropped: impossible`,
@@ -122,51 +120,56 @@ fn gave_up(report: Report) -> Bool {
 fn a_run(length: Size) -> Text { json.quote("a".repeat(length)) }
 
 test "ordinary patterns get their whole report" {
-  long = report_on(`"pattern":"^.{1,2000}$"`)
-  expect valid(long, "#/pattern") == [`"a"`, a_run(2000)] and not gave_up(long)
-  expect invalid(long, "#/pattern") == [`""`, `"\n"`, `""`, a_run(2001)]
+  long = string_report(`"pattern":"^.{1,2000}$"`)
+  expect valid_at(long, "#/pattern") == [`"a"`, a_run(2000)] and not gave_up(long)
+  expect invalid_at(long, "#/pattern") == [`""`, `"\n"`, `""`, a_run(2001)]
 
-  uuid = report_on(`"pattern":"^[0-9a-f]{8}(-[0-9a-f]{4}){3}-[0-9a-f]{12}$"`)
+  uuid = string_report(`"pattern":"^[0-9a-f]{8}(-[0-9a-f]{4}){3}-[0-9a-f]{12}$"`)
   expect uuid.smallest == `"aaaaaaaa-aaaa-aaaa-aaaa-aaaaaaaaaaaa"` and not gave_up(uuid)
 
-  email = report_on(`"pattern":"^[^@\\s]+@[^@\\s]+\\.[a-z]{2,}$","maxLength":254`)
+  email = string_report(`"pattern":"^[^@\\s]+@[^@\\s]+\\.[a-z]{2,}$","maxLength":254`)
   expect email.smallest == `"a@a.aa"` and not gave_up(email)
-  expect valid(email, "#/maxLength") == [json.quote("a".repeat(249) + "@a.aa")]
-  expect invalid(email, "#/maxLength") == [json.quote("a".repeat(250) + "@a.aa")]
+  expect valid_at(email, "#/maxLength") == [json.quote("a".repeat(249) + "@a.aa")]
+  expect invalid_at(email, "#/maxLength") == [json.quote("a".repeat(250) + "@a.aa")]
 }
 
 test "a length's examples meet the pattern, as near to the limit as it allows" {
-  report = report_on(`"pattern":"^([0-9]{2})+$","minLength":3,"maxLength":7`)
+  report = string_report(`"pattern":"^([0-9]{2})+$","minLength":3,"maxLength":7`)
   expect report.smallest == `"0000"`
-  expect valid(report, "#/minLength") == [`"0000"`] and valid(report, "#/maxLength") == [`"000000"`]
-  expect invalid(report, "#/minLength") == [`"00"`]
-  expect invalid(report, "#/maxLength") == [`"00000000"`]
-  expect invalid(report, "#/pattern") == [`"aaa"`, `"a000"`, `"000"`, `"000"`]
+  expect valid_at(report, "#/minLength") == [`"0000"`]
+    and valid_at(report, "#/maxLength") == [`"000000"`]
+  expect invalid_at(report, "#/minLength") == [`"00"`]
+  expect invalid_at(report, "#/maxLength") == [`"00000000"`]
+  expect invalid_at(report, "#/pattern") == [`"aaa"`, `"a000"`, `"000"`, `"000"`]
 }
 
 test "a length that a pattern implies isn't isolated, and one that it rules out leaves no example" {
-  report = report_on(`"pattern":"^[a-z]{3}$","minLength":3`)
+  report = string_report(`"pattern":"^[a-z]{3}$","minLength":3`)
   expect report.not_isolated.map(each => (each.label.location, each.reason))
     == [("#/minLength", :impossible)]
-  expect invalid(report, "#/pattern") == [`"aaA"`, `"aaA"`, `"aaaa"`]
+  expect invalid_at(report, "#/pattern") == [`"aaA"`, `"aaA"`, `"aaaa"`]
   expect report.not_reached.map(each => (each.label.aim, each.reason))
     == [(:near_miss(:dropped), :impossible)]
-  expect report_on(`"pattern":"^[a-z]{3}$","minLength":4`) fails NoExamples.no_finite_example(["#"])
+  expect string_report(`"pattern":"^[a-z]{3}$","minLength":4`) fails NoExamples.no_finite_example([
+    "#",
+  ])
 }
 
 test "patterns are met and missed under a oneOf" {
-  report = report_on(`"oneOf":[{"pattern":"^a"},{"pattern":"b$"}]`)
+  report = string_report(`"oneOf":[{"pattern":"^a"},{"pattern":"b$"}]`)
   expect report.smallest == `"a"`
-  expect valid(report, "#/oneOf") == [`"a"`, `"b"`] and invalid(report, "#/oneOf") == [`""`, `"ab"`]
+  expect valid_at(report, "#/oneOf") == [`"a"`, `"b"`]
+    and invalid_at(report, "#/oneOf") == [`""`, `"ab"`]
 }
 
 test "several patterns on one string are all met, and one under a not is missed" {
-  report = report_on(`"allOf":[{"pattern":"[A-Z]"},{"pattern":"\\d"}],"not":{"pattern":"^[A-Z]"}`)
-  expect report.smallest == `"0A"` and invalid(report, "#/not") == [`"A0"`]
-  expect invalid(report, "#/allOf/0/pattern")[0] == `"0"`
-  expect report_on(`"pattern":"^a+$","not":{"pattern":"a"}`) fails NoExamples.no_finite_example([
-    "#",
-  ])
+  report =
+    string_report(`"allOf":[{"pattern":"[A-Z]"},{"pattern":"\\d"}],"not":{"pattern":"^[A-Z]"}`)
+  expect report.smallest == `"0A"` and invalid_at(report, "#/not") == [`"A0"`]
+  expect invalid_at(report, "#/allOf/0/pattern")[0] == `"0"`
+  expect string_report(`"pattern":"^a+$","not":{"pattern":"a"}`) fails NoExamples.no_finite_example(
+    ["#"]
+  )
 }
 
 test "a pattern lets other types pass, so a value that has to miss it is a string" {
@@ -175,12 +178,12 @@ test "a pattern lets other types pass, so a value that has to miss it is a strin
 }
 
 test "a length past max_size is too large only if the pattern allows it" {
-  open = report_on(`"pattern":"^[a-z]+$","maxLength":2147483647`)
+  open = string_report(`"pattern":"^[a-z]+$","maxLength":2147483647`)
   expect open.not_isolated.map(each => each.reason) == [:too_large]
 
-  closed = report_on(`"pattern":"^[a-z]{2}$","maxLength":2147483647`)
+  closed = string_report(`"pattern":"^[a-z]{2}$","maxLength":2147483647`)
   expect closed.not_isolated.map(each => each.reason) == [:impossible]
-  expect valid(closed, "#/maxLength") == [`"aa"`]
+  expect valid_at(closed, "#/maxLength") == [`"aa"`]
 }
 
 test "a search that's too hard gives up, and doesn't call anything impossible" {
@@ -202,24 +205,24 @@ test "patterns with long runs that can be split in many ways get their whole rep
     `"pattern":"^([a-z0-9]([a-z0-9-]{0,61}[a-z0-9])?\\.)+[a-z]{2,63}$","maxLength":2147483647`,
   )
 
-  expect not gave_up(report_on(keywords))
+  expect not gave_up(string_report(keywords))
 }
 
 const resource_name =
   `"pattern":"^arn:aws[a-z-]*:[a-z0-9-]{1,63}:[a-z0-9-]{0,63}:\\d{12}:.{1,1024}$"`
 
 test "a resource name has both examples of a long maxLength" {
-  report = report_on(`"maxLength":2048,` + resource_name)
+  report = string_report(`"maxLength":2048,` + resource_name)
   ending = ":a::000000000000:a"
-  expect valid(report, "#/maxLength") == [json.quote("arn:aws" + "a".repeat(2023) + ending)]
-  expect invalid(report, "#/maxLength") == [json.quote("arn:aws" + "a".repeat(2024) + ending)]
+  expect valid_at(report, "#/maxLength") == [json.quote("arn:aws" + "a".repeat(2023) + ending)]
+  expect invalid_at(report, "#/maxLength") == [json.quote("arn:aws" + "a".repeat(2024) + ending)]
   expect not gave_up(report)
 }
 
 test "so does a long run of one class" {
-  report = report_on(`"maxLength":10000,"pattern":"[a-zA-Z0-9=/+_.-]{4,10000}"`)
-  expect valid(report, "#/maxLength") == [a_run(10_000)]
-  expect invalid(report, "#/maxLength") == [a_run(10_001)]
+  report = string_report(`"maxLength":10000,"pattern":"[a-zA-Z0-9=/+_.-]{4,10000}"`)
+  expect valid_at(report, "#/maxLength") == [a_run(10_000)]
+  expect invalid_at(report, "#/maxLength") == [a_run(10_001)]
   expect not gave_up(report)
 }
 
@@ -227,9 +230,9 @@ test "a resource name reaches its limit beside a larger pattern, and is known to
   larger = `"maxLength":2048,"allOf":[{"pattern":"^.{1,3000}$"}],`
   report = Schema(`{"type":"string",` + larger + resource_name + "}")
     .examples(Limits { max_steps: 100_000 })
-  expect valid(report, "#/maxLength").map(document => document.size) == [2 + 2048]
+  expect valid_at(report, "#/maxLength").map(document => document.size) == [2 + 2048]
 
-  unlimited = report_on(`"maxLength":2147483647,` + resource_name)
+  unlimited = string_report(`"maxLength":2147483647,` + resource_name)
   expect unlimited.not_isolated.map(each => each.reason) == [:too_large]
 }
 

@@ -182,7 +182,7 @@ fn string_keywords(edit rng: Rng, depth: Int) -> Text {
   chosen.map((keyword, argument) => "{json.quote(keyword)}: {argument}").join(", ")
 }
 
-fn pick(edit rng: Rng, choices: [Text]) -> Text { choices[rng.below(choices.size)] }
+pub fn pick(edit rng: Rng, choices: [Text]) -> Text { choices[rng.below(choices.size)] }
 
 // Returns documents of up to three values, made of the scalars and names that the schemas use.
 pub fn small_documents() -> List<Tree> {

@@ -2,16 +2,12 @@
 
 import boundary { Schema, SchemaError }
 import json
+import ./helpers { invalid, refusal }
 
 fn divides(source: Str, valid: [Str], invalid: [Str]) -> Bool {
   schema = Schema(source)
   valid.all(document => schema.accepts(document))
     and not invalid.any(document => schema.accepts(document))
-}
-
-fn refusal(source: Str) -> Text {
-  _ = Schema(source) catch e { return "{e}" }
-  "accepted"
 }
 
 test "types, constants and enumerations compare by value" {
@@ -208,11 +204,6 @@ test "a schema in an older dialect is refused where it would be misread" {
   )
 
   expect Schema(source, root) fails SchemaError { .. }
-}
-
-// Returns each invalid example after the location of the constraint that it breaks.
-fn invalid(source: Str, root: Str) -> List<Text> {
-  Schema(source, root).examples().invalid.map(each => "{each.label.location} {each.document}")
 }
 
 test "a nullable that's false and any x-nullable are read, and don't allow null" {

@@ -1,6 +1,7 @@
 // Which roots are read, in a text that may hold more than a schema.
 
 import boundary { Schema, SchemaError }
+import ./helpers { refusal, smallest }
 
 // Returns a small description in one version of OpenAPI.
 fn api(version: Str = "3.0.0") -> Text {
@@ -10,8 +11,6 @@ fn api(version: Str = "3.0.0") -> Text {
     + `"components":{"schemas":{"Id":{"type":"integer","minimum":1},`
     + `"Small":{"$ref":"#/components/schemas/Id","maximum":3}}}}`
 }
-
-fn smallest(source: Str, root: Str = "#") -> Text { Schema(source, root).examples().smallest }
 
 test "a root that stops short of a schema is refused, with its first unknown member" {
   (root, name) = each(
@@ -28,14 +27,7 @@ test "the root one step further on is read" {
 }
 
 test "the refusal says what's wrong and how to mend it" {
-  message = {
-    _ = Schema(`{"title":"Age","tpye":"integer"}`)
-    "accepted"
-  } catch e {
-    "{e}"
-  }
-
-  expect message
+  expect refusal(`{"title":"Age","tpye":"integer"}`)
     == `# isn't a schema, since it has the unknown member "tpye" and no keyword that restricts `
       + "documents: `root` should point to a schema"
 }

@@ -1,8 +1,7 @@
 // Which of several strings of one length an example takes.
 
 import boundary { Limits, Schema }
-
-fn smallest(source: Str) -> Text { Schema(source).examples().smallest }
+import ./helpers { smallest }
 
 test "where a pattern has a say, dictionary order decides among enum values and branches" {
   expect smallest(`{"enum":["1","B","b","A"],"pattern":"."}`) == `"b"`

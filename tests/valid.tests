@@ -1,10 +1,7 @@
 // The valid examples.
 
 import boundary { Schema }
-
-fn valid(source: Str) -> List<Text> {
-  Schema(source).examples().valid.map(example => "{example.label.description}: {example.document}")
-}
+import ./helpers { valid }
 
 fn not_reached(source: Str) -> List<Text> {
   Schema(source).examples().not_reached.map(omission => "{omission.label}: {omission.reason.name}")
