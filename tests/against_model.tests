@@ -1,12 +1,13 @@
 // Checks reports on random schemas against the plain validator. What a report calls smallest,
 // nearest or impossible is checked by trying all the small documents.
 
-import boundary { Example, Label, Limits, NoExamples, Report, Schema }
+import boundary { Label, Limits, NoExamples, Report, Schema }
 import json { Tree }
 import ./expected_labels { applied_subschemas, labels, subschemas }
 import ./helpers { report_if_any }
-import ./model { Model, Site, measure, parse, part, parts, paths, size }
-import ./plain_patterns { is_match, origins, strings_up_to }
+import ./model { Model, parse, size }
+import ./plain_labels { Specimen, gap_if_true, is_breaking }
+import ./plain_patterns { strings_up_to }
 import ./random_schemas {
   random_schema, random_string_schema, random_tangled_schema, small_documents,
 }
@@ -80,24 +81,25 @@ test "a valid example shows what its label says, as well as any document does" (
   source = random_schema(seed)
   report = report_if_any(source) else return
   model = Model(source)
-  rivals = small_documents().map(document => (document, model.met_sites(document)))
+  rivals = small_documents().map(document => Specimen(model, document))
 
   for example in report.valid {
-    document = parse(example.document)
-    expect model.accepts(document)
-    sites = model.met_sites(document).filter(site => focus(example.label, site) == example.path)
-    gap = try gaps_inside(model, example.label, document, sites).min()
-    expect rivals.filter(
-      ((rival, met)) => gaps_inside(model, example.label, rival, met).any(other => other < gap)
-    ) == []
+    expect not is_breaking(example.label)
+    gap = gap_if_true(model, example) else panic("{example} is untrue to its label")
+    expect nearer_than(gap, model, example.label, rivals) == []
   }
 
   for omission in report.not_reached {
     if is_breaking(omission.label) { continue }
-    expect rivals.filter(
-      ((rival, met)) => not gaps_inside(model, omission.label, rival, met).is_empty()
-    ) == []
+    expect nearer_than(F64.infinity(), model, omission.label, rivals) == []
   }
+}
+
+// Returns the rivals that do what a label says, and have less than this gap.
+fn nearer_than(gap: F64, model: Model, label: Label, rivals: [Specimen]) -> List<Tree> {
+  rivals
+    .filter(rival => rival.least_gap(model, label) is some(other) and other < gap)
+    .map(rival => rival.document)
 }
 
 test "an invalid example breaks just its constraint, and none exists for one that's listed" (
@@ -115,24 +117,18 @@ test "that holds too where one definition is in branches, under nots and in over
 fn expect_invalid_examples(source: Str) {
   report = report_if_any(source) else return
   model = Model(source)
-  rivals = small_documents().filter(document => not model.accepts(document))
+  rivals = small_documents().map(document => Specimen(model, document))
 
   for example in report.invalid {
-    document = parse(example.document)
-    expect not model.accepts(document)
-    gap = gaps_outside(model, example.label, document, [example.path]).min()
-      else panic("{example} is untrue to its label")
+    expect is_breaking(example.label)
+    gap = gap_if_true(model, example) else panic("{example} is untrue to its label")
     if gap == 0.0 { continue }
-    expect rivals.filter(
-      rival => gaps_outside(model, example.label, rival, paths(rival)).any(other => other < gap)
-    ) == []
+    expect nearer_than(gap, model, example.label, rivals) == []
   }
 
   for omission in report.not_isolated + report.not_reached {
     if omission.reason != :impossible or not is_breaking(omission.label) { continue }
-    expect rivals.filter(
-      rival => not gaps_outside(model, omission.label, rival, paths(rival)).is_empty()
-    ) == []
+    expect nearer_than(F64.infinity(), model, omission.label, rivals) == []
   }
 }
 
@@ -148,30 +144,24 @@ test "each example for a string with patterns is the first that trying them all 
   }
 
   expect if first_valid is some(first) { parse(report.smallest) == first }
+  rivals = strings.map(document => Specimen(model, document))
   for example in report.valid + report.invalid {
     if example.label.location == "#/type" { continue }
-    document = parse(example.document)
-    expect gap_as_example(model, example.label, document) is not none
+    own = Specimen(model, parse(example.document))
+    expect gap_if_true(model, example) is not none
 
     // Of equals, the first is taken, so the example only wins if it's better than all of the
     // others.
-    rivals = (strings + [document]).filter_map(
-      rival => (rival, try gap_as_example(model, example.label, rival))
+    gaps = (rivals + [own]).filter_map(
+      rival => (rival.document, try rival.least_gap(model, example.label))
     )
-    expect rivals.min_by(((_, gap)) => gap)?.0 == document
+    expect gaps.min_by(((_, gap)) => gap)?.0 == own.document
   }
 
   for omission in report.not_isolated + report.not_reached {
     expect omission.reason is :impossible | :not_applied
-    expect strings.all(rival => gap_as_example(model, omission.label, rival) is none)
+    expect nearer_than(F64.infinity(), model, omission.label, rivals) == []
   }
-}
-
-// Returns how far a document's top is from the label's limit, if it does what the label says.
-fn gap_as_example(model: Model, label: Label, document: Tree) -> F64? {
-  if model.accepts(document) == is_breaking(label) { return none }
-  if is_breaking(label) { return gaps_outside(model, label, document, [""]).min() }
-  gaps_inside(model, label, document, model.met_sites(document)).min()
 }
 
 test "tight limits never make something look impossible" (seed: u64, steps: u8, room: u8) {
@@ -206,9 +196,11 @@ test "few steps never leave an example further from its limit, or a smaller docu
   expect is_in_doubt or size(parse(hurried.smallest)) == size(parse(full.smallest))
 
   model = Model(source)
-  gaps = Map.of(full.valid + full.invalid, example => (example.label, gap_of(model, example)))
+  gaps = Map.of_pairs(
+    (full.valid + full.invalid).filter_map(each => (each.label, try gap_if_true(model, each)))
+  )
   for example in hurried.valid + hurried.invalid {
-    expect gaps.get(example.label) == gap_of(model, example)
+    expect gaps.get(example.label) == try gap_if_true(model, example)
   }
 }
 
@@ -231,7 +223,8 @@ test "a document is built just if it's within max_size" (seed: u64, room: u8) {
   for example in full.valid + full.invalid {
     // A limit is too large if it is for its own subschema, even where the rest keeps further from
     // it.
-    if gap_of(model, example) > if is_breaking(example.label) { 1.0 } else { 0.0 } { continue }
+    gap = try gap_if_true(model, example)
+    if gap > if is_breaking(example.label) { 1.0 } else { 0.0 } { continue }
     expect if too_large.has(example.label) { size(parse(example.document)) > limits.max_size }
   }
 }
@@ -258,83 +251,4 @@ test "few steps never make something look too large" (seed: u64, room: u8) {
 fn too_large_labels(report: Report) -> Set<Label> {
   omissions = report.not_isolated + report.not_reached
   Set.of(omissions.filter(each => each.reason == :too_large).map(each => each.label))
-}
-
-// Returns how far an example is from its limit, if it does what its label says at its path.
-pub fn gap_if_true(model: Model, example: Example) -> F64? {
-  label = example.label
-  document = parse(example.document)
-  if model.accepts(document) == is_breaking(label) { return none }
-  if is_breaking(label) {
-    return gaps_outside(model, label, document, [example.path]).min()
-  }
-
-  sites = model.met_sites(document).filter(site => focus(label, site) == example.path)
-  gaps_inside(model, label, document, sites).min()
-}
-
-// Returns how far an example is from its limit, or 0 if it isn't about one.
-fn gap_of(model: Model, example: Example) -> F64 {
-  distance(model, example.label, part(parse(example.document), example.path)) else 0.0
-}
-
-// Returns the distance from the limit at each site that shows what a valid example's label says.
-fn gaps_inside(model: Model, label: Label, document: Tree, sites: [Site]) -> List<F64> {
-  location = if label.aim is some(:alternative(index)) {
-    "{label.location}/{index}"
-  } else {
-    label.location
-  }
-
-  sites.filter(site => site.location == location).filter_map(site => {
-    if label.aim is some(:at_limit | :shortest | :longest) {
-      distance(model, label, part(document, site.path))
-    } else {
-      0.0
-    }
-  })
-}
-
-// Returns the distance from the limit at each path where the constraint is broken in the way that
-// the label says, and a waiver makes the document valid.
-fn gaps_outside(model: Model, label: Label, document: Tree, places: [Text]) -> List<F64> {
-  places
-    .filter(path => is_labeled_way(model, label, part(document, path)))
-    .filter(path => model.is_mended_by(document, Site { location: label.location, path }))
-    .map(path => distance(model, label, part(document, path)) else 0.0)
-}
-
-pub fn is_breaking(label: Label) -> Bool {
-  label.aim is some(:outside | :fraction | :overlap | :near_miss(_))
-}
-
-// A type, a oneOf or a pattern can be broken in several ways, which a waiver doesn't tell apart.
-fn is_labeled_way(model: Model, label: Label, value: Tree) -> Bool {
-  if label.aim == :fraction { return value is :number(_) }
-  if label.aim is some(:near_miss(slip)) {
-    source = model.at(label.location).as_text() else panic("a pattern is a string")
-    return value is :text(text) and origins(slip.name, text).any(origin => is_match(source, origin))
-  }
-
-  if not label.location.ends_with("/oneOf") { return true }
-
-  matches = parts(model.at(label.location))
-    .count(((index, _)) => model.accepts(value, "{label.location}/{index}"))
-  if label.aim == :overlap { matches > 1 } else { matches == 0 }
-}
-
-// A pattern's examples are as near as they can be to no length, or to a very great one.
-fn distance(model: Model, label: Label, value: Tree) -> F64? {
-  location = label.location
-  if location.ends_with("/pattern") {
-    length = F64((try value.as_text()).char_count())
-    return if label.aim == :longest { 1e6 - length } else { length }
-  }
-
-  (try measure(try location.cut_last('/').1, value) - try model.at(location).as_float()).abs()
-}
-
-// An example that has an optional part points to the value that has it.
-fn focus(label: Label, site: Site) -> Text {
-  if label.aim == :present { site.path.cut_last('/').0 } else { site.path }
 }

@@ -2,9 +2,9 @@
 
 import boundary { Example, Label, Limits, Report, Schema }
 import json { Tree }
-import ./against_model { gap_if_true, is_breaking }
 import ./helpers { report_if_any }
 import ./model { Model, Site, parse, part, parts, paths, size }
+import ./plain_labels { gap_if_true, is_breaking }
 import ./random_schemas { random_schema_with_formats, small_documents }
 
 // Those that the random schemas use, in the order of the table in README.md.
