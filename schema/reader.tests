@@ -5,7 +5,7 @@ test "a subschema has the format that it names, if that has a sample" {
   expect rules.formats == [:uri, :date_time]
 }
 
-test "any other format is ignored" {
+test "a format that has no sample, or isn't a string, is ignored" {
   format = each(`"password"`, `"Date"`, `"date_time"`, `""`, "5", "null", `["date"]`)
   expect read(`{"format": ` + format + "}", "#").formats == []
 }

@@ -26,7 +26,9 @@ fn first(source: Str, lengths: Range, limits: Limits = Limits {}) -> Chosen? {
   patterned([(source, true)]).choose(Strings {}, lengths, edit table)
 }
 
-test "the string is the one that trying them all finds" (seed: u64) {
+test "the string that's chosen for some patterns is the one that trying them all finds" (
+  seed: u64,
+) {
   var rng = random.new(seed)
   wanted = List.filled_by(rng.below(4), _ => (random_pattern(edit rng), rng.below(3) > 0))
   excluded = random_exclusions(edit rng)

@@ -109,7 +109,9 @@ test "an invalid example breaks just its constraint, and none exists for one tha
   expect_invalid_examples(random_schema(seed))
 }
 
-test "that holds too where one definition is in branches, under nots and in overlaps" (seed: u64) {
+test "invalid examples are right where one definition is in branches, under nots and in overlaps" (
+  seed: u64,
+) {
   set_time_limit(120s)
   expect_invalid_examples(random_tangled_schema(seed))
 }

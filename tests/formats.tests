@@ -66,7 +66,7 @@ test "a string has the format of the branch that's taken, with the broken constr
   expect found.has(`breaks const "web": {"kind":null,"to":"https://example.com/"}`)
 }
 
-test "values of other types stay as they are" {
+test "a value that isn't a string gets no sample" {
   source = `{"type":["string","null"],"format":"ipv4"}`
   expect report_on(source).smallest == "null"
   expect examples(source) == [
@@ -84,7 +84,7 @@ test "of several formats, the earliest in the table that fits is taken" {
   expect bystander(`"anyOf":[{"format":"email"},{"format":"date"}]`) == `"2000-01-01"`
 }
 
-test "any other format is ignored, and a format doesn't make a value a string" {
+test "a format with no sample is ignored, and a format doesn't make a value a string" {
   report = report_on(
     `{"type":"object","properties":{"a":{"type":"string","format":"password"},"b":{"type":"string","format":5},"c":{"type":"integer","format":"date"},"d":{"format":"date"},"e":{"type":"string","format":"Date"}}}`
   )
@@ -204,14 +204,14 @@ test "a branch's example has that branch's format, if its sample fits" {
     == [`"2000-01-01"`, `"2000-01-01"`]
 }
 
-test "so do the strings inside it" {
+test "the strings inside a branch's example have that branch's formats" {
   record = `{"type":"object","required":["at"],"properties":{"at":{"type":"string","format":"F"}}}`
   (first, second) = (record.replace("F", "ipv4"), record.replace("F", "hostname"))
   expect branches_taken(first, second) == [`{"at":"192.0.2.1"}`, `{"at":"example.com"}`]
   expect report_on(`{"anyOf":[` + first + "," + second + "]}").smallest == `{"at":""}`
 }
 
-test "a format isn't put last if a string has it from elsewhere too" {
+test "another branch's format isn't put last if the string also has it from outside the anyOf" {
   source = `{"type":"string","anyOf":[{"format":"email"},{"$ref":"#/$defs/day"}],"allOf":[{"$ref":"#/$defs/day"}],"$defs":{"day":{"format":"date"}}}`
   expect examples(source)[0] == `takes branch 0 of anyOf: "2000-01-01"`
 }

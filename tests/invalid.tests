@@ -132,7 +132,7 @@ test "a constraint that's both in a branch and under a not is broken, though ano
     == ["#/anyOf/1/maxLength impossible", "#/anyOf impossible"]
 }
 
-test "it's broken as well if the waiver spoils one of a oneOf's two matches" {
+test "a constraint is broken where its waiver spoils one of a oneOf's two matches" {
   // An empty string matches the last two branches. With the waiver, it only matches the first.
   unless = `{"not":{"$ref":"#/$defs/a"}}`
   source =
@@ -140,7 +140,7 @@ test "it's broken as well if the waiver spoils one of a oneOf's two matches" {
   expect invalid(source).has(`#/$defs/a/minLength ""`)
 }
 
-test "a step outside does land in another alternative if it's still invalid there" {
+test "a step outside one alternative lands in another if the document is still invalid there" {
   source = `{"anyOf":[{"$ref":"#/$defs/a"},{"minLength":2}],"not":{"not":{"$ref":"#/$defs/a"}},"$defs":{"a":{"minLength":3}}}`
   expect invalid(source).has(`#/$defs/a/minLength "aa"`)
 }

@@ -197,7 +197,7 @@ test "checking a candidate against a pattern counts against max_steps" {
   expect Schema(source).examples(Limits { max_steps: 20_000 }) fails NoExamples.gave_up
 }
 
-test "patterns with long runs that can be split in many ways get their whole report too" {
+test "patterns with long runs that can be split in many ways get their whole report" {
   keywords = each(
     `"pattern":"^.{1,64}@.{1,255}$"`,
     `"pattern":"^arn:aws:[a-z0-9-]{1,63}:.{0,63}:.{0,63}:.{1,1024}$"`,
@@ -219,7 +219,7 @@ test "a resource name has both examples of a long maxLength" {
   expect not gave_up(report)
 }
 
-test "so does a long run of one class" {
+test "a long run of one class has both examples of a long maxLength" {
   report = string_report(`"maxLength":10000,"pattern":"[a-zA-Z0-9=/+_.-]{4,10000}"`)
   expect valid_at(report, "#/maxLength") == [a_run(10_000)]
   expect invalid_at(report, "#/maxLength") == [a_run(10_001)]

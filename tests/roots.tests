@@ -22,11 +22,11 @@ test "a root that stops short of a schema is refused, with its first unknown mem
   expect Schema(api(), root) fails SchemaError { location: root, problem: :not_a_schema(name) }
 }
 
-test "the root one step further on is read" {
+test "a root that points to a request body's schema is read" {
   expect smallest(api(), "#/paths/~1pets/post/requestBody/content/application~1json/schema") == "1"
 }
 
-test "the refusal says what's wrong and how to mend it" {
+test "the refusal of a root says what's wrong and how to mend it" {
   expect refusal(`{"title":"Age","tpye":"integer"}`)
     == `# isn't a schema, since it has the unknown member "tpye" and no keyword that restricts `
       + "documents: `root` should point to a schema"
@@ -46,7 +46,7 @@ test "an unknown name is found in the order of the text, and by its exact spelli
   expect Schema(source) fails SchemaError { location: "#", problem: :not_a_schema(name) }
 }
 
-test "the root is refused before anything further in" {
+test "a root that isn't a schema is refused before anything further in" {
   (source, name) = each(
     (`{"swagger":"2.0","definitions":{"A":{"contains":{}}}}`, "swagger"),
     (`{"$defs":{"A":{"$ref":"#/nowhere"},"B":1},"note":1}`, "note"),

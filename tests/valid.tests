@@ -64,7 +64,7 @@ test "an additional property and each of the first items has a document" {
     == [`has an additional property: {"extra":1}`, "has item 0: [null]", "has item 1: [null,2]"]
 }
 
-test "the last of many alternatives has a document too" {
+test "each of 300 alternatives has a document" {
   values = List.filled_by(300, index => "{index}")
   expect valid(`{"enum": [` + values.join(", ") + "]}")
     == values.map(value => "takes enum {value}: {value}")
