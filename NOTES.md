@@ -29,9 +29,9 @@
   by no match and by several. If just one of the two can be done, the other is in `not_reached`.
 
 ### Which document an example is
-- Apart from `smallest`, examples are small, but not always the smallest. Each takes the shortest route
-  to its constraint, unless another gets nearer to the limit or gives a pattern's example a better
-  string.
+- Apart from `smallest`, examples are small, but not always the smallest. Each takes the shortest
+  route to its constraint, unless another gets nearer to the limit or gives a pattern's example a
+  better string.
 - An invalid example may meet another branch beside the one that has its constraint, if that
   constraint still makes it invalid by way of a `not`, or of a `oneOf` that matches twice. Such a
   document is only used if there's no other, or if it's nearer to the limit or has a better string.
@@ -64,8 +64,6 @@
   the `anyOf` applies to, such as each item of an array, and not only at the example's `path`.
 
 ### Sizes
-- `max_size` counts just values and string characters, and not names or digits. So 40,000 items that
-  each require a 1,000-character name are within it, and make 40 MB of text.
 - A limit is `too_large` if its own subschema needs too large a document, whether or not the rest of
   the schema would allow one.
 - A schema or a document may nest 100 levels deep, at most 100 schemas may be chained on one value,

@@ -215,6 +215,11 @@ test "a nullable that's false and any x-nullable are read, and don't allow null"
   expect invalid(source, "#/A") == ["#/A/type null"]
 }
 
+test "in draft 4, 1.0 is accepted as an integer" {
+  source = `{"$schema":"http://json-schema.org/draft-04/schema#","type":"integer"}`
+  expect divides(source, ["1.0"], ["1.5"])
+}
+
 test "a swagger that's a number names no dialect" {
   source = `{"swagger":2.0,"A":{"$ref":"#/B","maxLength":1},"B":{"type":"string"}}`
   expect invalid(source, "#/A").has(`#/A/maxLength "aa"`)
